@@ -1,0 +1,17 @@
+# Notes
+A parade of N squares, each y penguins on a side, becomes one great square of side x when the king
+joins it: N·y² + 1 = x².
+
+## Open questions about the spec
+- Does "how many were marching?" count the king? We take it that he joins later, so the answer is
+  N·y². The verses say so, and x and y are printed too.
+- Is the cruelest number the one with the largest answer, or the largest for its size? We rank by
+  the answer alone, since the setter already chooses the size by choosing the range.
+
+## Rules that must always hold
+1. Every printed answer fits its verse exactly, when I read its digits back and multiply them out.
+2. No smaller parade fits the verse: the answer is the one that continued fractions give.
+3. A number of squares that is a perfect square is refused, and no other positive number is.
+4. A search never passes over a crueler number in my range for a milder one.
+5. Screening tens of thousands of numbers in the tens of millions, and solving the worst dozen,
+   takes seconds at most.
