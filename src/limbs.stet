@@ -1,19 +1,24 @@
-// Arithmetic on slices of limbs. Each limb is below `base`, the least significant comes first, and
-// there may be zeros at the top.
+// Arithmetic on slices of limbs. The least significant comes first, and there may be zeros at the
+// top.
 
 pub const digits_per_limb = 18
 pub const base: u64 = 1_000_000_000_000_000_000
 
+pub type Limb = u64 where it < base
+
+// Above this many limbs, Karatsuba's method is faster. An i128 has room for a column of 170.
+const max_column_height = 64
+
 // The result has one limb more than the longer of the two.
-pub fn sum(a: [u64], b: [u64]) -> List<u64> {
-  var total = List.filled(max(a.size, b.size) + 1, u64(0))
+pub fn sum(a: [Limb], b: [Limb]) -> List<Limb> {
+  var total = List.filled(max(a.size, b.size) + 1, Limb(0))
   total[..a.size].copy_from(a)
   add(edit total, b)
   total
 }
 
 // Panics if the sum doesn't fit in `total`.
-fn add(edit total: [u64], addend: [u64]) {
+fn add(edit total: [Limb], addend: [Limb]) {
   require addend.size <= total.size
 
   var carry: u64 = 0
@@ -34,7 +39,7 @@ fn add(edit total: [u64], addend: [u64]) {
 }
 
 // Panics if the difference would be negative.
-pub fn subtract(edit total: [u64], subtrahend: [u64]) {
+pub fn subtract(edit total: [Limb], subtrahend: [Limb]) {
   require subtrahend.size <= total.size
 
   var borrow: u64 = 0
@@ -55,33 +60,69 @@ pub fn subtract(edit total: [u64], subtrahend: [u64]) {
 }
 
 // Replaces the number with its quotient, and returns the remainder.
-pub fn divide(edit number: [u64], divisor: u64) -> u64 {
+pub fn divide(edit number: [Limb], divisor: u64) -> u64 {
   require divisor > 0
 
   var remainder: u64 = 0
   for at in reverse 0..number.size {
-    (number[at], remainder) = divide_wide(i128(remainder) * base + number[at], divisor)
+    part = i128(remainder) * base + number[at]
+    (number[at], remainder) = u64(part >> 64).div_wide(u64.wrap(part), divisor)
   }
 
   remainder
 }
 
+pub fn product_of(a: [Limb], b: [Limb]) -> List<Limb> {
+  var product = List.filled(a.size + b.size, Limb(0))
+  multiply(edit product, a, b)
+  product
+}
+
 // Overwrites `product` with a times b.
-pub fn multiply(edit product: [u64], a: [u64], b: [u64]) {
+fn multiply(edit product: [Limb], a: [Limb], b: [Limb]) {
   require product.size == a.size + b.size
 
-  product.fill(0)
-  for i, left in a {
-    var carry: u64 = 0
-    for j, right in b {
-      (carry, product[i + j]) = divide_wide(i128(left) * right + product[i + j] + carry, base)
+  if a.size < b.size { return multiply(edit product, b, a) }
+  if b.size <= max_column_height { return multiply_by_columns(edit product, a, b) }
+
+  half = a.size.ceil_div(2)
+  if b.size <= half {
+    // Only a is long enough to split.
+    multiply(edit product[..half + b.size], a[..half], b)
+    product[half + b.size..].fill(0)
+    add(edit product[half..], product_of(a[half..], b))
+    return
+  }
+
+  // Karatsuba's method gets the middle term from one multiplication in place of two.
+  multiply(edit product[..2 * half], a[..half], b[..half])
+  multiply(edit product[2 * half..], a[half..], b[half..])
+  var middle = product_of(sum(a[..half], a[half..]), sum(b[..half], b[half..]))
+  subtract(edit middle, product[..2 * half])
+  subtract(edit middle, product[2 * half..])
+  trim(edit middle)
+  add(edit product[half..], middle)
+}
+
+// Adds up each column of a long multiplication in 128 bits, so it divides once for each limb of the
+// product, and not once for each pair of limbs.
+fn multiply_by_columns(edit product: [Limb], a: [Limb], b: [Limb]) {
+  require product.size == a.size + b.size, b.size <= max_column_height
+
+  var total: i128 = 0
+  for column in 0..product.size {
+    for at in max(column + 1 - a.size, 0)..min(column + 1, b.size) {
+      total += i128(a[column - at]) * b[at]
     }
 
-    product[i + b.size] = carry
+    high = u64(total >> 64)
+    (carry, limb) = (high % base).div_wide(u64.wrap(total), base)
+    product[column] = limb
+    total = (i128(high / base) << 64) + carry
   }
 }
 
-// Returns the quotient, which has to fit in a u64, and the remainder.
-inline fn divide_wide(number: i128, divisor: u64) -> (u64, u64) {
-  u64(number >> 64).div_wide(u64.wrap(number), divisor)
+// Removes the zeros at the top.
+pub fn trim(edit number: List<Limb>) {
+  while number.last() == 0 { _ = number.pop() }
 }

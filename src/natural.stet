@@ -2,16 +2,16 @@
 //
 // A limb holds 18 decimal digits. Every answer is printed and then read back, and with decimal
 // limbs both take linear time, for about 7% more limbs than binary ones would need.
-import ./limbs { base, digits_per_limb }
+import ./limbs { Limb, base, digits_per_limb }
 
 // The least significant limb comes first, and zero has none. Each number has just one form, so
 // `==` compares values.
-pub type Natural { limbs: List<u64> } where limbs.size == 0 or limbs[limbs.size - 1] != 0
+pub type Natural { limbs: List<Limb> } where limbs.size == 0 or limbs[limbs.size - 1] != 0
 
 pub fn Natural.new(number: i128) -> Natural {
   require number >= 0
 
-  var parts = List<u64>(), rest = number
+  var parts = List<Limb>(), rest = number
   while rest > 0 {
     parts.push(u64(rest % base))
     rest /= base
@@ -24,7 +24,7 @@ pub fn Natural.new(number: i128) -> Natural {
 pub fn Natural.from_decimal(text: Str) -> Natural? {
   if text.is_empty() { return none }
 
-  var parts = List<u64>(), end = text.size
+  var parts = List<Limb>(), end = text.size
   while end > 0 {
     start = max(end - digits_per_limb, 0)
     parts.push(u64(try text.bytes[start..end].parse_digits(10)))
@@ -51,9 +51,7 @@ pub fn Natural.minus(take self, other: Natural) -> Natural {
 }
 
 pub fn Natural.times(self, other: Natural) -> Natural {
-  var product = List.filled(@limbs.size + other.limbs.size, u64(0))
-  limbs.multiply(edit product, @limbs, other.limbs)
-  trimmed(product)
+  trimmed(limbs.product_of(@limbs, other.limbs))
 }
 
 // Panics if there's a remainder.
@@ -65,7 +63,7 @@ pub fn Natural.divided_exactly(take self, divisor: Int) -> Natural {
   trimmed(quotient)
 }
 
-fn trimmed(take parts: List<u64>) -> Natural {
-  while parts.last() == 0 { _ = parts.pop() }
+fn trimmed(take parts: List<Limb>) -> Natural {
+  limbs.trim(edit parts)
   Natural { limbs: parts }
 }
