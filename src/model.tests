@@ -1,0 +1,25 @@
+// The textbook continued-fraction method, on the library's big integers. It uses none of the
+// program's code, and says what's right in the tests.
+import big { Nat }
+
+fn nat(number: Int) -> Nat { Nat.from_u64(u64(number)) }
+
+// Returns the least x and y with n·y² + 1 = x², or none if n is a perfect square.
+pub fn least_solution(n: Int) -> (Nat, Nat)? {
+  root = n.isqrt()
+  if root * root == n { return none }
+
+  var p = 0, q = 1, terms = 0
+  var x = nat(1), y = nat(0), earlier_x = nat(0), earlier_y = nat(1)
+  loop {
+    term = (root + p) / q
+    (x, earlier_x) = (x.mul(nat(term)).add(earlier_x), x)
+    (y, earlier_y) = (y.mul(nat(term)).add(earlier_y), y)
+    p = term * q - p
+    q = (n - p * p) / q
+    terms += 1
+
+    // Here x² - n·y² is q after an even number of terms, and -q after an odd number.
+    if q == 1 and terms % 2 == 0 { return (x, y) }
+  }
+}
