@@ -1,0 +1,56 @@
+// These tests run the real main on a simulated machine.
+import server/scenarios { CommandResult, run_command }
+import ./model
+import ./verse
+
+fn with_tool(scene: fn()) { scenarios.run(main, autostart: false, scene) }
+
+// Returns the rest of each line that starts with the label.
+fn values(output: Str, label: Str) -> List<Text> {
+  output.lines().filter_map(line => line.strip_prefix(label)).map(value => "{value}")
+}
+
+test "solve prints a verse and its solution" with scenarios {
+  with_tool(() => {
+    expected = """
+      ~ The Parade of 61 Squares ~
+
+      {verse.riddle(61)}
+
+      Solution of 61 * y^2 + 1 = x^2. The answer has 19 digits.
+      Penguins marching: 3119882982860264400
+      Side of each square (y): 226153980
+      Side of the great square (x): 1766319049
+
+
+      """
+    expect run_command("solve 61") == CommandResult { stdout: expected }
+  })
+}
+
+test "solve prints the continued fraction's answers, in the order asked" with scenarios {
+  counts = List.filled_by(40, i => 1_000_040 - i)
+  solutions = counts.filter_map(count => model.least_solution(count))
+  with_tool(() => {
+    output = run_command("solve {counts.map(count => "{count}").join(" ")}").stdout
+    expect values(output, "Side of the great square (x): ")
+      == solutions.map(((x, _)) => x.decimal())
+    expect values(output, "Side of each square (y): ") == solutions.map(((_, y)) => y.decimal())
+  })
+}
+
+test "a perfect square is refused before anything is printed" with scenarios {
+  square = each(1, 49, 9_223_372_030_926_249_001)
+  with_tool(() => {
+    stderr = "penguins: {square} is a perfect square, so it allows no parade\n"
+    expect run_command("solve 61 {square}") == CommandResult { exit_code: 1, stderr }
+  })
+}
+
+test "a wrong command line exits with 2" with scenarios {
+  arguments = each("", "solve", "solve 0", "solve -2", "solve two", "solve 9223372036854775808")
+  with_tool(() => {
+    result = run_command(arguments)
+    expect result.exit_code == 2 and result.stdout == "" and result.stderr != ""
+  })
+}

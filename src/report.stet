@@ -1,0 +1,25 @@
+// The text that the commands print.
+import ./answer { Answer }
+import ./verse
+
+// A verse and its solution, followed by a blank line. Each long number has a line to itself, with
+// no commas or breaks, so that it can be pasted into another program.
+pub fn riddle_with_answer(answer: Answer) -> Text {
+  count = answer.squares.count
+  """
+    ~ The Parade of {count.with_commas()} Squares ~
+
+    {verse.riddle(count)}
+
+    Solution of {count} * y^2 + 1 = x^2. The answer has {digits(answer.marchers.size)}.
+    Penguins marching: {answer.marchers}
+    Side of each square (y): {answer.side}
+    Side of the great square (x): {answer.great_side}
+
+
+    """
+}
+
+fn digits(count: Int) -> Text {
+  if count == 1 { "1 digit" } else { "{count.with_commas()} digits" }
+}
