@@ -23,3 +23,11 @@ pub fn least_solution(n: Int) -> (Nat, Nat)? {
     if q == 1 and terms % 2 == 0 { return (x, y) }
   }
 }
+
+// Returns the base-10 logarithm of the number marching, from its exact digits.
+pub fn magnitude(n: Int) -> F64 {
+  (_, y) = least_solution(n) else panic("a perfect square")
+  digits = y.mul(y).mul(nat(n)).decimal()
+  fraction = "0.{digits.first_bytes(17)}".to_float() else panic("not a number")
+  F64(digits.size) + fraction.log10()
+}

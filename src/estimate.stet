@@ -1,0 +1,40 @@
+// Estimates how large an answer is, by following the chakravala with α as a float.
+import ./chakravala { Wheel }
+import ./squares { Squares }
+
+// α soon outgrows a float, so this power of ten is divided out whenever α passes it.
+const rescale_digits = 100
+const rescale_limit = 1e100
+
+// `magnitude` is the base-10 logarithm of the number of penguins marching.
+pub data Estimate { squares: Squares, magnitude: F64 }
+
+pub fn Estimate.of(squares: Squares) -> Estimate {
+  root = F64(squares.count).sqrt()
+  var wheel = Wheel(squares), alpha = 1.0, dropped_digits = 0
+  loop {
+    k = F64(wheel.k)
+    if wheel.turn() is some(hinge) {
+      log_alpha = F64(dropped_digits) + alpha.log10()
+      log_unit = 2.0 * log_alpha + ((F64(hinge.p) + F64(hinge.q) * root) / (k * k)).log10()
+      log_solution = if hinge.needs_squaring(squares) { 2.0 * log_unit } else { log_unit }
+      return Estimate { squares, magnitude: log_marchers(log_solution) }
+    }
+
+    alpha *= (F64(wheel.m) + root) / k
+    if alpha > rescale_limit {
+      alpha /= rescale_limit
+      dropped_digits += rescale_digits
+    }
+  }
+}
+
+// This can be off by one for an answer that's very close to a power of ten.
+pub fn Estimate.digits(self) -> Int {
+  (@magnitude.floor().to_int() else panic("a magnitude should be finite")) + 1
+}
+
+// If u is x + y√N, then 1/u is x - y√N. So N·y² is the square of u · (1 - 1/u²) / 2.
+fn log_marchers(log_u: F64) -> F64 {
+  2.0 * (log_u + ((1.0 - F64(10).pow(-2.0 * log_u)) / 2.0).log10())
+}
