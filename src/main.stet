@@ -3,7 +3,9 @@ import cli
 import io
 import parallel
 import ./answer { Answer }
+import ./estimate { Estimate }
 import ./report
+import ./search
 import ./squares { Count, Squares }
 
 // Riddles are solved this many at a time, so a long list needn't be held in memory.
@@ -11,13 +13,20 @@ const batch_size = 16
 
 // Finds Pell equations with enormous smallest solutions, and tells them as penguin riddles.
 type Command =
+  | hunt(from: Count, to: Count, Choice)  // print the cruelest riddles in a range, with answers
+  | rank(from: Count, to: Count, Choice)  // list the cruelest numbers in a range, without solving
   | solve(squares: Counts)  // print the riddle and its answer for each number of squares
 
+data Choice {
+  top: Count = 12,  // how many of the cruelest to print
+}
+
 Command is cli.Cli
+Choice is cli.Cli { top as "-n --top" }
 
 type Counts = List<Count> where it.size > 0
 
-type Refusal = perfect_square(Count)
+type Refusal = perfect_square(Count) | backward_range
 
 fn main() -> u8 {
   command = cli.read<Command>("penguins") catch e { return cli.report(e) }
@@ -25,6 +34,7 @@ fn main() -> u8 {
     return match e {
       Refusal(:perfect_square(count)) =>
         io.report(1, "penguins: {count} is a perfect square, so it allows no parade")
+      Refusal(:backward_range) => cli.report(cli.invalid("penguins", "FROM is above TO"))
       io.Error(failure) => io.report(3, "penguins: output was lost: {failure}")
     }
   }
@@ -34,9 +44,20 @@ fn main() -> u8 {
 
 fn run(command: Command) {
   match command {
+    :hunt(from, to, choice) => print_riddles(screen(from, to, choice).map(leader => leader.squares))
+    :rank(from, to, choice) => io.write_stdout(report.ranking(screen(from, to, choice)))
     :solve(counts) =>
       print_riddles(counts.map(count => Squares.of(count) else fail Refusal.perfect_square(count)))
   }
+}
+
+fn screen(from: Count, to: Count, choice: Choice) -> List<Estimate> {
+  if from > to { fail Refusal.backward_range }
+  leaders = search.cruelest(from, to, choice.top)
+
+  // No two perfect squares are neighbors, so a range without a leader is a single square.
+  if leaders.is_empty() { fail Refusal.perfect_square(from) }
+  leaders
 }
 
 fn print_riddles(chosen: [Squares]) {

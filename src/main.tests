@@ -47,8 +47,44 @@ test "a perfect square is refused before anything is printed" with scenarios {
   })
 }
 
+test "rank lists the cruelest numbers" with scenarios {
+  with_tool(() => {
+    stdout = "61 squares: about 19 digits\n97 squares: about 16 digits\n"
+    expect run_command("rank 1 100 -n 2") == CommandResult { stdout }
+  })
+}
+
+test "hunt solves the dozen that rank lists" with scenarios {
+  with_tool(() => {
+    ranked = run_command("rank 5000 6000").stdout
+    counts = ranked.lines().map(line => line.cut(' ').0)
+    expect counts.size == 12
+    expect run_command("hunt 5000 6000") == run_command("solve {counts.join(" ")}")
+  })
+}
+
+test "a range that is only a perfect square is refused" with scenarios {
+  command = each("hunt", "rank")
+  with_tool(() => {
+    stderr = "penguins: 49 is a perfect square, so it allows no parade\n"
+    expect run_command("{command} 49 49") == CommandResult { exit_code: 1, stderr }
+  })
+}
+
 test "a wrong command line exits with 2" with scenarios {
-  arguments = each("", "solve", "solve 0", "solve -2", "solve two", "solve 9223372036854775808")
+  arguments = each(
+    "",
+    "solve",
+    "solve 0",
+    "solve -2",
+    "solve two",
+    "solve 9223372036854775808",
+    "hunt 5",
+    "hunt 9 5",
+    "rank 9 5",
+    "hunt 0 5",
+    "hunt 2 5 -n 0",
+  )
   with_tool(() => {
     result = run_command(arguments)
     expect result.exit_code == 2 and result.stdout == "" and result.stderr != ""

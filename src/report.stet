@@ -1,5 +1,6 @@
 // The text that the commands print.
 import ./answer { Answer }
+import ./estimate { Estimate }
 import ./verse
 
 // A verse and its solution, followed by a blank line. Each long number has a line to itself, with
@@ -18,6 +19,16 @@ pub fn riddle_with_answer(answer: Answer) -> Text {
 
 
     """
+}
+
+// A line for each number of squares, which comes first so that a script can pass it on.
+pub fn ranking(leaders: [Estimate]) -> Text {
+  var text = ""
+  for leader in leaders {
+    text.add("{leader.squares.count} squares: about {digits(leader.digits())}\n")
+  }
+
+  text
 }
 
 fn digits(count: Int) -> Text {

@@ -1,0 +1,43 @@
+import ./model
+
+fn counts(first: Count, last: Count, wanted: Count) -> List<Int> {
+  cruelest(first, last, wanted).map(leader => leader.squares.count)
+}
+
+test "the known record holders come first" {
+  expect counts(1, 100, 1) == [61]
+  expect counts(1, 1000, 1) == [661]
+  expect counts(1, 10_000, 1) == [9949]
+}
+
+test "both ends of the range count, and perfect squares don't" {
+  expect counts(61, 61, 5) == [61]
+  expect counts(4, 4, 5).is_empty()
+  expect counts(1, 7, Int.max_value()) == [5, 7, 6, 2, 3]
+}
+
+type Small = Int where 1 <= it <= 400
+
+test "no number is lost or repeated" (first: Small, extra: Small) {
+  last = first + extra - 1
+  expected = List.filled_by(extra, i => first + i).filter(n => n.isqrt() * n.isqrt() != n)
+  expect counts(first, last, 400).sorted() == expected
+}
+
+type Few = Int where 1 <= it <= 20
+
+// Different numbers can have the very same answer, so this compares the answers' sizes.
+test "the leaders have the largest exact answers, in order" (
+  first: Small,
+  extra: Small,
+  wanted: Few,
+) {
+  last = first + 3 * extra
+  var exact = List<F64>()
+  for n in first..=last {
+    if n.isqrt() * n.isqrt() != n { exact.push(model.magnitude(n)) }
+  }
+
+  found = counts(first, last, wanted).map(n => model.magnitude(n))
+  expect found == exact.sorted_by(magnitude => -magnitude).first_items(wanted)
+}
