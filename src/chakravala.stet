@@ -26,6 +26,13 @@ pub fn Hinge.needs_squaring(self, squares: Squares) -> Bool {
 
 pub fn Wheel.new(squares: Squares) -> Wheel { Wheel { squares, m: 0, k: 1 } }
 
+// Returns a wheel that has already been turned elsewhere.
+pub fn Wheel.resume(squares: Squares, m: Int, k: Int) -> Wheel {
+  require 1 <= k <= squares.root, 0 <= m <= 2 * squares.root, (squares.count - m * m) % k == 0
+
+  Wheel { squares, m, k }
+}
+
 // Makes one turn and returns none. In the middle of the cycle, it stays put and returns the hinge.
 pub fn Wheel.turn(edit self) -> Hinge? {
   claim @squares == old @squares

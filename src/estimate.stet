@@ -9,9 +9,16 @@ const rescale_limit = 1e100
 // `magnitude` is the base-10 logarithm of the number of penguins marching.
 pub data Estimate { squares: Squares, magnitude: F64 }
 
-pub fn Estimate.of(squares: Squares) -> Estimate {
+// An estimate that's under way. The wheel's α is `alpha` times 10 to the power `dropped_digits`.
+pub data Progress { wheel: Wheel, alpha: F64 = 1.0, dropped_digits: Int = 0 }
+
+pub fn Estimate.of(squares: Squares) -> Estimate { Progress { wheel: Wheel(squares) }.finish() }
+
+// Turns the wheel the rest of the way.
+pub fn Progress.finish(self) -> Estimate {
+  var wheel = @wheel, alpha = @alpha, dropped_digits = @dropped_digits
+  squares = wheel.squares
   root = F64(squares.count).sqrt()
-  var wheel = Wheel(squares), alpha = 1.0, dropped_digits = 0
   loop {
     k = F64(wheel.k)
     if wheel.turn() is some(hinge) {
@@ -22,10 +29,15 @@ pub fn Estimate.of(squares: Squares) -> Estimate {
     }
 
     alpha *= (F64(wheel.m) + root) / k
-    if alpha > rescale_limit {
-      alpha /= rescale_limit
-      dropped_digits += rescale_digits
-    }
+    rescale(edit alpha, edit dropped_digits)
+  }
+}
+
+// Leaves room for α to grow by a factor of 10^208.
+pub fn rescale(edit alpha: F64, edit dropped_digits: Int) {
+  while alpha > rescale_limit {
+    alpha /= rescale_limit
+    dropped_digits += rescale_digits
   }
 }
 

@@ -1,7 +1,8 @@
 // Finds the cruelest numbers of squares in a range, on all cores.
 import parallel
 import ./estimate { Estimate }
-import ./squares { Count, Squares }
+import ./lanes
+import ./squares { Count }
 
 // There are many more parts than cores, since some parts take much longer than others.
 const part_count = 64
@@ -27,11 +28,10 @@ pub fn cruelest(first: Count, last: Count, wanted: Count) -> List<Estimate> {
 // Its memory depends on `wanted`, and not on the size of the part.
 fn cruelest_in_part(start: Count, size: Int, wanted: Count) -> List<Estimate> {
   var leaders = List<Estimate>()
-  for offset in 0..size {
-    squares = Squares.of(start + offset) else continue
-    leaders.push(Estimate.of(squares))
+  lanes.estimate_each(start, size, found => {
+    leaders.push(found)
     if leaders.size / 2 >= wanted { keep_cruelest(edit leaders, wanted) }
-  }
+  })
 
   keep_cruelest(edit leaders, wanted)
   leaders

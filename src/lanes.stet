@@ -1,0 +1,111 @@
+// Screens many numbers side by side, one in each vector lane.
+//
+// A single wheel spends its time waiting for divisions, since each turn needs the one before. Here
+// the small quantities are whole numbers held in floats, which vectors can divide. A lane stops in
+// the middle of its cycle, where the ordinary wheel takes over to work out the hinge.
+import ./chakravala { Wheel }
+import ./estimate { Estimate, Progress }
+import ./squares { Count, Squares }
+
+const lane_count = 32
+
+// Floats hold N and m² exactly below this. A larger number is estimated by the ordinary wheel.
+const count_limit = 1 << 52
+
+// A turn multiplies α by less than 3√N, so this many multiply it by less than 10^200.
+const turns_per_round = 24
+
+type Row = [F64; lane_count]
+
+// A lane with no `squares` is idle. It starts out as the wheel for 2, which is already in the
+// middle of its cycle, and so stays put just as a lane that has finished does.
+type Lanes {
+  squares: [Squares?; lane_count] = [none; lane_count],
+  n: Row = [2.0; lane_count],
+  root: Row = [1.0; lane_count],
+  whole_root: Row = [1.0; lane_count],
+  m: Row = [0.0; lane_count],
+  k: Row = [1.0; lane_count],
+  alpha: Row = [1.0; lane_count],
+  dropped_digits: [Int; lane_count] = [0; lane_count],
+}
+
+// Passes `found` an estimate for each of the `size` numbers from `start` that isn't a perfect
+// square, in the order that they finish.
+pub fn estimate_each(start: Count, size: Int, found: fn(Estimate)) {
+  var lanes = Lanes {}, offset = 0
+  loop {
+    for lane in 0..lane_count {
+      while lanes.squares[lane] is none and offset < size {
+        if Squares.of(start + offset) is some(squares) {
+          if squares.count < count_limit {
+            lanes.load(lane, squares)
+          } else {
+            found(Estimate.of(squares))
+          }
+        }
+
+        offset += 1
+      }
+    }
+
+    if lanes.squares.all(squares => squares is none) { return }
+    has_stopped = lanes.turn_all()
+    for lane in 0..lane_count {
+      estimate.rescale(edit lanes.alpha[lane], edit lanes.dropped_digits[lane])
+      if has_stopped[lane] != 0 and lanes.unload(lane) is some(progress) {
+        found(progress.finish())
+      }
+    }
+  }
+}
+
+fn Lanes.load(edit self, lane: Int, squares: Squares) {
+  @squares[lane] = squares
+  @n[lane] = F64(squares.count)
+  @root[lane] = F64(squares.count).sqrt()
+  @whole_root[lane] = F64(squares.root)
+  @m[lane] = 0.0
+  @k[lane] = 1.0
+  @alpha[lane] = 1.0
+  @dropped_digits[lane] = 0
+}
+
+// Returns none if the lane is idle.
+fn Lanes.unload(edit self, lane: Int) -> Progress? {
+  squares = try @squares[lane].take()
+  wheel = Wheel.resume(squares, whole(@m[lane]), whole(@k[lane]))
+  Progress { wheel, alpha: @alpha[lane], dropped_digits: @dropped_digits[lane] }
+}
+
+fn whole(number: F64) -> Int {
+  number.to_int() else panic("a small quantity should be finite")
+}
+
+// Does `Wheel.turn` in every lane for one round, and returns 1 for each lane that has stopped.
+simd fn Lanes.turn_all(edit self) -> [u64; lane_count] {
+  var has_stopped = [u64(0); lane_count]
+  for _ in 0..turns_per_round {
+    for lane in 0..lane_count {
+      (m, k, whole_root) = (@m[lane], @k[lane], @whole_root[lane])
+
+      // Each added half is far more than the reciprocal's rounding error, so the floors are exact.
+      reciprocal = 1.0 / k
+      low = ((whole_root + m + 0.5) * reciprocal).floor() * k - m
+      high = low + k
+      k_low = ((@n[lane] - low * low) * reciprocal + 0.5).floor()
+      k_high = low + high - k_low
+      next_m = if k_low < k_high { low } else { high }
+      next_k = if k_low < k_high { k_low } else { k_high }
+      growth = (next_m + @root[lane]) * reciprocal
+
+      is_middle = (k_low == k_high) | (next_m == m) | (next_k == k)
+      @m[lane] = if is_middle { m } else { next_m }
+      @k[lane] = if is_middle { k } else { next_k }
+      @alpha[lane] *= if is_middle { 1.0 } else { growth }
+      has_stopped[lane] = if is_middle { 1 } else { 0 }
+    }
+  }
+
+  has_stopped
+}

@@ -1,0 +1,38 @@
+// The ordinary wheel, in integers, is the plain version.
+fn expect_same_as_wheel(start: Count, size: Int) {
+  var estimates = List<Estimate>()
+  estimate_each(start, size, found => estimates.push(found))
+  estimates.sort_by(found => found.squares.count)
+  expected = List.filled_by(size, offset => start + offset).filter_map(count => Squares.of(count))
+  expect estimates.map(found => found.squares) == expected
+  for found in estimates {
+    expect (found.magnitude - Estimate.of(found.squares).magnitude).abs() < 1e-9
+  }
+}
+
+test "small numbers, with fewer than the lanes and with many more" {
+  expect_same_as_wheel(1, each(0, 1, 2, lane_count, lane_count + 6, 3000))
+}
+
+test "numbers in the tens of millions" { expect_same_as_wheel(49_999_950, 100) }
+
+// The numbers next to a square have short cycles. These are on both sides of `count_limit`.
+test "the largest numbers" {
+  root = each((1 << 26) - 1, 1 << 26, 3_037_000_499)
+  expect_same_as_wheel(root * root - 2, 5)
+}
+
+type Offset = Int where 1 <= it <= 1 << 50
+
+test "floats follow the wheel exactly, up to the limit" (offset: Offset) {
+  squares = Squares.of(count_limit - offset) else return
+  var lanes = Lanes {}, wheel = Wheel(squares)
+  lanes.load(0, squares)
+  for _ in 0..5 {
+    _ = lanes.turn_all()
+    for _ in 0..turns_per_round { _ = wheel.turn() }
+    expect lanes.m[0] == F64(wheel.m) and lanes.k[0] == F64(wheel.k)
+    expect lanes.alpha[0] < F64.infinity()
+    estimate.rescale(edit lanes.alpha[0], edit lanes.dropped_digits[0])
+  }
+}
