@@ -35,6 +35,7 @@ fn main() -> u8 {
       Refusal(:perfect_square(count)) =>
         io.report(1, "penguins: {count} is a perfect square, so it allows no parade")
       Refusal(:backward_range) => cli.report(cli.invalid("penguins", "FROM is above TO"))
+      io.Error(failure) if failure.reason is :closed => 141  // As after `| head`, it ends quietly.
       io.Error(failure) => io.report(3, "penguins: output was lost: {failure}")
     }
   }

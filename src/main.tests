@@ -1,5 +1,5 @@
 // These tests run the real main on a simulated machine.
-import server/scenarios { CommandResult, run_command }
+import server/scenarios { CommandResult, run_command, start_command }
 import ./model
 import ./verse
 
@@ -88,5 +88,13 @@ test "a wrong command line exits with 2" with scenarios {
   with_tool(() => {
     result = run_command(arguments)
     expect result.exit_code == 2 and result.stdout == "" and result.stderr != ""
+  })
+}
+
+test "a reader that goes away ends the program with 141" with scenarios {
+  with_tool(() => {
+    process = start_command("solve 61")
+    process.close_output()
+    expect process.wait_for_exit(1m) == 141
   })
 }
