@@ -15,3 +15,14 @@ joins it: N·y² + 1 = x².
 4. A search never passes over a crueler number in my range for a milder one.
 5. Screening tens of thousands of numbers in the tens of millions, and solving the worst dozen,
    takes seconds at most.
+
+## Other rules
+- A parade has at least one penguin in each square, so y = 0 is never the answer.
+- A number of squares below 1 is a wrong command line.
+- If any number given to `solve` is a perfect square, nothing is printed for the others.
+- A range with fewer candidates than were asked for gives all that it has.
+- Ranking goes by an estimate in floats. Numbers with the very same answer, such as 2 and 8, or
+  with answers that agree in their first several digits, may come in either order, though it's the
+  same on every run. The digit count that `rank` prints can be off by one next to a power of ten.
+- The same number always gets the same verse.
+- A closed output pipe ends the program quietly, with 141.
