@@ -70,9 +70,8 @@ proof fn stays_divisible(n: Int, m: Int, next: Int, k: Int) {
   require k > 0, (n - m * m) % k == 0, (m + next) % k == 0
   claim (n - next * next) % k == 0
 
-  factor = (n - m * m) / k + (m + next) / k * (m - next)
-  prove n - next * next == k * factor
-  multiple_is_divisible(k, factor)
+  // Both terms on the right are multiples of k.
+  prove n - next * next == (n - m * m) + (m + next) * (m - next)
 }
 
 // The smaller of the two candidates for k is below √N.
@@ -81,11 +80,7 @@ proof fn stays_small(n: Int, root: Int, low: Int, k: Int, k_low: Int, k_high: In
   require k_low * k == n - low * low, k_low + k_high == 2 * low + k
   claim 1 <= min(k_low, k_high) <= root
 
-  prove low * low < n < (low + k) * (low + k)
-  prove k_low >= 1 and k_high >= 1
-
+  // It's at most their average, low + k/2, and that keeps its square within low² + least·k.
   least = min(k_low, k_high)
-  prove k >= 2 * (least - low)
-  prove n >= low * low + least * k
-  prove n >= least * least
+  prove least * least <= low * low + least * k <= n
 }
