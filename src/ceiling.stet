@@ -1,0 +1,151 @@
+// A ceiling on a number's answer, which costs far less than turning its wheel.
+//
+// Let u = x + y√N be the least solution. Dirichlet's class number formula says that
+//
+//     ln u = 2√N · L / h
+//
+// where h counts the classes of quadratic forms of discriminant 4N, and L is the product of
+// 1 / (1 - χ(p)/p) over the odd primes. χ(p) is 0 if p divides N, and otherwise 1 or -1 as N is or
+// isn't a square modulo p. N's remainders by a few small primes bound h from below and L from
+// above. Both bounds are theorems with no hypothesis, and docs/ceiling.md derives them.
+import arrays
+import ./fermat
+import ./squares { Count }
+
+pub const primes: [Int; 24] = [
+  3, 5, 7, 11, 13, 17, 19, 23, 29, 31, 37, 41, 43, 47, 53, 59, 61, 67, 71, 73, 79, 83, 89, 97,
+]
+
+// What the bound on L is multiplied by, or has added to it, at a prime where χ isn't 1.
+data Effect { density: F64, shift: F64, error: F64 }
+
+const effects: List<Effect> = primes.map(prime => effect_of(F64(prime)))
+
+fn effect_of(p: F64) -> Effect {
+  Effect {
+    density: (p - 1.0) / (p + 1.0),
+    shift: 2.0 * p * p.ln() / (p * p - 1.0),
+    error: (p.sqrt() + 1.0) / (p.sqrt() - 1.0),
+  }
+}
+
+// For each prime, bit r is set if r is a square modulo it, and isn't 0.
+const square_remainders: List<i128> = primes.map(prime => squares_modulo(prime))
+
+fn squares_modulo(prime: Int) -> i128 {
+  var bits: i128 = 0
+  for root in 1..prime { bits |= i128(1) << (root * root % prime) }
+  bits
+}
+
+// Says whether χ is 1 at the prime with this index.
+pub fn is_split(count: Int, index: Int) -> Bool {
+  (square_remainders[index] >> (count % primes[index])) & 1 == 1
+}
+
+// The bound on L depends on N's squarefree part, which isn't known and may be anything from 1 to N.
+// So that span is cut into cells, and each cell gets a bound of its own.
+const cell_count = 8
+
+type Cells = [F64; cell_count]
+
+// One end of every cell. For a squarefree part n, these are ½ ln n and the fourth root of 1/n.
+data Ends { half_log: Cells, error: Cells }
+
+// Gives ceilings for the numbers up to some limit. They're tightest for those near it.
+pub type Ceilings { low: Ends, high: Ends }
+
+pub fn Ceilings.up_to(last: Count) -> Ceilings {
+  Ceilings { low: ends_from(0, last), high: ends_from(1, last) }
+}
+
+fn ends_from(first_cell: Int, last: Count) -> Ends {
+  var half_log = [0.0; cell_count]
+  for cell in 0..cell_count {
+    half_log[cell] = F64(last).ln() * F64(first_cell + cell) / F64(2 * cell_count)
+  }
+
+  Ends { half_log, error: arrays.map(half_log, it => (-it / 2.0).exp()) }
+}
+
+// A bound on L, from the primes that have been taken in so far. Each prime lowers the main term but
+// raises the error term, so `least` keeps the best that each cell has had.
+pub type Bound { total: Effect, least: Cells }
+
+// Returns the bound that follows from N's remainder by 8 alone.
+pub inline fn Ceilings.first_bound(self, count: Int) -> Bound {
+  shift = match count % 8 {
+    1 => 0.047
+    5 => 0.971
+    else => 1.433
+  }
+
+  @improved(Effect { density: 0.5, shift, error: 0.61 }, [F64.infinity(); cell_count])
+}
+
+// Takes in that χ isn't 1 at the prime with this index.
+pub inline fn Ceilings.tightened(self, bound: Bound, index: Int) -> Bound {
+  effect = effects[index]
+  total = Effect {
+    density: bound.total.density * effect.density,
+    shift: bound.total.shift + effect.shift,
+    error: bound.total.error * effect.error,
+  }
+
+  @improved(total, bound.least)
+}
+
+// The formula is convex, so in each cell it's highest at one end or the other.
+inline fn Ceilings.improved(self, total: Effect, earlier: Cells) -> Bound {
+  var least = earlier
+  for cell in 0..cell_count {
+    low = total.density * (@low.half_log[cell] + total.shift) + total.error * @low.error[cell]
+    high = total.density * (@high.half_log[cell] + total.shift) + total.error * @high.error[cell]
+    highest = if low > high { low } else { high }
+    least[cell] = if highest < least[cell] { highest } else { least[cell] }
+  }
+
+  Bound { total, least }
+}
+
+pub inline fn Bound.value(self) -> F64 {
+  var highest = @least[0]
+  for least in @least {
+    highest = if least > highest { least } else { highest }
+  }
+
+  highest
+}
+
+// The ceiling is √N times the bound on L times N's share. The share is this, for 2 ln u in decimal
+// digits and the genera that the prime 2 accounts for, times `share_of_prime` for each odd prime in
+// N.
+pub fn share_of_two(count: Int) -> F64 {
+  digits = 4.0 / F64(10).ln()
+  if count % 4 == 1 { 2.0 * digits } else if count % 8 == 0 { 0.5 * digits } else { digits }
+}
+
+// Each odd prime in N doubles the genera, which divide h. If its square divides N, it may raise L.
+pub fn share_of_prime(prime: Int) -> F64 { 0.5 + 0.5 / F64(prime) }
+
+// Returns a number that's above the base-10 logarithm of the number of penguins marching.
+pub simd fn Ceilings.of(self, count: Count) -> F64 {
+  var bound = @first_bound(count), share = share_of_two(count)
+  var rest = count >> count.trailing_zeros()
+  for index, prime in primes {
+    if not is_split(count, index) { bound = @tightened(bound, index) }
+    if rest % prime == 0 { share *= share_of_prime(prime) }
+    while rest % prime == 0 { rest /= prime }
+  }
+
+  F64(count).sqrt() * bound.value() * share * share_of_rest(rest)
+}
+
+// `rest` is what's left of N without its small primes.
+fn share_of_rest(rest: Count) -> F64 {
+  if rest == 1 { return 1.0 }
+
+  large = share_of_prime(101)
+  if fermat.shows_two_primes(u64(rest)) { return large * large }
+  if rest.isqrt() * rest.isqrt() == rest { large } else { 0.5 }
+}

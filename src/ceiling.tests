@@ -1,0 +1,40 @@
+import ./estimate { Estimate }
+import ./squares { Squares }
+
+fn expect_above_answer(ceilings: Ceilings, count: Count) {
+  squares = Squares.of(count) else return
+  expect ceilings.of(count) > Estimate.of(squares).magnitude
+}
+
+test "no small number's answer reaches its ceiling" {
+  for count in 1..=5000 { expect_above_answer(Ceilings.up_to(count), count) }
+}
+
+test "nor does it when the ceilings were made for much larger numbers" {
+  ceilings = Ceilings.up_to(each(5000, 60_000_000, Int.max_value()))
+  for count in 1..=5000 { expect_above_answer(ceilings, count) }
+}
+
+// These are the cruelest in their ranges, and so come nearest.
+test "the ceiling of a cruel number is less than twice its magnitude" {
+  count = each(9949, 59_895_949, 55_749_541, 90_561_949, 100_000_015_021)
+  magnitude = Estimate.of(try Squares.of(count)).magnitude
+  expect magnitude < Ceilings.up_to(count).of(count) < 2.0 * magnitude
+}
+
+type Root = Int where 1 <= it <= 300
+type Part = Int where 1 <= it <= 2000
+
+test "a square factor doesn't lift an answer above its ceiling" (root: Root, part: Part) {
+  count = root * root * part
+  expect_above_answer(Ceilings.up_to(count), count)
+}
+
+test "nor does a high power of one prime" {
+  prime = each(2, 3, 5, 13, 61, 97, 101, 109, 421)
+  var count = each(1, 2, 3, 5, 61) * prime
+  while count < 1_000_000_000 {
+    expect_above_answer(Ceilings.up_to(count), count)
+    count *= prime
+  }
+}
