@@ -12,14 +12,17 @@ import arrays
 import ./fermat
 import ./squares { Count }
 
-pub const primes: [Int; 24] = [
+const prime_count = 24
+const next_prime = 101
+
+pub const primes: [Int; prime_count] = [
   3, 5, 7, 11, 13, 17, 19, 23, 29, 31, 37, 41, 43, 47, 53, 59, 61, 67, 71, 73, 79, 83, 89, 97,
 ]
 
 // What the bound on L is multiplied by, or has added to it, at a prime where χ isn't 1.
 data Effect { density: F64, shift: F64, error: F64 }
 
-const effects: List<Effect> = primes.map(prime => effect_of(F64(prime)))
+const effects: [Effect; prime_count] = arrays.map(primes, prime => effect_of(F64(prime)))
 
 fn effect_of(p: F64) -> Effect {
   Effect {
@@ -29,19 +32,16 @@ fn effect_of(p: F64) -> Effect {
   }
 }
 
-// For each prime, bit r is set if r is a square modulo it, and isn't 0.
-const square_remainders: List<i128> = primes.map(prime => squares_modulo(prime))
+const splits: [[Bool; next_prime]; prime_count] = arrays.map(primes, prime => squares_modulo(prime))
 
-fn squares_modulo(prime: Int) -> i128 {
-  var bits: i128 = 0
-  for root in 1..prime { bits |= i128(1) << (root * root % prime) }
-  bits
+fn squares_modulo(prime: Int) -> [Bool; next_prime] {
+  var is_square = [false; next_prime]
+  for root in 1..prime { is_square[root * root % prime] = true }
+  is_square
 }
 
-// Says whether χ is 1 at the prime with this index.
-pub fn is_split(count: Int, index: Int) -> Bool {
-  (square_remainders[index] >> (count % primes[index])) & 1 == 1
-}
+// Says whether χ is 1 at the prime with this index, given N's remainder by it.
+pub fn is_split(remainder: Int, index: Int) -> Bool { splits[index][remainder] }
 
 // The bound on L depends on N's squarefree part, which isn't known and may be anything from 1 to N.
 // So that span is cut into cells, and each cell gets a bound of its own.
@@ -128,24 +128,40 @@ pub fn share_of_two(count: Int) -> F64 {
 // Each odd prime in N doubles the genera, which divide h. If its square divides N, it may raise L.
 pub fn share_of_prime(prime: Int) -> F64 { 0.5 + 0.5 / F64(prime) }
 
-// Returns a number that's above the base-10 logarithm of the number of penguins marching.
-pub simd fn Ceilings.of(self, count: Count) -> F64 {
-  var bound = @first_bound(count), share = share_of_two(count)
-  var rest = count >> count.trailing_zeros()
-  for index, prime in primes {
-    if not is_split(count, index) { bound = @tightened(bound, index) }
-    if rest % prime == 0 { share *= share_of_prime(prime) }
-    while rest % prime == 0 { rest /= prime }
-  }
+// A ceiling that waits for Fermat's test of `rest`, which is N without its small primes. The test
+// is the slowest part, and can often be skipped, since the ceiling is one of these two.
+pub data Draft { rest: Count, if_two_primes: F64, otherwise: F64 }
 
-  F64(count).sqrt() * bound.value() * share * share_of_rest(rest)
+// Returns a number that's above the base-10 logarithm of the number of penguins marching.
+pub fn Draft.ceiling(self) -> F64 {
+  if @rest > 1 and fermat.shows_two_primes(u64(@rest)) { @if_two_primes } else { @otherwise }
 }
 
-// `rest` is what's left of N without its small primes.
-fn share_of_rest(rest: Count) -> F64 {
-  if rest == 1 { return 1.0 }
+pub simd fn Ceilings.draft(self, count: Count) -> Draft {
+  var unsplit: u32 = 0, dividing: u32 = 0
+  for index in 0..prime_count {
+    remainder = count % primes[index]
+    unsplit |= u32(not is_split(remainder, index)) << index
+    dividing |= u32(remainder == 0) << index
+  }
 
-  large = share_of_prime(101)
-  if fermat.shows_two_primes(u64(rest)) { return large * large }
-  if rest.isqrt() * rest.isqrt() == rest { large } else { 0.5 }
+  var bound = @first_bound(count)
+  while unsplit != 0 {
+    bound = @tightened(bound, unsplit.trailing_zeros())
+    unsplit &= unsplit - 1
+  }
+
+  var share = share_of_two(count), rest = count >> count.trailing_zeros()
+  while dividing != 0 {
+    prime = primes[dividing.trailing_zeros()]
+    share *= share_of_prime(prime)
+    while rest % prime == 0 { rest /= prime }
+    dividing &= dividing - 1
+  }
+
+  // A single large prime only raises L if the rest is a square, and N itself is never one.
+  large = share_of_prime(next_prime)
+  one_prime = if rest == 1 { 1.0 } else if rest == count { 0.5 } else { large }
+  so_far = F64(count).sqrt() * bound.value() * share
+  Draft { rest, if_two_primes: so_far * large * large, otherwise: so_far * one_prime }
 }

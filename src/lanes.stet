@@ -30,14 +30,14 @@ type Lanes {
   dropped_digits: [Int; lane_count] = [0; lane_count],
 }
 
-// Passes `found` an estimate for each of the `size` numbers from `start` that isn't a perfect
-// square, in the order that they finish.
-pub fn estimate_each(start: Count, size: Int, found: fn(Estimate)) {
+// Passes `found` an estimate for each of the `size` numbers that `count_at` gives, in the order
+// that they finish. Perfect squares are left out.
+pub fn estimate_each(size: Int, count_at: fn(Int) -> Count, found: fn(Estimate)) {
   var lanes = Lanes {}, offset = 0
   loop {
     for lane in 0..lane_count {
       while lanes.squares[lane] is none and offset < size {
-        if Squares.of(start + offset) is some(squares) {
+        if Squares.of(count_at(offset)) is some(squares) {
           if squares.count < count_limit {
             lanes.load(lane, squares)
           } else {

@@ -1,7 +1,7 @@
 // The ordinary wheel, in integers, is the plain version.
 fn expect_same_as_wheel(start: Count, size: Int) {
   var estimates = List<Estimate>()
-  estimate_each(start, size, found => estimates.push(found))
+  estimate_each(size, offset => start + offset, found => estimates.push(found))
   estimates.sort_by(found => found.squares.count)
   expected = List.filled_by(size, offset => start + offset).filter_map(count => Squares.of(count))
   expect estimates.map(found => found.squares) == expected

@@ -41,3 +41,20 @@ test "the leaders have the largest exact answers, in order" (
   found = counts(first, last, wanted).map(n => model.magnitude(n))
   expect found == exact.sorted_by(magnitude => -magnitude).first_items(wanted)
 }
+
+// The plain version turns every wheel.
+fn expect_nothing_passed_over(first: Count, size: Count, wanted: Count, slab: Count) {
+  found = cruelest_by_slabs(first, first + size - 1, wanted, slab)
+  expect found == cruelest_among(size, offset => first + offset, wanted)
+}
+
+test "the sieve passes over no leader" {
+  expect_nothing_passed_over(each(1, 200_000), 6000, each(1, 12, 100), each(2500, slab_size))
+}
+
+type First = Int where 1 <= it <= 100_000
+type Thousands = Int where 1 <= it <= 3000
+
+test "nor does it in any range" (first: First, size: Thousands, wanted: Few, slab: Thousands) {
+  expect_nothing_passed_over(first, size, wanted, slab + 500)
+}
