@@ -1,0 +1,95 @@
+// The library's big integers, which have binary limbs, say what's right.
+import big { Nat }
+import random
+
+// A number is the first less the second.
+type Signed = (Nat, Nat)
+
+fn value(number: Integer) -> Signed {
+  var above = Nat.from_u64(0), below = Nat.from_u64(0)
+  for limb in reverse number.limbs {
+    expect limb.abs() <= 502_000
+    above = above.mul(Nat.from_u64(base)).add(Nat.from_u64(u64(max(limb, 0))))
+    below = below.mul(Nat.from_u64(base)).add(Nat.from_u64(u64(max(-limb, 0))))
+  }
+
+  (above, below)
+}
+
+fn plus(a: Signed, b: Signed) -> Signed { (a.0.add(b.0), a.1.add(b.1)) }
+
+fn times(a: Signed, b: Signed) -> Signed {
+  (a.0.mul(b.0).add(a.1.mul(b.1)), a.0.mul(b.1).add(a.1.mul(b.0)))
+}
+
+fn expect_value(number: Integer, expected: Signed) {
+  (above, below) = value(number)
+  expect above.add(expected.1).decimal() == below.add(expected.0).decimal()
+}
+
+fn of_machine_integer(number: i128) -> Signed {
+  digits = "{number}".trim_prefix("-")
+  size = Nat.parse_decimal(digits, digits.size) else panic("not a number")
+  if number < 0 { (Nat.from_u64(0), size) } else { (size, Nat.from_u64(0)) }
+}
+
+type Filling = largest | mixed | extremes
+
+fn filled(size: Size, filling: Filling) -> Integer {
+  var rng = random.new(size), limbs = List<i32>()
+  for _ in 0..size {
+    limbs.push(i32(match filling {
+      :largest => 502_000
+      :mixed => rng.below(base) - base / 2
+      :extremes => (rng.below(3) - 1) * 502_000
+    }))
+  }
+
+  trimmed(limbs)
+}
+
+test "a machine integer keeps its value" {
+  number = each(i128(0), 499_999, 500_000, 999_999, 1_000_000, 1 << 63, i128.max_value())
+  signed = each(number, -number)
+  expect_value(Integer(signed), of_machine_integer(signed))
+}
+
+test "sums match the library's" (first: i128, second: i128, filling: Filling) {
+  a = filled(each(0, 6, 7, block_size + 3), filling)
+  b = filled(9, filling)
+  total = sum([Term { factor: first, number: a }, Term { factor: second, number: b }])
+  expected =
+    plus(times(of_machine_integer(first), value(a)), times(of_machine_integer(second), value(b)))
+  expect_value(total, expected)
+}
+
+// The sizes are on both sides of each point where a product changes its method.
+test "every way of multiplying matches the library's" {
+  filling = each(Filling.all)
+  a = filled(each(0, 1, 12, 13, 64, 65, 80, 81, 151, 301), filling)
+  b = filled(each(0, 2, 64, 130, 320), filling)
+  (x, y) = (value(a), value(b))
+  expected = [times(x, x), times(x, y), times(y, y)]
+  for found in [products(a, b, 2), products(a, b, 3), halved_products(a, b, 3)] {
+    for at, product in found { expect_value(product, expected[at]) }
+  }
+
+  expect_value(a.squared(), expected[0])
+}
+
+test "a product that floats can't hold is noticed, and done another way" {
+  size = 8000
+  a = filled(size, :largest)
+  expect whole_products(a, Integer(0), 1) is none
+
+  // Each column of the square is a known multiple of the limb's square.
+  var rest: i128 = 0
+  square = a.squared()
+  for at, limb in square.limbs {
+    rest += i128(502_000) * 502_000 * max(min(at + 1, 2 * size - 1 - at), 0) - limb
+    expect rest % base == 0
+    rest /= base
+  }
+
+  expect rest == 0 and square.limbs.size >= 2 * size
+}
