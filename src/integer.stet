@@ -18,7 +18,7 @@ const block_size = 512
 
 // The least significant limb comes first, and the last isn't zero. No limb is further than 502,000
 // from zero, so the last gives the sign. A number can have several forms, so `==` is no use.
-pub type Integer { pub readonly limbs: List<i32> }
+pub type Integer { limbs: List<i32> }
 
 // One part of a sum: `factor` times a long number.
 pub data Term { factor: i128, number: read Integer }
@@ -33,6 +33,54 @@ pub fn Integer.new(number: i128) -> Integer {
   }
 
   Integer { limbs }
+}
+
+// Takes the usual limbs, from 0 to base - 1.
+pub simd fn Integer.of_plain_limbs(plain: [i32]) -> Integer {
+  var limbs = List.filled(plain.size + 1, i32(0))
+  if plain.is_empty() { return trimmed(limbs) }
+
+  limbs[0] = plain[0] - i32(base) * is_high(plain[0])
+  for at in 1..plain.size {
+    limbs[at] = plain[at] - i32(base) * is_high(plain[at]) + is_high(plain[at - 1])
+  }
+
+  limbs[plain.size] = is_high(plain[plain.size - 1])
+  trimmed(limbs)
+}
+
+inline fn is_high(limb: i32) -> i32 {
+  if limb >= i32(base / 2) { 1 } else { 0 }
+}
+
+// Returns the usual limbs, from 0 to base - 1. Panics if the number is negative.
+pub simd fn Integer.plain_limbs(self) -> List<i32> {
+  if (@limbs.last() else return []) < 0 { panic("the number shouldn't be negative") }
+
+  // Each negative limb borrows from the next.
+  var plain = List.filled(@limbs.size, i32(0)), least: i32 = 0
+  plain[0] = @limbs[0] + i32(base) * is_negative(@limbs[0])
+  for at in 1..@limbs.size {
+    limb = @limbs[at] + i32(base) * is_negative(@limbs[at]) - is_negative(@limbs[at - 1])
+    plain[at] = limb
+    least = min(least, limb)
+  }
+
+  // That leaves -1 where a zero has lent, which is rare.
+  if least < 0 {
+    for at in 1..plain.size - 1 {
+      if plain[at] < 0 {
+        (plain[at], plain[at + 1]) = (plain[at] + i32(base), plain[at + 1] - 1)
+      }
+    }
+  }
+
+  if plain.last() == 0 { _ = plain.pop() }
+  plain
+}
+
+inline fn is_negative(limb: i32) -> i32 {
+  if limb < 0 { 1 } else { 0 }
 }
 
 pub fn Integer.is_zero(self) -> Bool { @limbs.is_empty() }

@@ -93,3 +93,8 @@ test "a product that floats can't hold is noticed, and done another way" {
 
   expect rest == 0 and square.limbs.size >= 2 * size
 }
+
+test "a borrow can pass through zeros, and empty the top limb" {
+  expect Integer { limbs: [-1, 0, 0, 1] }.plain_limbs() == [999_999, 999_999, 999_999]
+  expect Integer { limbs: [-1, 0, 1, 1] }.plain_limbs() == [999_999, 999_999, 0, 1]
+}
