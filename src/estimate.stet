@@ -6,8 +6,9 @@ import ./squares { Squares }
 const rescale_digits = 100
 const rescale_limit = 1e100
 
-// `magnitude` is the base-10 logarithm of the number of penguins marching.
-pub data Estimate { squares: Squares, magnitude: F64 }
+// `magnitude` is the base-10 logarithm of the number of penguins marching. `needs_squaring` says
+// that the solution is the square of the least unit, and not that unit itself.
+pub data Estimate { squares: Squares, magnitude: F64, needs_squaring: Bool }
 
 // An estimate that's under way. The wheel's α is `alpha` times 10 to the power `dropped_digits`.
 pub data Progress { wheel: Wheel, alpha: F64 = 1.0, dropped_digits: Int = 0 }
@@ -24,8 +25,9 @@ pub fn Progress.finish(self) -> Estimate {
     if wheel.turn() is some(hinge) {
       log_alpha = F64(dropped_digits) + alpha.log10()
       log_unit = 2.0 * log_alpha + ((F64(hinge.p) + F64(hinge.q) * root) / (k * k)).log10()
-      log_solution = if hinge.needs_squaring(squares) { 2.0 * log_unit } else { log_unit }
-      return Estimate { squares, magnitude: log_marchers(log_solution) }
+      needs_squaring = hinge.needs_squaring(squares)
+      log_solution = if needs_squaring { 2.0 * log_unit } else { log_unit }
+      return Estimate { squares, magnitude: log_marchers(log_solution), needs_squaring }
     }
 
     alpha *= (F64(wheel.m) + root) / k
@@ -44,6 +46,12 @@ pub fn rescale(edit alpha: F64, edit dropped_digits: Int) {
 // This can be off by one for an answer that's very close to a power of ten.
 pub fn Estimate.digits(self) -> Int {
   (@magnitude.floor().to_int() else panic("a magnitude should be finite")) + 1
+}
+
+// Returns a little less than the natural logarithm of the least unit.
+pub fn Estimate.least_log_unit(self) -> F64 {
+  log_solution = @magnitude * (1.0 - 1e-12) * F64(10).ln() / 2.0
+  if @needs_squaring { log_solution / 2.0 } else { log_solution }
 }
 
 // If u is x + y√N, then 1/u is x - y√N. So N·y² is the square of u · (1 - 1/u²) / 2.
