@@ -1,41 +1,51 @@
 // A riddle's answer, as the digits that are printed.
-import ./natural { Natural }
+import ./decimal
+import ./estimate { Estimate }
+import ./integer { Integer, Term }
 import ./solver
 import ./squares { Squares }
 
 // Only this module can make an Answer, and it audits each one, so no unchecked digits are printed.
 pub type Answer {
   pub readonly squares: Squares,
-  pub readonly side: Text,        // y, the side of each of the equal squares
-  pub readonly great_side: Text,  // x, the side of the great square
-  pub readonly marchers: Text,    // N·y², which leaves out the king
+  pub readonly side: List<u8>,        // y, the side of each of the equal squares
+  pub readonly great_side: List<u8>,  // x, the side of the great square
+  pub readonly marchers: List<u8>,    // N·y², which leaves out the king
 }
 
 // A failed audit can only be a bug, so it panics.
-pub fn Answer.find(squares: Squares) -> Answer {
-  solution = solver.solve(squares)
-  answer = Answer {
-    squares,
-    side: solution.y.decimal(),
-    great_side: solution.x.decimal(),
-    marchers: solution.y.times(solution.y).times(Natural(squares.count)).decimal(),
-  }
-
-  if not answer.fits_verse() { panic("the answer doesn't satisfy its equation") }
+pub fn Answer.find(estimate: Estimate) -> Answer {
+  squares = estimate.squares
+  (side, great_side) = digits_of_sides(estimate)
+  marching = multiply_out(squares, side) else panic("the side isn't a number")
+  answer = Answer { squares, side, great_side, marchers: decimal.write(marching) }
+  if not answer.fits_verse(marching) { panic("the answer doesn't satisfy its equation") }
   if not answer.matches_continued_fraction() { panic("the answer isn't the smallest") }
   answer
 }
 
-// Reads the digits back, and multiplies them out.
-fn Answer.fits_verse(self) -> Bool {
-  y = Natural.from_decimal(@side) else return false
-  x = Natural.from_decimal(@great_side) else return false
-  marchers = Natural.from_decimal(@marchers) else return false
-  y.times(y).times(Natural(@squares.count)) == marchers and marchers.plus(Natural(1)) == x.times(x)
+fn digits_of_sides(estimate: Estimate) -> (List<u8>, List<u8>) {
+  solution = solver.solve(estimate)
+  (decimal.write(solution.y), decimal.write(solution.x))
+}
+
+// Reads y back from its digits, and returns N·y².
+fn multiply_out(squares: Squares, side: [u8]) -> Integer? {
+  square = (try decimal.parse(side)).squared()
+  integer.sum([Term { factor: squares.count, number: square }])
+}
+
+// Reads the other digits back, and multiplies them out. `marching` is what `multiply_out` made of
+// the side's.
+fn Answer.fits_verse(self, take marching: Integer) -> Bool {
+  marchers = decimal.parse(@marchers) else return false
+  if not marchers.is_above(marching, 0) { return false }
+  x = decimal.parse(@great_side) else return false
+  x.squared().is_above(marchers, 1)
 }
 
 // Runs the continued-fraction method modulo 2^64, where it needs no long numbers. It shares nothing
-// with the chakravala or with Natural, so it would notice a missed midpoint or a fault in the
+// with the chakravala or with Integer, so it would notice a missed midpoint or a fault in the
 // limbs.
 fn Answer.matches_continued_fraction(self) -> Bool {
   var p = 0, q = 1, is_even_term = true
@@ -51,9 +61,9 @@ fn Answer.matches_continued_fraction(self) -> Bool {
   }
 }
 
-// Returns a decimal number modulo 2^64.
-fn low_bits(digits: Str) -> u64 {
+// Returns a decimal number modulo 2^64, which divides 10^64.
+fn low_bits(digits: [u8]) -> u64 {
   var bits: u64 = 0
-  for digit in digits.bytes { bits = bits *% 10 +% u64(digit - '0') }
+  for digit in digits.last_items(64) { bits = bits *% 10 +% u64(digit - '0') }
   bits
 }

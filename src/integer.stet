@@ -83,7 +83,35 @@ inline fn is_negative(limb: i32) -> i32 {
   if limb < 0 { 1 } else { 0 }
 }
 
-pub fn Integer.is_zero(self) -> Bool { @limbs.is_empty() }
+// Says whether this number is the other plus `gap`, which is 0 or 1.
+pub simd fn Integer.is_above(self, other: Integer, gap: i32) -> Bool {
+  require 0 <= gap <= 1
+
+  // If it is, then each pair of limbs differs by the carry in, less the base times the carry out.
+  // So the difference shows both carries, and no lane has to wait for the one before.
+  size = max(@limbs.size, other.limbs.size)
+  shared = min(@limbs.size, other.limbs.size)
+  var faults: i32 = 0
+  for at in 1..shared {
+    faults |= fault(@limbs[at] - other.limbs[at], @limbs[at - 1] - other.limbs[at - 1])
+  }
+
+  for at in max(shared, 1)..=max(size, 1) {
+    faults |= fault(@limb(at) - other.limb(at), @limb(at - 1) - other.limb(at - 1))
+  }
+
+  faults == 0 and fault(@limb(0) - other.limb(0) - gap, 0) == 0
+}
+
+// Returns 0 if the difference of two limbs fits with that of the two before.
+inline fn fault(difference: i32, previous: i32) -> i32 {
+  difference + carry_out(previous) - i32(base) * carry_out(difference)
+}
+
+inline fn carry_out(difference: i32) -> i32 { is_high(difference) - is_high(-difference) }
+
+// Limbs above the last are 0.
+inline fn Integer.limb(self, at: Int) -> i32 { @limbs.get(at) else 0 }
 
 pub fn sum(terms: [Term]) -> Integer {
   var parts = List<Part>()

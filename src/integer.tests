@@ -98,3 +98,22 @@ test "a borrow can pass through zeros, and empty the top limb" {
   expect Integer { limbs: [-1, 0, 0, 1] }.plain_limbs() == [999_999, 999_999, 999_999]
   expect Integer { limbs: [-1, 0, 1, 1] }.plain_limbs() == [999_999, 999_999, 0, 1]
 }
+
+test "numbers are compared by value, whatever their forms" {
+  one_form = Integer { limbs: [500_000, 500_500, -1, 1] }
+  other_form = Integer { limbs: [-500_000, -499_499, 0, 1] }
+  expect one_form.is_above(other_form, 0) and other_form.is_above(one_form, 0)
+  expect not one_form.is_above(other_form, 1)
+  expect Integer { limbs: [500_000] }.is_above(Integer(499_999), 1)
+  expect Integer(500_000).is_above(Integer { limbs: [499_999] }, 1)
+  expect Integer(1).is_above(Integer(0), 1) and not Integer(0).is_above(Integer(0), 1)
+}
+
+test "a difference in any limb is noticed" {
+  number = filled(40, each(Filling.all))
+  var other = copy number
+  other.limbs.push(0)
+  edit limb = other.limbs[each(0..other.limbs.size)]
+  limb = each(limb - limb.sign() + i32(limb == 0), if limb > 0 { i32(-500_000) } else { 500_000 })
+  expect not number.is_above(trimmed(other.limbs), 0)
+}

@@ -45,10 +45,12 @@ fn main() -> u8 {
 
 fn run(command: Command) {
   match command {
-    :hunt(from, to, choice) => print_riddles(screen(from, to, choice).map(leader => leader.squares))
+    :hunt(from, to, choice) => print_riddles(screen(from, to, choice))
     :rank(from, to, choice) => io.write_stdout(report.ranking(screen(from, to, choice)))
-    :solve(counts) =>
-      print_riddles(counts.map(count => Squares.of(count) else fail Refusal.perfect_square(count)))
+    :solve(counts) => {
+      chosen = counts.map(count => Squares.of(count) else fail Refusal.perfect_square(count))
+      print_riddles(parallel.map(chosen, squares => Estimate.of(squares)))
+    }
   }
 }
 
@@ -61,10 +63,10 @@ fn screen(from: Count, to: Count, choice: Choice) -> List<Estimate> {
   leaders
 }
 
-fn print_riddles(chosen: [Squares]) {
+fn print_riddles(chosen: [Estimate]) {
   for batch in chosen.chunks(batch_size) {
-    for answer in parallel.map(batch, squares => Answer.find(squares)) {
-      io.write_stdout(report.riddle_with_answer(answer))
+    for answer in parallel.map(batch, estimate => Answer.find(estimate)) {
+      report.riddle_with_answer(answer, piece => io.write_stdout(piece))
     }
   }
 }

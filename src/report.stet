@@ -3,22 +3,26 @@ import ./answer { Answer }
 import ./estimate { Estimate }
 import ./verse
 
-// A verse and its solution, followed by a blank line. Each long number has a line to itself, with
-// no commas or breaks, so that it can be pasted into another program.
-pub fn riddle_with_answer(answer: Answer) -> Text {
+// Passes `add` a verse and its solution, followed by a blank line. Each long number has a line to
+// itself, with no commas or breaks, so that it can be pasted into another program.
+pub fn riddle_with_answer<E>(answer: Answer, add: fn([u8]) fails E) {
   count = answer.squares.count
-  """
-    ~ The Parade of {count.with_commas()} Squares ~
-
-    {verse.riddle(count)}
-
-    Solution of {count} * y^2 + 1 = x^2. The answer has {digits(answer.marchers.size)}.
-    Penguins marching: {answer.marchers}
-    Side of each square (y): {answer.side}
-    Side of the great square (x): {answer.great_side}
-
-
+  add(
     """
+      ~ The Parade of {count.with_commas()} Squares ~
+
+      {verse.riddle(count)}
+
+      Solution of {count} * y^2 + 1 = x^2. The answer has {digits(answer.marchers.size)}.
+      """
+      + "\nPenguins marching: "
+  )
+  add(answer.marchers)
+  add("\nSide of each square (y): ")
+  add(answer.side)
+  add("\nSide of the great square (x): ")
+  add(answer.great_side)
+  add("\n\n")
 }
 
 // A line for each number of squares, which comes first so that a script can pass it on.

@@ -1,8 +1,10 @@
+import ./decimal
 import ./model
+import ./squares { Squares }
 
 fn solved(count: Int) -> (Text, Text)? {
-  solution = solve(try Squares.of(count))
-  (solution.x.decimal(), solution.y.decimal())
+  solution = solve(Estimate.of(try Squares.of(count)))
+  (try decimal.write(solution.x).into_text(), try decimal.write(solution.y).into_text())
 }
 
 fn modeled(count: Int) -> (Text, Text)? {
