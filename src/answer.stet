@@ -1,27 +1,37 @@
 // A riddle's answer, as the digits that are printed.
 import ./decimal
 import ./estimate { Estimate }
+import ./fraction { LowBits }
 import ./integer { Integer, Term }
 import ./solver
 import ./squares { Squares }
 
-// Only this module can make an Answer, and it audits each one, so no unchecked digits are printed.
-pub type Answer {
-  pub readonly squares: Squares,
-  pub readonly side: List<u8>,        // y, the side of each of the equal squares
-  pub readonly great_side: List<u8>,  // x, the side of the great square
-  pub readonly marchers: List<u8>,    // N·y², which leaves out the king
+pub data Digits {
+  squares: Squares,
+  side: List<u8>,        // y, the side of each of the equal squares
+  great_side: List<u8>,  // x, the side of the great square
+  marchers: List<u8>,    // N·y², which leaves out the king
 }
 
+// Only this module can make these two, and it audits each, so no unchecked digits are printed. A
+// Parade fits its verse, and an Answer is also the smallest that does.
+pub type Parade { digits: Digits }
+pub type Answer { pub readonly digits: Digits }
+
 // A failed audit can only be a bug, so it panics.
-pub fn Answer.find(estimate: Estimate) -> Answer {
+pub fn Parade.find(estimate: Estimate) -> Parade {
   squares = estimate.squares
   (side, great_side) = digits_of_sides(estimate)
   marching = multiply_out(squares, side) else panic("the side isn't a number")
-  answer = Answer { squares, side, great_side, marchers: decimal.write(marching) }
-  if not answer.fits_verse(marching) { panic("the answer doesn't satisfy its equation") }
-  if not answer.matches_continued_fraction() { panic("the answer isn't the smallest") }
-  answer
+  digits = Digits { squares, side, great_side, marchers: decimal.write(marching) }
+  if not digits.fit_verse(marching) { panic("the answer doesn't satisfy its equation") }
+  Parade { digits }
+}
+
+// So does this.
+pub fn Parade.confirm(take self, least: LowBits) -> Answer {
+  if not @digits.agree_with(least) { panic("the answer isn't the smallest") }
+  Answer { digits: take @digits }
 }
 
 fn digits_of_sides(estimate: Estimate) -> (List<u8>, List<u8>) {
@@ -37,28 +47,15 @@ fn multiply_out(squares: Squares, side: [u8]) -> Integer? {
 
 // Reads the other digits back, and multiplies them out. `marching` is what `multiply_out` made of
 // the side's.
-fn Answer.fits_verse(self, take marching: Integer) -> Bool {
+fn Digits.fit_verse(self, take marching: Integer) -> Bool {
   marchers = decimal.parse(@marchers) else return false
   if not marchers.is_above(marching, 0) { return false }
   x = decimal.parse(@great_side) else return false
   x.squared().is_above(marchers, 1)
 }
 
-// Runs the continued-fraction method modulo 2^64, where it needs no long numbers. It shares nothing
-// with the chakravala or with Integer, so it would notice a missed midpoint or a fault in the
-// limbs.
-fn Answer.matches_continued_fraction(self) -> Bool {
-  var p = 0, q = 1, is_even_term = true
-  var x: u64 = 1, y: u64 = 0, earlier_x: u64 = 0, earlier_y: u64 = 1
-  loop {
-    term = (@squares.root + p) / q
-    (x, earlier_x) = (x *% u64(term) +% earlier_x, x)
-    (y, earlier_y) = (y *% u64(term) +% earlier_y, y)
-    p = term * q - p
-    q = (@squares.count - p * p) / q
-    is_even_term = not is_even_term
-    if q == 1 and is_even_term { return x == low_bits(@great_side) and y == low_bits(@side) }
-  }
+fn Digits.agree_with(self, least: LowBits) -> Bool {
+  least.squares == @squares and least.x == low_bits(@great_side) and least.y == low_bits(@side)
 }
 
 // Returns a decimal number modulo 2^64, which divides 10^64.

@@ -1,15 +1,14 @@
 // The command line. Only this module reads or prints anything.
 import cli
+import cores
 import io
 import parallel
-import ./answer { Answer }
+import ./answer { Parade }
 import ./estimate { Estimate }
+import ./fraction { LowBits }
 import ./report
 import ./search
 import ./squares { Count, Squares }
-
-// Riddles are solved this many at a time, so a long list needn't be held in memory.
-const batch_size = 16
 
 // Finds Pell equations with enormous smallest solutions, and tells them as penguin riddles.
 type Command =
@@ -63,10 +62,38 @@ fn screen(from: Count, to: Count, choice: Choice) -> List<Estimate> {
   leaders
 }
 
+// Each batch of riddles is led by a job that runs their continued fractions, side by side.
+type Job = fractions([Estimate]) | parade(Estimate)
+type Outcome = fractions(List<LowBits>) | parade(Parade)
+
+// One core writes an answer while the others work on the next few.
 fn print_riddles(chosen: [Estimate]) {
-  for batch in chosen.chunks(batch_size) {
-    for answer in parallel.map(batch, estimate => Answer.find(estimate)) {
-      report.riddle_with_answer(answer, piece => io.write_stdout(piece))
-    }
+  var jobs = List<Job>()
+  for batch in chosen.chunks(fraction.lane_count) {
+    jobs.push(:fractions(batch))
+    for estimate in batch { jobs.push(:parade(estimate)) }
+  }
+
+  _ = cores.fold(
+    jobs,
+    :in_order,
+    List<LowBits>(),
+    job => work(job),
+    (edit waiting, take outcome) => {
+      match take outcome {
+        :fractions(batch) => waiting = batch
+        :parade(parade) => report.riddle_with_answer(
+          parade.confirm(waiting.remove(0)),
+          piece => io.write_stdout(piece),
+        )
+      }
+    },
+  )
+}
+
+fn work(job: Job) -> Outcome {
+  match job {
+    :fractions(batch) => :fractions(fraction.low_bits(batch.map(estimate => estimate.squares)))
+    :parade(estimate) => :parade(Parade.find(estimate))
   }
 }

@@ -6,22 +6,22 @@ import ./verse
 // Passes `add` a verse and its solution, followed by a blank line. Each long number has a line to
 // itself, with no commas or breaks, so that it can be pasted into another program.
 pub fn riddle_with_answer<E>(answer: Answer, add: fn([u8]) fails E) {
-  count = answer.squares.count
+  count = answer.digits.squares.count
   add(
     """
       ~ The Parade of {count.with_commas()} Squares ~
 
       {verse.riddle(count)}
 
-      Solution of {count} * y^2 + 1 = x^2. The answer has {digits(answer.marchers.size)}.
+      Solution of {count} * y^2 + 1 = x^2. The answer has {digits(answer.digits.marchers.size)}.
       """
       + "\nPenguins marching: "
   )
-  add(answer.marchers)
+  add(answer.digits.marchers)
   add("\nSide of each square (y): ")
-  add(answer.side)
+  add(answer.digits.side)
   add("\nSide of the great square (x): ")
-  add(answer.great_side)
+  add(answer.digits.great_side)
   add("\n\n")
 }
 
