@@ -3,31 +3,41 @@ import ./chakravala { Wheel }
 import ./squares { Squares }
 
 // α soon outgrows a float, so this power of ten is divided out whenever α passes it.
-const rescale_digits = 100
+const rescale_digits = 100.0
 const rescale_limit = 1e100
 
-// `magnitude` is the base-10 logarithm of the number of penguins marching. `needs_squaring` says
-// that the solution is the square of the least unit, and not that unit itself.
-pub data Estimate { squares: Squares, magnitude: F64, needs_squaring: Bool }
+// With α in double precision, a magnitude is off by less than this part of itself.
+const fine_error = 1e-12
+
+// `magnitude` is the base-10 logarithm of the number of penguins marching, give or take `error`.
+// `needs_squaring` says that the solution is the square of the least unit, and not that unit
+// itself.
+pub data Estimate { squares: Squares, magnitude: F64, error: F64, needs_squaring: Bool }
 
 // An estimate that's under way. The wheel's α is `alpha` times 10 to the power `dropped_digits`.
-pub data Progress { wheel: Wheel, alpha: F64 = 1.0, dropped_digits: Int = 0 }
+pub data Progress { wheel: Wheel, alpha: F64 = 1.0, dropped_digits: F64 = 0.0 }
 
 pub fn Estimate.of(squares: Squares) -> Estimate { Progress { wheel: Wheel(squares) }.finish() }
 
 // Turns the wheel the rest of the way.
-pub fn Progress.finish(self) -> Estimate {
+pub fn Progress.finish(self, relative_error: F64 = fine_error) -> Estimate {
   var wheel = @wheel, alpha = @alpha, dropped_digits = @dropped_digits
   squares = wheel.squares
   root = F64(squares.count).sqrt()
   loop {
     k = F64(wheel.k)
     if wheel.turn() is some(hinge) {
-      log_alpha = F64(dropped_digits) + alpha.log10()
+      log_alpha = dropped_digits + alpha.log10()
       log_unit = 2.0 * log_alpha + ((F64(hinge.p) + F64(hinge.q) * root) / (k * k)).log10()
       needs_squaring = hinge.needs_squaring(squares)
       log_solution = if needs_squaring { 2.0 * log_unit } else { log_unit }
-      return Estimate { squares, magnitude: log_marchers(log_solution), needs_squaring }
+      magnitude = log_marchers(log_solution)
+      return Estimate {
+        squares,
+        magnitude,
+        error: relative_error * (magnitude + 1.0),
+        needs_squaring,
+      }
     }
 
     alpha *= (F64(wheel.m) + root) / k
@@ -36,7 +46,7 @@ pub fn Progress.finish(self) -> Estimate {
 }
 
 // Leaves room for α to grow by a factor of 10^208.
-pub fn rescale(edit alpha: F64, edit dropped_digits: Int) {
+pub fn rescale(edit alpha: F64, edit dropped_digits: F64) {
   while alpha > rescale_limit {
     alpha /= rescale_limit
     dropped_digits += rescale_digits
@@ -48,13 +58,20 @@ pub fn Estimate.digits(self) -> Int {
   (@magnitude.floor().to_int() else panic("a magnitude should be finite")) + 1
 }
 
+pub fn Estimate.is_rough(self) -> Bool { @error > fine_error * (@magnitude + 1.0) }
+
+pub fn Estimate.least(self) -> F64 { @magnitude - @error }
+
+pub fn Estimate.most(self) -> F64 { @magnitude + @error }
+
 // Returns a little less than the natural logarithm of the least unit.
 pub fn Estimate.least_log_unit(self) -> F64 {
-  log_solution = @magnitude * (1.0 - 1e-12) * F64(10).ln() / 2.0
+  log_solution = @least() * F64(10).ln() / 2.0
   if @needs_squaring { log_solution / 2.0 } else { log_solution }
 }
 
 // If u is x + y√N, then 1/u is x - y√N. So N·y² is the square of u · (1 - 1/u²) / 2.
 fn log_marchers(log_u: F64) -> F64 {
-  2.0 * (log_u + ((1.0 - F64(10).pow(-2.0 * log_u)) / 2.0).log10())
+  inverse_square = if log_u > 10.0 { 0.0 } else { F64(10).pow(-2.0 * log_u) }
+  2.0 * (log_u + ((1.0 - inverse_square) / 2.0).log10())
 }

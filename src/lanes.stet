@@ -5,7 +5,7 @@
 // the middle of its cycle, where the ordinary wheel takes over to work out the hinge.
 import ./chakravala { Wheel }
 import ./estimate { Estimate, Progress }
-import ./squares { Count, Squares }
+import ./squares { Squares }
 
 const lane_count = 32
 
@@ -27,25 +27,20 @@ type Lanes {
   m: Row = [0.0; lane_count],
   k: Row = [1.0; lane_count],
   alpha: Row = [1.0; lane_count],
-  dropped_digits: [Int; lane_count] = [0; lane_count],
+  dropped_digits: Row = [0.0; lane_count],
 }
 
-// Passes `found` an estimate for each of the `size` numbers that `count_at` gives, in the order
-// that they finish. Perfect squares are left out.
-pub fn estimate_each(size: Int, count_at: fn(Int) -> Count, found: fn(Estimate)) {
-  var lanes = Lanes {}, offset = 0
+// Passes `found` an estimate for each number that `next` gives, in the order that they finish.
+pub fn estimate_each(next: fn() -> Squares?, found: fn(Estimate)) {
+  var lanes = Lanes {}
   loop {
     for lane in 0..lane_count {
-      while lanes.squares[lane] is none and offset < size {
-        if Squares.of(count_at(offset)) is some(squares) {
-          if squares.count < count_limit {
-            lanes.load(lane, squares)
-          } else {
-            found(Estimate.of(squares))
-          }
+      while lanes.squares[lane] is none and next() is some(squares) {
+        if squares.count < count_limit {
+          lanes.load(lane, squares)
+        } else {
+          found(Estimate.of(squares))
         }
-
-        offset += 1
       }
     }
 
@@ -68,7 +63,7 @@ fn Lanes.load(edit self, lane: Int, squares: Squares) {
   @m[lane] = 0.0
   @k[lane] = 1.0
   @alpha[lane] = 1.0
-  @dropped_digits[lane] = 0
+  @dropped_digits[lane] = 0.0
 }
 
 // Returns none if the lane is idle.

@@ -1,9 +1,10 @@
 // The ordinary wheel, in integers, is the plain version.
-fn expect_same_as_wheel(start: Count, size: Int) {
+fn expect_same_as_wheel(start: Int, size: Int) {
   var estimates = List<Estimate>()
-  estimate_each(size, offset => start + offset, found => estimates.push(found))
-  estimates.sort_by(found => found.squares.count)
   expected = List.filled_by(size, offset => start + offset).filter_map(count => Squares.of(count))
+  var waiting = expected.reversed()
+  estimate_each(() => waiting.pop(), found => estimates.push(found))
+  estimates.sort_by(found => found.squares.count)
   expect estimates.map(found => found.squares) == expected
   for found in estimates {
     expect (found.magnitude - Estimate.of(found.squares).magnitude).abs() < 1e-9

@@ -7,6 +7,7 @@ import ./answer { Parade }
 import ./estimate { Estimate }
 import ./fraction { LowBits }
 import ./report
+import ./screening { Contest }
 import ./search
 import ./squares { Count, Squares }
 
@@ -44,8 +45,9 @@ fn main() -> u8 {
 
 fn run(command: Command) {
   match command {
-    :hunt(from, to, choice) => print_riddles(screen(from, to, choice))
-    :rank(from, to, choice) => io.write_stdout(report.ranking(screen(from, to, choice)))
+    :hunt(from, to, choice) => print_riddles(screen(from, to, choice, search.cruelest))
+    :rank(from, to, choice) =>
+      io.write_stdout(report.ranking(screen(from, to, choice, search.ranking)))
     :solve(counts) => {
       chosen = counts.map(count => Squares.of(count) else fail Refusal.perfect_square(count))
       print_riddles(parallel.map(chosen, squares => Estimate.of(squares)))
@@ -53,9 +55,14 @@ fn run(command: Command) {
   }
 }
 
-fn screen(from: Count, to: Count, choice: Choice) -> List<Estimate> {
+fn screen(
+  from: Count,
+  to: Count,
+  choice: Choice,
+  find: fn(Count, Count, Contest) -> List<Estimate>,
+) -> List<Estimate> {
   if from > to { fail Refusal.backward_range }
-  leaders = search.cruelest(from, to, choice.top)
+  leaders = find(from, to, Contest { wanted: choice.top, cores: cores.count() })
 
   // No two perfect squares are neighbors, so a range without a leader is a single square.
   if leaders.is_empty() { fail Refusal.perfect_square(from) }

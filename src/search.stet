@@ -2,14 +2,11 @@
 //
 // The numbers with the highest ceilings go first, and the last of the leaders among them sets a
 // bar. After that, a wheel is only turned if its ceiling reaches the bar.
-import parallel
 import ./estimate { Estimate }
-import ./lanes
+import ./rough
+import ./screening { Contest, Precision }
 import ./sieve { Candidate, Sieve }
 import ./squares { Count }
-
-// There are many more parts than cores, since some parts take much longer than others.
-const part_count = 64
 
 // A range is sieved this much at a time, so that its candidates needn't all be held in memory.
 const slab_size = 1 << 25
@@ -22,42 +19,58 @@ const least_first_round = 512
 // The first round's lowest ceiling is chosen by sieving one number in this many.
 const sample_ratio = 16
 
-// Returns the `wanted` cruelest numbers from `first` to `last` inclusive, with the worst first, or
-// all of them if there are fewer. Perfect squares are left out.
-pub fn cruelest(first: Count, last: Count, wanted: Count) -> List<Estimate> {
+// Returns the wanted number of the cruelest from `first` to `last` inclusive, with the worst first,
+// or all of them if there are fewer. Perfect squares are left out. Their estimates may be rough.
+pub fn cruelest(first: Count, last: Count, contest: Contest) -> List<Estimate> {
   require first <= last
 
   size = last - first + 1
-  if size / 4 < least_first_round or size / 4 / first_round_factor < wanted {
-    return cruelest_among(size, offset => first + offset, wanted)
-  }
-
-  cruelest_by_slabs(first, last, wanted, slab_size)
+  is_selective = size / 4 / first_round_factor >= contest.wanted
+  contest.winners(
+    if is_selective and size / 4 >= least_first_round {
+      leaders_by_slabs(first, last, contest, slab_size)
+    } else {
+      // If most of the range is wanted, most of it would be too close to call.
+      precision = if is_selective { precision_up_to(last) } else { :fine }
+      contest.leaders_among(size, offset => first + offset, precision)
+    }
+  )
 }
 
-fn cruelest_by_slabs(first: Count, last: Count, wanted: Count, slab: Count) -> List<Estimate> {
+// The same, with estimates that are good enough to count digits by.
+pub fn ranking(first: Count, last: Count, contest: Contest) -> List<Estimate> {
+  leaders = cruelest(first, last, contest)
+  contest.refined(leaders, at => leaders[at].least().floor() != leaders[at].most().floor())
+}
+
+fn precision_up_to(last: Count) -> Precision {
+  if last < rough.count_limit { :rough } else { :fine }
+}
+
+fn leaders_by_slabs(first: Count, last: Count, contest: Contest, slab: Count) -> List<Estimate> {
   var leaders = List<Estimate>(), top = last
   while top >= first {
     bottom = max(first, top - slab + 1)
-    search_slab(edit leaders, bottom, top, wanted)
+    search_slab(edit leaders, bottom, top, contest)
     top = bottom - 1
   }
 
   leaders
 }
 
-fn search_slab(edit leaders: List<Estimate>, first: Count, last: Count, wanted: Count) {
+fn search_slab(edit leaders: List<Estimate>, first: Count, last: Count, contest: Contest) {
   sieve = Sieve.up_to(last)
+  precision = precision_up_to(last)
   var high = F64.infinity()
-  if leaders.size < wanted {
-    quota = max(max(least_first_round, first_round_factor * wanted), (last - first) / 8192)
+  if leaders.size < contest.wanted {
+    quota = max(max(least_first_round, first_round_factor * contest.wanted), (last - first) / 8192)
     high = ceiling_of_top(sieve, first, last, quota)
-    compete(edit leaders, sieve.find(first, last, high, F64.infinity()), wanted)
+    compete(edit leaders, sieve.find(first, last, high, F64.infinity()), contest, precision)
   }
 
-  bar = if leaders.size < wanted { 0.0 } else { leaders[wanted - 1].magnitude }
+  bar = contest.bar(leaders)
   if bar < high {
-    compete(edit leaders, sieve.find(first, last, bar, high), wanted)
+    compete(edit leaders, sieve.find(first, last, bar, high), contest, precision)
   }
 }
 
@@ -78,38 +91,15 @@ fn ceiling_of_top(sieve: Sieve, first: Count, last: Count, quota: Count) -> F64 
   0.0
 }
 
-fn compete(edit leaders: List<Estimate>, candidates: [Candidate], wanted: Count) {
-  leaders.append(cruelest_among(candidates.size, at => candidates[at].count, wanted))
-  keep_cruelest(edit leaders, wanted)
-}
-
-// Turns the wheel of each of the `size` numbers that `count_at` gives.
-fn cruelest_among(size: Int, count_at: pure fn(Int) -> Count, wanted: Count) -> List<Estimate> {
-  part_size = max(size.ceil_div(part_count), 1)
-  var leaders = parallel
-    .filled_by(size.ceil_div(part_size), part => {
-      start = part * part_size
-      cruelest_in_part(min(part_size, size - start), at => count_at(start + at), wanted)
-    })
-    .flatten()
-
-  keep_cruelest(edit leaders, wanted)
-  leaders
-}
-
-// Its memory depends on `wanted`, and not on the size of the part.
-fn cruelest_in_part(size: Int, count_at: fn(Int) -> Count, wanted: Count) -> List<Estimate> {
-  var leaders = List<Estimate>()
-  lanes.estimate_each(size, count_at, found => {
-    leaders.push(found)
-    if leaders.size / 2 >= wanted { keep_cruelest(edit leaders, wanted) }
-  })
-
-  keep_cruelest(edit leaders, wanted)
-  leaders
-}
-
-fn keep_cruelest(edit leaders: List<Estimate>, wanted: Count) {
-  leaders.sort_by(leader => (-leader.magnitude, leader.squares.count))
-  leaders.truncate(min(wanted, leaders.size))
+// The wheels that may turn longest start first, so that the lanes all finish at about the same
+// time.
+fn compete(
+  edit leaders: List<Estimate>,
+  take candidates: List<Candidate>,
+  contest: Contest,
+  precision: Precision,
+) {
+  candidates.sort_by_int(candidate => -Int(F32(candidate.ceiling).bits() >> 16))
+  leaders.append(contest.leaders_among(candidates.size, at => candidates[at].count, precision))
+  contest.keep_leaders(edit leaders)
 }

@@ -1,7 +1,7 @@
 import ./model
 
 fn counts(first: Count, last: Count, wanted: Count) -> List<Int> {
-  cruelest(first, last, wanted).map(leader => leader.squares.count)
+  cruelest(first, last, Contest { wanted, cores: 4 }).map(leader => leader.squares.count)
 }
 
 test "the known record holders come first" {
@@ -42,10 +42,13 @@ test "the leaders have the largest exact answers, in order" (
   expect found == exact.sorted_by(magnitude => -magnitude).first_items(wanted)
 }
 
-// The plain version turns every wheel.
+// The plain version turns every wheel, in double precision.
 fn expect_nothing_passed_over(first: Count, size: Count, wanted: Count, slab: Count) {
-  found = cruelest_by_slabs(first, first + size - 1, wanted, slab)
-  expect found == cruelest_among(size, offset => first + offset, wanted)
+  contest = Contest { wanted, cores: 3 }
+  found = contest.winners(leaders_by_slabs(first, first + size - 1, contest, slab))
+  expected = contest.leaders_among(size, offset => first + offset, :fine).first_items(wanted)
+  expect contest.refined(found, _ => true) == expected
+  expect found.map(leader => leader.squares) == expected.map(leader => leader.squares)
 }
 
 test "the sieve passes over no leader" {

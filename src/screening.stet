@@ -1,0 +1,125 @@
+// Turns the wheels of many numbers on all cores, and keeps the cruelest.
+import parallel
+import ./estimate { Estimate }
+import ./lanes
+import ./rough
+import ./squares { Count, Squares }
+
+pub type Precision = rough | fine
+
+// A part's last few wheels leave most of its lanes idle, so each core gets only one part, unless
+// the parts would be larger than this. Then it gets several, in case one core is slower than
+// another.
+const large_part = 4096
+const max_parts_per_core = 16
+
+// Numbers are dealt to the parts this many at a time, so that each gets every remainder by 8.
+const hand = 8
+
+// How many of the cruelest numbers to keep, and how many cores there are to find them.
+pub data Contest { wanted: Count, cores: Count }
+
+// Turns the wheel of each of the `size` numbers that `count_at` gives, apart from perfect squares.
+// Returns all that may be among the wanted, with the worst first.
+pub fn Contest.leaders_among(
+  self,
+  size: Int,
+  count_at: pure fn(Int) -> Count,
+  precision: Precision,
+) -> List<Estimate> {
+  parts =
+    min(@cores * (size / @cores / large_part).clamp(1, max_parts_per_core), size.ceil_div(hand))
+  var leaders = parallel
+    .filled_by(parts, part => @leaders_in_part(size, count_at, part, parts, precision))
+    .flatten()
+  @keep_leaders(edit leaders)
+  leaders
+}
+
+// Its memory depends on `wanted`, and not on the size of the part.
+fn Contest.leaders_in_part(
+  self,
+  size: Int,
+  count_at: fn(Int) -> Count,
+  part: Int,
+  parts: Int,
+  precision: Precision,
+) -> List<Estimate> {
+  var leaders = List<Estimate>(), bar = 0.0, at = i128(part) * hand
+  estimate_each(
+    precision,
+    () => {
+      while at < size {
+        count = count_at(Int(at))
+        at += if Int(at) % hand == hand - 1 { (parts - 1) * hand + 1 } else { 1 }
+        if Squares.of(count) is some(squares) { return squares }
+      }
+
+      none
+    },
+    found => {
+      if found.most() < bar { return }
+      leaders.push(found)
+      if leaders.size / 2 > @wanted {
+        @keep_leaders(edit leaders)
+        bar = @bar(leaders)
+      }
+    },
+  )
+
+  @keep_leaders(edit leaders)
+  leaders
+}
+
+fn estimate_each(precision: Precision, next: fn() -> Squares?, found: fn(Estimate)) {
+  match precision {
+    :rough => rough.estimate_each(next, found)
+    :fine => lanes.estimate_each(next, found)
+  }
+}
+
+// Sorts the estimates, and drops those that can't be among the wanted.
+pub fn Contest.keep_leaders(self, edit leaders: List<Estimate>) {
+  sort(edit leaders)
+  bar = @bar(leaders)
+  leaders.retain(leader => leader.most() >= bar)
+}
+
+// Returns a magnitude that every wanted number reaches. The leaders are sorted.
+pub fn Contest.bar(self, leaders: [Estimate]) -> F64 {
+  if leaders.size < @wanted { 0.0 } else { leaders[@wanted - 1].least() }
+}
+
+// Returns just the wanted, in their true order. Any two that are too close to call are estimated
+// again.
+pub fn Contest.winners(self, take leaders: List<Estimate>) -> List<Estimate> {
+  var winners =
+    @refined(leaders, at => is_close_call(leaders, at) or is_close_call(leaders, at + 1))
+  winners.truncate(@wanted)
+  winners
+}
+
+fn is_close_call(leaders: [Estimate], at: Int) -> Bool {
+  0 < at < leaders.size and leaders[at].most() >= leaders[at - 1].least()
+}
+
+// Replaces the rough estimates at the chosen places with fine ones.
+pub fn Contest.refined(self, leaders: [Estimate], is_chosen: fn(Int) -> Bool) -> List<Estimate> {
+  var kept = List<Estimate>(), chosen = List<Count>()
+  for at, leader in leaders {
+    if leader.is_rough() and is_chosen(at) {
+      chosen.push(leader.squares.count)
+    } else {
+      kept.push(leader)
+    }
+  }
+
+  everyone = Contest { wanted: Int.max_value(), cores: @cores }
+  kept.append(everyone.leaders_among(chosen.size, at => chosen[at], :fine))
+  sort(edit kept)
+  kept
+}
+
+fn sort(edit leaders: [Estimate]) {
+  leaders.sort_by(leader => (-leader.magnitude, leader.squares.count))
+}
