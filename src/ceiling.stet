@@ -32,16 +32,69 @@ fn effect_of(p: F64) -> Effect {
   }
 }
 
-const splits: [[Bool; next_prime]; prime_count] = arrays.map(primes, prime => squares_modulo(prime))
+// Says whether χ is 1 at a prime, given N's remainder by it.
+pub fn is_split(remainder: Int, prime: Int) -> Bool {
+  for root in 1..prime {
+    if root * root % prime == remainder { return true }
+  }
 
-fn squares_modulo(prime: Int) -> [Bool; next_prime] {
-  var is_square = [false; next_prime]
-  for root in 1..prime { is_square[root * root % prime] = true }
-  is_square
+  false
 }
 
-// Says whether χ is 1 at the prime with this index, given N's remainder by it.
-pub fn is_split(remainder: Int, index: Int) -> Bool { splits[index][remainder] }
+// Bit r of the low word and the high is set if the remainder r is split.
+const low_splits: [u64; prime_count] = arrays.map(primes, prime => split_bits(prime, 0))
+const high_splits: [u64; prime_count] = arrays.map(primes, prime => split_bits(prime, 64))
+
+fn split_bits(prime: Int, first: Int) -> u64 {
+  var bits: u64 = 0
+  for bit in 0..64 { bits |= u64(is_split(first + bit, prime)) << bit }
+  bits
+}
+
+const float_primes: [F64; prime_count] = arrays.map(primes, prime => F64(prime))
+const reciprocals: [F64; prime_count] = arrays.map(float_primes, prime => 1.0 / prime)
+
+const remainders_of_2_to_32: [F64; prime_count] =
+  arrays.map(primes, prime => F64((1 << 32) % prime))
+
+// Returns a bit for each prime where χ isn't 1, and one for each that divides N. The remainders are
+// taken in floats, which vectors can divide, from a smaller number that has the same ones.
+inline fn marks_of(count: Count) -> (u32, u32) {
+  (high, low) = (F64(count >> 32), F64(count & 0xffff_ffff))
+  var unsplit: u32 = 0, dividing: u32 = 0
+  for group in 0..prime_count / 8 {
+    var remainders = [u64(0); 8], group_unsplit: u32 = 0, group_dividing: u32 = 0
+    for lane in 0..8 {
+      index = 8 * group + lane
+      smaller = high.mul_add(remainders_of_2_to_32[index], low)
+      remainder = smaller - ((smaller + 0.5) * reciprocals[index]).floor() * float_primes[index]
+      remainders[lane] = (remainder + F64(1 << 52)).bits() & 127
+    }
+
+    for lane in 0..8 {
+      splits = if remainders[lane] < 64 {
+        low_splits[8 * group + lane]
+      } else {
+        high_splits[8 * group + lane]
+      }
+
+      group_unsplit |= if (splits >> Int(remainders[lane] & 63)) & 1 == 0 {
+        u32(1) << lane
+      } else {
+        0
+      }
+    }
+
+    for lane in 0..8 {
+      group_dividing |= if remainders[lane] == 0 { u32(1) << lane } else { 0 }
+    }
+
+    unsplit |= group_unsplit <<% (8 * group)
+    dividing |= group_dividing <<% (8 * group)
+  }
+
+  (unsplit, dividing)
+}
 
 // The bound on L depends on N's squarefree part, which isn't known and may be anything from 1 to N.
 // So that span is cut into cells, and each cell gets a bound of its own.
@@ -128,23 +181,30 @@ pub fn share_of_two(count: Int) -> F64 {
 // Each odd prime in N doubles the genera, which divide h. If its square divides N, it may raise L.
 pub fn share_of_prime(prime: Int) -> F64 { 0.5 + 0.5 / F64(prime) }
 
-// A ceiling that waits for Fermat's test of `rest`, which is N without its small primes. The test
-// is the slowest part, and can often be skipped, since the ceiling is one of these two.
-pub data Draft { rest: Count, if_two_primes: F64, otherwise: F64 }
+// A ceiling is above the base-10 logarithm of the number of penguins marching.
+pub data Candidate { count: Count, ceiling: F64 }
 
-// Returns a number that's above the base-10 logarithm of the number of penguins marching.
-pub fn Draft.ceiling(self) -> F64 {
-  if @rest > 1 and fermat.shows_two_primes(u64(@rest)) { @if_two_primes } else { @otherwise }
+// A ceiling that waits for Fermat's test of `rest`, which is N without its small primes. The test
+// can often be skipped, since the ceiling is one of these two.
+pub data Draft { count: Count, rest: Count, if_two_primes: F64, otherwise: F64 }
+
+pub fn settle(drafts: [Draft]) -> List<Candidate> {
+  var candidates = List<Candidate>()
+  for batch in drafts.chunks(fermat.batch_size) {
+    var rests = [u64(1); fermat.batch_size]
+    for at, draft in batch { rests[at] = u64(draft.rest) }
+    has_two = fermat.shows_two_primes(rests)
+    for at, draft in batch {
+      ceiling = if has_two[at] { draft.if_two_primes } else { draft.otherwise }
+      candidates.push(Candidate { count: draft.count, ceiling })
+    }
+  }
+
+  candidates
 }
 
 pub simd fn Ceilings.draft(self, count: Count) -> Draft {
-  var unsplit: u32 = 0, dividing: u32 = 0
-  for index in 0..prime_count {
-    remainder = count % primes[index]
-    unsplit |= u32(not is_split(remainder, index)) << index
-    dividing |= u32(remainder == 0) << index
-  }
-
+  var (unsplit, dividing) = marks_of(count)
   var bound = @first_bound(count)
   while unsplit != 0 {
     bound = @tightened(bound, unsplit.trailing_zeros())
@@ -163,5 +223,5 @@ pub simd fn Ceilings.draft(self, count: Count) -> Draft {
   large = share_of_prime(next_prime)
   one_prime = if rest == 1 { 1.0 } else if rest == count { 0.5 } else { large }
   so_far = F64(count).sqrt() * bound.value() * share
-  Draft { rest, if_two_primes: so_far * large * large, otherwise: so_far * one_prime }
+  Draft { count, rest, if_two_primes: so_far * large * large, otherwise: so_far * one_prime }
 }

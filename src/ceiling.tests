@@ -1,9 +1,19 @@
 import ./estimate { Estimate }
 import ./squares { Squares }
 
+fn Ceilings.of(self, count: Count) -> F64 { settle([@draft(count)])[0].ceiling }
+
+test "the vector code finds each prime's remainder" (count: Count) {
+  (unsplit, dividing) = marks_of(count)
+  for index, prime in primes {
+    expect ((unsplit >> index) & 1 == 0) == is_split(count % prime, prime)
+    expect ((dividing >> index) & 1 == 1) == (count % prime == 0)
+  }
+}
+
 fn expect_above_answer(ceilings: Ceilings, count: Count) {
   squares = Squares.of(count) else return
-  expect ceilings.draft(count).ceiling() > Estimate.of(squares).magnitude
+  expect ceilings.of(count) > Estimate.of(squares).magnitude
 }
 
 test "no small number's answer reaches its ceiling" {
@@ -19,7 +29,7 @@ test "nor does it when the ceilings were made for much larger numbers" {
 test "the ceiling of a cruel number is less than twice its magnitude" {
   count = each(9949, 59_895_949, 55_749_541, 90_561_949, 100_000_015_021)
   magnitude = Estimate.of(try Squares.of(count)).magnitude
-  expect magnitude < Ceilings.up_to(count).draft(count).ceiling() < 2.0 * magnitude
+  expect magnitude < Ceilings.up_to(count).of(count) < 2.0 * magnitude
 }
 
 type Root = Int where 1 <= it <= 300

@@ -2,6 +2,7 @@
 // lanes.stet.
 //
 // The small quantities are still exact, so the wheel takes the very same turns. Only α is rough.
+import masks
 import ./chakravala { Wheel }
 import ./estimate { Estimate, Progress }
 import ./squares { Squares }
@@ -17,27 +18,35 @@ const relative_error = 1e-6
 // A turn multiplies α by less than 2^22, so this many can't take it past 2^127.
 const turns_per_round = 5
 
-type Row = [F32; lane_count]
+// The lanes are in groups of one vector each, whose turns overlap.
+const group_size = 16
+const group_count = lane_count / group_size
+
+type Row = [F32; group_size]
 
 // N is too large for a float, but it's enough to know c, where N - m² = c·k. α is `alpha` times 2
 // to the power `exponent`.
 type Wheels {
-  m: Row = [1.0; lane_count],
-  k: Row = [1.0; lane_count],
-  c: Row = [1.0; lane_count],
-  alpha: Row = [1.0; lane_count],
-  exponent: [u32; lane_count] = [0; lane_count],
+  m: Row = [1.0; group_size],
+  k: Row = [1.0; group_size],
+  c: Row = [1.0; group_size],
+  alpha: Row = [1.0; group_size],
+  exponent: [u32; group_size] = [0; group_size],
 }
 
 // No lane stops by itself. When one has passed the middle of its cycle, the ordinary wheel takes
 // over from `before` that round. A lane with no `squares` is idle, and keeps turning whatever it
-// last had, which at first is the wheel for 2.
-type Lanes {
-  squares: [Squares?; lane_count] = [none; lane_count],
-  root: Row = [1.4; lane_count],
-  whole_root: Row = [1.0; lane_count],
+// last had, which at first is the wheel for 2. `half_root` is √N rounded down, plus a half.
+type Group {
+  root: Row = [1.4; group_size],
+  half_root: Row = [1.5; group_size],
   now: Wheels = Wheels {},
   before: Wheels = Wheels {},
+}
+
+type Lanes {
+  groups: [Group; group_count] = [Group {}; group_count],
+  squares: [Squares?; lane_count] = [none; lane_count],
 }
 
 // Passes `found` an estimate for each number that `next` gives, in the order that they finish. The
@@ -69,13 +78,15 @@ fn Lanes.load(edit self, lane: Int, squares: Squares) -> Bool {
 
   root = F64(squares.count).sqrt()
   @squares[lane] = squares
-  @root[lane] = F32(root)
-  @whole_root[lane] = F32(squares.root)
-  @now.m[lane] = F32(wheel.m)
-  @now.k[lane] = F32(wheel.k)
-  @now.c[lane] = if wheel.m > squares.root { -1.0 } else { 1.0 }
-  @now.alpha[lane] = F32((F64(wheel.m) + root).ldexp(-first_exponent))
-  @now.exponent[lane] = first_exponent
+  edit group = @groups[lane / group_size]
+  at = lane % group_size
+  group.root[at] = F32(root)
+  group.half_root[at] = F32(squares.root) + 0.5
+  group.now.m[at] = F32(wheel.m)
+  group.now.k[at] = F32(wheel.k)
+  group.now.c[at] = if wheel.m > squares.root { -1.0 } else { 1.0 }
+  group.now.alpha[at] = F32((F64(wheel.m) + root) / F64(1 << first_exponent))
+  group.now.exponent[at] = first_exponent
   true
 }
 
@@ -84,11 +95,12 @@ const first_exponent = 21
 
 fn Lanes.unload(edit self, lane: Int) -> Progress {
   squares = @squares[lane].take() else panic("the lane should be busy")
-  wheel = Wheel.resume(squares, whole(@before.m[lane]), whole(@before.k[lane]))
+  before = @groups[lane / group_size].before
+  at = lane % group_size
   Progress {
-    wheel,
-    alpha: F64(@before.alpha[lane]),
-    dropped_digits: F64(@before.exponent[lane]) * log_of_2,
+    wheel: Wheel.resume(squares, whole(before.m[at]), whole(before.k[at])),
+    alpha: F64(before.alpha[at]),
+    dropped_digits: F64(before.exponent[at]) * log_of_2,
   }
 }
 
@@ -101,55 +113,64 @@ fn whole(number: F32) -> Int {
 // Does rounds of `Wheel.turn` in every lane until some busy ones pass their middles, and returns
 // those.
 simd fn Lanes.turn_all(edit self, busy: u64) -> u64 {
-  var wheels = Wheels {}
-  wheels.set(@now)
+  var wheels = [Wheels {}; group_count]
+  for group in 0..group_count { wheels[group].set(@groups[group].now) }
   loop {
-    @before.set(wheels)
-    var least_gap = [F32(1); lane_count]
+    var is_past = [[u32(0); group_size]; group_count], finished: u64 = 0
+    for group in 0..group_count { @groups[group].before.set(wheels[group]) }
     for _ in 0..turns_per_round {
-      for lane in 0..lane_count {
-        (m, k) = (wheels.m[lane], wheels.k[lane])
-
-        // The added half is more than the reciprocal's rounding error, so the floor is exact.
-        reciprocal = 1.0 / k
-        quotient = ((@whole_root[lane] + 0.5 + m) * reciprocal).floor()
-        low = quotient.mul_add(k, -m)
-        high = low + k
-        k_low = quotient.mul_add(m - low, wheels.c[lane])
-        k_high = low + high - k_low
-        next_m = if k_low < k_high { low } else { high }
-        next_k = if k_low < k_high { k_low } else { k_high }
-        wheels.m[lane] = next_m
-        wheels.k[lane] = next_k
-        wheels.c[lane] = if k_low < k_high { k } else { -k }
-        wheels.alpha[lane] *= (next_m + @root[lane]) * reciprocal
-        is_middle = (k_low == k_high) | (next_m == m) | (next_k == k)
-        least_gap[lane] = if is_middle { 0.0 } else { least_gap[lane] }
-      }
+      for group in 0..group_count { wheels[group].turn(@groups[group], edit is_past[group]) }
     }
 
-    var finished: u64 = 0
-    for lane in 0..lane_count {
-      bits = wheels.alpha[lane].bits()
-      wheels.exponent[lane] = wheels.exponent[lane] +% (bits >> 23) -% 127
-      wheels.alpha[lane] = F32.from_bits(bits & 0x7f_ffff | 127 << 23)
-    }
-
-    for lane in 0..lane_count {
-      finished |= if least_gap[lane] == 0.0 { u64(1) << lane } else { 0 }
+    for group in 0..group_count {
+      wheels[group].rescale()
+      finished |= u64(masks.bitmask_x16(at => is_past[group][at] != 0)) << (group * group_size)
     }
 
     if finished & busy != 0 {
-      @now.set(wheels)
+      for group in 0..group_count { @groups[group].now.set(wheels[group]) }
       return finished & busy
     }
   }
 }
 
+// Adding this to a float rounds it to a whole number.
+const rounder: F32 = 12_582_912.0
+
+inline fn Wheels.turn(edit self, group: Group, edit is_past: [u32; group_size]) {
+  for at in 0..group_size {
+    (m, k) = (@m[at], @k[at])
+
+    // This is (√N + m) / k, rounded down. The half in `half_root` is more than the reciprocal's
+    // rounding error, so it's exact.
+    reciprocal = 1.0 / k
+    quotient = k.mul_add(-0.5, group.half_root[at] + m).mul_add(reciprocal, rounder) - rounder
+    low = quotient.mul_add(k, -m)
+    high = low + k
+    k_low = quotient.mul_add((-quotient).mul_add(k, m + m), @c[at])
+    k_high = low + high - k_low
+    next_m = if k_low < k_high { low } else { high }
+    next_k = if k_low < k_high { k_low } else { k_high }
+    (@m[at], @k[at], @c[at]) = (next_m, next_k, if k_low < k_high { k } else { 0.0 - k })
+    @alpha[at] *= (next_m + group.root[at]) * reciprocal
+    is_middle = (k_low == k_high) | (next_m == m) | (next_k == k)
+    is_past[at] = if is_middle { 1 } else { is_past[at] }
+  }
+}
+
+// Moves each float's own exponent into `exponent`.
+inline fn Wheels.rescale(edit self) {
+  for at in 0..group_size {
+    bits = @alpha[at].bits()
+    @exponent[at] = @exponent[at] +% (bits >> 23) -% 127
+    @alpha[at] = F32.from_bits((bits & 0x7f_ffff) | (127 << 23))
+  }
+}
+
 // Copying lane by lane, and not as a whole, is what keeps the wheels in registers.
 inline fn Wheels.set(edit self, other: Wheels) {
-  for lane in 0..lane_count {
-    (@m[lane], @k[lane], @c[lane]) = (other.m[lane], other.k[lane], other.c[lane])
-    (@alpha[lane], @exponent[lane]) = (other.alpha[lane], other.exponent[lane])
+  for at in 0..group_size {
+    (@m[at], @k[at], @c[at]) = (other.m[at], other.k[at], other.c[at])
+    (@alpha[at], @exponent[at]) = (other.alpha[at], other.exponent[at])
   }
 }

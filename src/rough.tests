@@ -36,6 +36,6 @@ test "floats follow the wheel exactly, up to the limit" (offset: Offset) {
     // An idle lane is always at its middle, so to call one busy stops them after a single round.
     if lanes.turn_all(0b11) & 1 == 1 { return }
     for _ in 0..turns_per_round { expect wheel.turn() is none }
-    expect lanes.now.m[0] == F32(wheel.m) and lanes.now.k[0] == F32(wheel.k)
+    expect lanes.groups[0].now.m[0] == F32(wheel.m) and lanes.groups[0].now.k[0] == F32(wheel.k)
   }
 }

@@ -2,10 +2,11 @@
 //
 // The numbers with the highest ceilings go first, and the last of the leaders among them sets a
 // bar. After that, a wheel is only turned if its ceiling reaches the bar.
+import ./ceiling { Candidate }
 import ./estimate { Estimate }
 import ./rough
 import ./screening { Contest, Precision }
-import ./sieve { Candidate, Sieve }
+import ./sieve { Sieve }
 import ./squares { Count }
 
 // A range is sieved this much at a time, so that its candidates needn't all be held in memory.

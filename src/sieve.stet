@@ -3,7 +3,7 @@
 // A looser ceiling, from the first twelve primes, is looked up in a table. Those up to 7 rule out
 // most remainders modulo 840 whole, so the numbers that have them are never visited.
 import parallel
-import ./ceiling { Bound, Ceilings, primes }
+import ./ceiling { Bound, Candidate, Ceilings, Draft, primes }
 import ./squares { Count }
 
 const stride = 8 * 3 * 5 * 7
@@ -25,7 +25,7 @@ fn marks_of_three(first: Int) -> List<Marks> {
     var marks: Marks = 0
     for index in first..first + 3 {
       remainder = count % primes[index]
-      if not ceiling.is_split(remainder, index) { marks += u16(1) << index }
+      if not ceiling.is_split(remainder, primes[index]) { marks += u16(1) << index }
       if remainder == 0 { marks += table_size }
     }
 
@@ -33,24 +33,49 @@ fn marks_of_three(first: Int) -> List<Marks> {
   })
 }
 
-// N's share for its odd primes is at most this, by how many of the twelve divide it. With none of
-// them, N has a larger prime, or else is a power of 2, which has a large bound and a small answer.
+// N's share for its odd primes is at most this, by how many of the twelve divide it. If that's
+// fewer than two, N also has a larger prime, unless it's one of the few `exceptions`.
 const odd_shares: [F64; 16] = shares_by_count()
 
 fn shares_by_count() -> [F64; 16] {
-  var shares = [ceiling.share_of_prime(primes[table_primes]); 16], share = 1.0
-  for count in 1..16 {
-    share *= ceiling.share_of_prime(primes[count - 1])
-    shares[count] = share
+  var shares = [0.0; 16], share = 1.0
+  for count in 0..16 {
+    shares[count] = if count < 2 {
+      share * ceiling.share_of_prime(primes[table_primes])
+    } else {
+      share
+    }
+
+    share *= ceiling.share_of_prime(primes[count])
   }
 
   shares
 }
 
+// Returns the numbers in a range whose odd part is 1, or a power of one of the twelve primes.
+fn exceptions(first: Count, last: Count) -> List<Count> {
+  var found = List<Count>()
+  add_doubles(edit found, 1, first, last)
+  for prime in primes[..table_primes] {
+    var power = 1
+    while power <= last / prime {
+      power *= prime
+      add_doubles(edit found, power, first, last)
+    }
+  }
+
+  found
+}
+
+fn add_doubles(edit found: List<Count>, odd: Count, first: Count, last: Count) {
+  for doublings in reverse 0..u64(last / odd).bit_width() {
+    if odd << doublings < first { return }
+    found.push(odd << doublings)
+  }
+}
+
 // `bounds` has a table of bounds on L for N ≡ 1 and 5 modulo 8, and one for the rest.
 pub type Sieve { ceilings: Ceilings, bounds: List<F32> }
-
-pub data Candidate { count: Count, ceiling: F64 }
 
 pub fn Sieve.up_to(last: Count) -> Sieve {
   ceilings = Ceilings.up_to(last)
@@ -64,7 +89,8 @@ pub fn Sieve.up_to(last: Count) -> Sieve {
 
 // Fills in the bound for these marks, and for each way of adding marks from prime `first` on.
 simd fn fill(edit bounds: [F32], ceilings: Ceilings, bound: Bound, marks: Int, first: Int) {
-  bounds[marks] = F32(bound.value() * 1.000_001)  // It mustn't be rounded down.
+  // The margin keeps the looser ceiling above the other, however either is rounded.
+  bounds[marks] = F32(bound.value() * 1.000_001)
   for index in first..table_primes {
     fill(edit bounds, ceilings, ceilings.tightened(bound, index), marks | 1 << index, index + 1)
   }
@@ -76,44 +102,81 @@ pub fn Sieve.find(self, first: Count, last: Count, low: F64, high: F64) -> List<
   var starts = List<Count>()
   for offset in 0..=min(stride - 1, last - first) {
     start = first + offset
-    marks = marks_to_7[start % marks_to_7.size]
-    if may_reach(low, last, @slope(start, marks)) { starts.push(start) }
+    if F64(last) * @slopes_from(start).squared(0) >= low * low { starts.push(start) }
   }
 
-  parallel.map(starts, start => @find_in_stride(start, last, low, high)).flatten()
+  apart = exceptions(first, last)
+  var found = parallel
+    .map(starts, start => {
+      var drafts = @drafts_in_stride(start, last, low, high)
+      drafts.retain(draft => draft.rest > 1 or not apart.has(draft.count))
+      ceiling.settle(drafts)
+    })
+    .flatten()
+
+  found.append(ceiling.settle(apart.map(count => @ceilings.draft(count))))
+  found.retain(candidate => low <= candidate.ceiling < high)
+  found
 }
 
-// The looser ceiling is √N times this.
-inline fn Sieve.slope(self, count: Count, marks: Marks) -> F64 {
-  kind = if count % 8 == 1 { 0 } else if count % 8 == 5 { 1 } else { 2 }
-  bound = @bounds[kind * table_size + Int(marks) % table_size]
-  F64(bound) * odd_shares[Int(marks) / table_size] * ceiling.share_of_two(count)
+// What the numbers of one stride have in common.
+type Slopes { bounds: [F32], share: F64, marks: Marks }
+
+fn Sieve.slopes_from(self, start: Count) -> Slopes {
+  kind = if start % 8 == 1 { 0 } else if start % 8 == 5 { 1 } else { 2 }
+  Slopes {
+    bounds: @bounds.chunk(kind, table_size),
+    share: ceiling.share_of_two(start),
+    marks: marks_to_7[start % marks_to_7.size],
+  }
 }
 
-// This needs no square root. It errs toward true, so that rounding can't lose a number at `low`.
-fn may_reach(low: F64, count: Count, slope: F64) -> Bool {
-  F64(count) * slope * slope >= 0.999_999 * low * low
+// The square of the looser ceiling is N times this, given the marks of the primes above 7.
+inline fn Slopes.squared(self, more_marks: Int) -> F64 {
+  marks = Int(u16(more_marks + @marks))
+  slope = F64(@bounds[marks % table_size]) * odd_shares[marks / table_size] * @share
+  slope * slope
 }
 
-fn Sieve.find_in_stride(self, start: Count, last: Count, low: F64, high: F64) -> List<Candidate> {
-  var found = List<Candidate>()
-  first_marks = marks_to_7[start % marks_to_7.size]
-  for step in 0..=(last - start) / stride {
-    count = start + step * stride
-    marks = first_marks
-      + marks_to_17[count % marks_to_17.size]
-      + marks_to_29[count % marks_to_29.size]
-      + marks_to_41[count % marks_to_41.size]
-    slope = @slope(start, marks)
-    if not may_reach(low, count, slope) { continue }
+// Which numbers pass the table can't be predicted, so it's tried on this many at a time, with no
+// branch.
+const run_size = 256
 
-    draft = @ceilings.draft(count)
-    looser = F64(count).sqrt() * slope
-    if [draft.otherwise, draft.if_two_primes].any(it => low <= min(it, looser) < high) {
-      ceiling = min(draft.ceiling(), looser)
-      if low <= ceiling < high { found.push(Candidate { count, ceiling }) }
+simd fn Sieve.drafts_in_stride(
+  self,
+  start: Count,
+  last: Count,
+  low: F64,
+  high: F64,
+) -> List<Draft> {
+  slopes = @slopes_from(start)
+  steps = (last - start) / stride + 1
+  var drafts = List<Draft>(), passed = [u8(0); run_size]
+  var at_17 = start % marks_to_17.size
+  var at_29 = start % marks_to_29.size
+  var at_41 = start % marks_to_41.size
+  for first_step in 0..steps by run_size {
+    size = min(run_size, steps - first_step)
+    least = low * low / F64(start + (first_step + size - 1) * stride)
+    var passed_count = 0
+    for step in 0..size {
+      marks = Int(marks_to_17[at_17]) + marks_to_29[at_29] + marks_to_41[at_41]
+      passed[passed_count] = u8(step)
+      passed_count += Int(slopes.squared(marks) >= least)
+      at_17 = next_remainder(at_17, marks_to_17.size)
+      at_29 = next_remainder(at_29, marks_to_29.size)
+      at_41 = next_remainder(at_41, marks_to_41.size)
+    }
+
+    for step in passed[..passed_count] {
+      draft = @ceilings.draft(start + (first_step + step) * stride)
+      if low <= draft.otherwise < high or low <= draft.if_two_primes < high { drafts.push(draft) }
     }
   }
 
-  found
+  drafts
+}
+
+inline fn next_remainder(remainder: Int, modulus: Int) -> Int {
+  Int(min(u32.wrap(remainder + stride), u32.wrap(remainder + stride - modulus)))
 }
