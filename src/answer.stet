@@ -1,61 +1,74 @@
-// A riddle's answer, as the digits that are printed.
+// A riddle's answer, as the text that's printed.
+import arrays
 import ./decimal
 import ./estimate { Estimate }
 import ./fraction { LowBits }
 import ./integer { Integer, Term }
+import ./report
 import ./solver
 import ./squares { Squares }
 
-pub data Digits {
-  squares: Squares,
-  side: List<u8>,        // y, the side of each of the equal squares
-  great_side: List<u8>,  // x, the side of the great square
-  marchers: List<u8>,    // N·y², which leaves out the king
-}
+// Where a number's digits are in the text.
+type Span { start: Size, end: Size }
 
 // Only this module can make these two, and it audits each, so no unchecked digits are printed. A
 // Parade fits its verse, and an Answer is also the smallest that does.
-pub type Parade { digits: Digits }
-pub type Answer { pub readonly digits: Digits }
+pub type Parade { squares: Squares, text: List<u8>, spans: [Span; 3] }
+pub type Answer { pub readonly text: List<u8> }
+
+// N·y², y and x, in the order that they're printed.
+type Numbers = [Integer; 3]
 
 // A failed audit can only be a bug, so it panics.
 pub fn Parade.find(estimate: Estimate) -> Parade {
-  squares = estimate.squares
-  (side, great_side) = digits_of_sides(estimate)
-  marching = multiply_out(squares, side) else panic("the side isn't a number")
-  digits = Digits { squares, side, great_side, marchers: decimal.write(marching) }
-  if not digits.fit_verse(marching) { panic("the answer doesn't satisfy its equation") }
-  Parade { digits }
+  solution = solver.solve(estimate)
+  numbers = multiply_out(estimate.squares, take solution.y, take solution.x)
+    else panic("the answer doesn't satisfy its equation")
+  parade = Parade.write(estimate.squares, numbers)
+  if not parade.reads_as(numbers) { panic("the digits aren't those of the answer") }
+  parade
 }
 
 // So does this.
 pub fn Parade.confirm(take self, least: LowBits) -> Answer {
-  if not @digits.agree_with(least) { panic("the answer isn't the smallest") }
-  Answer { digits: take @digits }
+  if not @agrees_with(least) { panic("the answer isn't the smallest") }
+  Answer { text: take @text }
 }
 
-fn digits_of_sides(estimate: Estimate) -> (List<u8>, List<u8>) {
-  solution = solver.solve(estimate)
-  (decimal.write(solution.y), decimal.write(solution.x))
+// Returns none unless N·y² + 1 = x².
+fn multiply_out(squares: Squares, take side: Integer, take great_side: Integer) -> Numbers? {
+  marchers = times(side.squared(), squares.count)
+  if great_side.squared().is_above(marchers, 1.0) { [marchers, side, great_side] } else { none }
 }
 
-// Reads y back from its digits, and returns N·y².
-fn multiply_out(squares: Squares, side: [u8]) -> Integer? {
-  square = (try decimal.parse(side)).squared()
-  integer.sum([Term { factor: squares.count, number: square }])
+fn times(take number: Integer, factor: Int) -> Integer { integer.sum([Term { factor, number }]) }
+
+// The digits go straight into their places, since they're nearly all of the text.
+fn Parade.write(squares: Squares, numbers: Numbers) -> Parade {
+  sizes = arrays.map(numbers, number => decimal.digit_count(number))
+  frame = report.frame(squares.count, sizes[0])
+  var text = List<u8>(), spans = [Span { start: 0, end: 0 }; 3]
+  text.reserve_exact(sizes.sum() + frame.sum(piece => piece.size))
+  for at, number in numbers {
+    text.extend(frame[at])
+    spans[at] = Span { start: text.size, end: text.size + sizes[at] }
+    text.grow_by(sizes[at], 0)
+    decimal.write(number, edit text[spans[at].start..])
+  }
+
+  text.extend(frame[3])
+  Parade { squares, text, spans }
 }
 
-// Reads the other digits back, and multiplies them out. `marching` is what `multiply_out` made of
-// the side's.
-fn Digits.fit_verse(self, take marching: Integer) -> Bool {
-  marchers = decimal.parse(@marchers) else return false
-  if not marchers.is_above(marching, 0) { return false }
-  x = decimal.parse(@great_side) else return false
-  x.squared().is_above(marchers, 1)
+fn Parade.digits(self, at: Int) -> [u8] { @text[@spans[at].start..@spans[at].end] }
+
+// Reads the digits back, and says whether they're the very numbers that were multiplied out.
+fn Parade.reads_as(self, numbers: Numbers) -> Bool {
+  [0, 1, 2].all(at => decimal.reads_as(@digits(at), numbers[at]))
 }
 
-fn Digits.agree_with(self, least: LowBits) -> Bool {
-  least.squares == @squares and least.x == low_bits(@great_side) and least.y == low_bits(@side)
+fn Parade.agrees_with(self, least: LowBits) -> Bool {
+  least.squares == @squares and least.y == low_bits(@digits(1)) and least.x == low_bits(@digits(2))
 }
 
 // Returns a decimal number modulo 2^64, which divides 10^64.

@@ -1,48 +1,56 @@
 fn squares_of(count: Int) -> Squares { Squares.of(count) else panic("a perfect square") }
 
-fn for_two_squares(side: Str, great_side: Str, marchers: Str) -> Digits {
-  Digits {
-    squares: squares_of(2),
-    side: copy side.bytes,
-    great_side: copy great_side.bytes,
-    marchers: copy marchers.bytes,
-  }
+fn parade_for(count: Int) -> Parade { Parade.find(Estimate.of(squares_of(count))) }
+
+fn numbers_for(count: Int) -> Numbers {
+  solution = solver.solve(Estimate.of(squares_of(count)))
+  multiply_out(squares_of(count), solution.y, solution.x) else panic("it should fit")
 }
 
-fn digits_for(count: Int) -> Digits { Parade.find(Estimate.of(squares_of(count))).digits }
-
-fn fits_verse(digits: Digits) -> Bool {
-  digits.fit_verse(multiply_out(digits.squares, digits.side) else return false)
+fn is_smallest(parade: Parade) -> Bool {
+  parade.agrees_with(fraction.low_bits([parade.squares])[0])
 }
-
-fn is_smallest(digits: Digits) -> Bool { digits.agree_with(fraction.low_bits([digits.squares])[0]) }
 
 test "two squares of four, and the king, make a square of nine" {
-  expect digits_for(2) == for_two_squares("2", "3", "8")
+  parade = parade_for(2)
+  expect parade.digits(0) == "8".bytes and parade.digits(1) == "2".bytes
+  expect parade.digits(2) == "3".bytes
 }
 
 test "the audit notices any wrong digit" {
-  var answer = digits_for(each(991, 9949))
-  edit digits = match each(0..3) {
-    0 => answer.side
-    1 => answer.great_side
-    else => answer.marchers
-  }
-
-  at = each(0..digits.size)
-  digits[at] = '0' + (digits[at] - '0' + 1) % 10
-  expect not fits_verse(answer)
+  count = each(991, 9949)
+  var parade = parade_for(count)
+  span = parade.spans[each(0..3)]
+  edit digit = parade.text[each(span.start..span.end)]
+  digit = '0' + (digit - '0' + 1) % 10
+  expect not parade.reads_as(numbers_for(count))
 }
 
-test "the audit notices a parade that fits but is empty, or isn't the smallest" {
-  answer = each(for_two_squares("0", "1", "0"), for_two_squares("12", "17", "288"))
-  expect fits_verse(answer) and not is_smallest(answer)
+test "the audit notices a side that's wrong in any limb" {
+  var numbers = numbers_for(9949)
+  edit wrong = numbers[each(1, 2)]
+  var error = Integer(1)
+  for _ in 0..each(0..wrong.limbs.size) { error = times(error, 1_000_000) }
+  wrong = integer.sum([Term { factor: 1, number: wrong }, Term { factor: 1, number: error }])
+  expect multiply_out(squares_of(9949), numbers[1], numbers[2]) is none
+}
+
+test "the audit notices a parade that fits but isn't the smallest" {
+  numbers = try multiply_out(squares_of(2), Integer(12), Integer(17))
+  parade = Parade.write(squares_of(2), numbers)
+  expect parade.reads_as(numbers) and not is_smallest(parade)
+}
+
+test "and one that fits but is empty" {
+  spans = [Span { start: 0, end: 1 }, Span { start: 1, end: 2 }, Span { start: 2, end: 3 }]
+  expect multiply_out(squares_of(2), Integer(0), Integer(1)) is not none
+  expect not is_smallest(Parade { squares: squares_of(2), text: copy "001".bytes, spans })
 }
 
 type ModestCount = Int where 1 <= it <= 50_000_000
 
 test "the solver's answers pass the audit" (count: ModestCount) {
   if Squares.of(count) is none { return }
-  answer = digits_for(count)
-  expect fits_verse(answer) and is_smallest(answer)
+  parade = parade_for(count)
+  expect parade.reads_as(numbers_for(count)) and is_smallest(parade)
 }

@@ -6,10 +6,13 @@ import ./pairs { Row }
 
 pub const base = 1_000_000
 
+// A whole number within 502,000 of zero. It's held in a float, since that's where the work is done.
+pub type Limb = F32
+
 // Below this, the rounding that a product may have suffered is taken to have been undone.
 const max_doubt = 0.375
 
-// A float with this added holds the nearest whole number in its low bits.
+// Adding this to a float rounds it to a whole number.
 const rounder = 6_755_399_441_055_744.0
 
 // `first` and `second` are the last row's carries, from the two times that it was divided by the
@@ -19,7 +22,7 @@ pub type Carry { first: Row = [0.0; 8], second: Row = [0.0; 8], doubt: Row = [0.
 pub inline fn Carry.new() -> Carry { Carry {} }
 
 // Writes the limbs for the next eight columns. After the last, pass a row of zeros.
-pub inline fn Carry.next(edit self, columns: Row, edit limbs: [i32]) {
+pub inline fn Carry.next(edit self, columns: Row, edit limbs: [Limb]) {
   require limbs.size == 8
 
   var rest = [0.0; 8]
@@ -27,11 +30,12 @@ pub inline fn Carry.next(edit self, columns: Row, edit limbs: [i32]) {
   carry_once(edit rest, edit @first)
   carry_once(edit rest, edit @second)
   for lane in 0..8 {
-    rounded = rest[lane] + rounder
-    limbs[lane] = i32.wrap(rounded.bits())
+    whole = rest[lane] + rounder - rounder
+    limbs[lane] = F32(whole)
 
     // A column near 2^50 has too few places for its error to show, so its size counts too.
-    doubt = @second[lane].abs().mul_add(1.0 / 4096.0, (rounded - rounder - rest[lane]).abs())
+    (error, size) = (rest[lane] - whole, @second[lane] * (1.0 / 2048.0))
+    doubt = error.mul_add(error, size * size)
     @doubt[lane] = if doubt > @doubt[lane] { doubt } else { @doubt[lane] }
   }
 }
@@ -56,6 +60,6 @@ inline fn carry_once(edit rest: Row, edit earlier: Row) {
 // Says whether every column so far was small enough, and near enough to a whole number.
 pub inline fn Carry.is_sure(self) -> Bool {
   var doubts = 0
-  for lane in 0..8 { doubts += Int(@doubt[lane] >= max_doubt) }
+  for lane in 0..8 { doubts += Int(@doubt[lane] >= max_doubt * max_doubt) }
   doubts == 0
 }

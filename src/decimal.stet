@@ -1,106 +1,219 @@
 // Writes a long number's digits, and reads them back.
-//
-// In the vector code, a lane of 64 bits holds one limb's six digits, a byte each, with the first
-// digit lowest. Eight of those fill six words of text.
+import masks
+import ./carry { Limb, base }
+import ./comparison { Comparison }
 import ./integer { Integer }
 
 const digits_per_limb = 6
 const six_zeros: u64 = 0x3030_3030_3030
 
+// Limbs are converted this many at a time, which stay in the fastest cache.
+const block_size = 1024
+
 type Words = [u64; 8]
 
-// Panics if the number is negative.
-pub fn write(number: Integer) -> List<u8> {
-  limbs = number.plain_limbs()
-  top = "{limbs.last() else return ['0']}"
-  var digits = List.filled(top.size + digits_per_limb * (limbs.size - 1), u8(0))
-  digits[..top.size].copy_from(top)
-  write_limbs(edit digits[top.size..], limbs[..limbs.size - 1])
-  digits
+// Returns the number of digits in a positive number.
+pub fn digit_count(number: Integer) -> Size {
+  require (number.limbs.last() else 0.0) > 0.0
+
+  // The top limb may have lent all that it has.
+  top = number.limbs.size - 1
+  leading = if plain_limb(number, top) > 0.0 { top } else { top - 1 }
+  digits_per_limb * leading + "{plain_limb(number, leading)}".size
 }
 
-simd fn write_limbs(edit digits: [u8], limbs: [i32]) {
+// Returns one of the usual limbs, from 0 to base - 1.
+fn plain_limb(number: Integer, at: Size) -> Limb {
+  below = number.limbs[..at].last_where(limb => limb != 0.0) else 0.0
+  lifted(number.limb(at) - borrow_by(below))
+}
+
+// Fills `digits` with the number's digits, given that there are that many.
+pub fn write(number: Integer, edit digits: [u8]) {
+  var block = [Limb(0); block_size], borrow: F32 = 0.0
+  whole_limbs = digits.size / digits_per_limb
+  for start in 0..whole_limbs by block_size {
+    size = min(block_size, whole_limbs - start)
+    borrow = to_plain(number.limbs[start..start + size], borrow, edit block[..size])
+    end = digits.size - digits_per_limb * start
+    write_limbs(edit digits[end - digits_per_limb * size..end], block[..size])
+  }
+
+  rest = digits.size % digits_per_limb
+  digits[..rest].copy_from(six_digits(plain_limb(number, whole_limbs)).last_items(rest))
+}
+
+// Makes the usual limbs, and returns what they borrow from the next.
+simd fn to_plain(limbs: [Limb], first_borrow: F32, edit plain: [Limb]) -> F32 {
+  require limbs.size == plain.size, limbs.size > 0
+
+  // Each negative limb borrows from the next. So does a zero that has lent, but that's rare, so
+  // it's left to the slower loop below.
+  var done = 0, borrow = first_borrow
+  while done < limbs.size {
+    if done > 0 and done + 16 <= limbs.size and borrow == borrow_by(limbs[done - 1]) {
+      done = to_plain_by_rows(limbs, done, edit plain)
+      borrow = borrow_by(limbs[done - 1])
+      if done == limbs.size { break }
+    }
+
+    plain[done] = lifted(limbs[done] - borrow)
+    borrow = borrow_by(limbs[done] - borrow)
+    done += 1
+  }
+
+  borrow
+}
+
+// Stops before a row that has a zero, and returns how far it got.
+inline fn to_plain_by_rows(limbs: [Limb], start: Size, edit plain: [Limb]) -> Size {
+  var at = start
+  while at + 16 <= limbs.size {
+    row = limbs[at - 1..at + 16]
+    if masks.bitmask_x16(lane => row[lane + 1] == 0.0) != 0 { break }
+    edit out = plain[at..at + 16]
+    for lane in 0..16 { out[lane] = lifted(row[lane + 1] - borrow_by(row[lane])) }
+    at += 16
+  }
+
+  at
+}
+
+inline fn borrow_by(limb: Limb) -> F32 {
+  if limb < 0.0 { 1.0 } else { 0.0 }
+}
+
+inline fn lifted(limb: Limb) -> F32 {
+  if limb < 0.0 { limb + F32(base) } else { limb }
+}
+
+simd fn write_limbs(edit digits: [u8], limbs: [Limb]) {
   var at = 0, left = limbs.size
-  while at + 64 <= digits.size {
-    eight = limbs[left - 8..left]
-    var spelled = [u64(0); 8]
-    for lane in 0..8 { spelled[lane] = spell(u32.wrap(eight[lane])) }
-    words = packed(spelled)
-    edit text = digits[at..at + 64]
-    for lane in 0..8 { text.store_le64(8 * lane, words[lane]) }
-    (at, left) = (at + 48, left - 8)
+  while at + 128 <= digits.size {
+    row = limbs[left - 16..left]
+    var highs = [u32(0); 16], lows = [u32(0); 16]
+    for lane in 0..16 { (highs[lane], lows[lane]) = spell(row[lane]) }
+    edit text = digits[at..at + 128]
+    for half in 0..2 {
+      words = packed(highs, lows, 16 * half)
+      for word in 0..16 { text.store_le32(64 * half + 4 * word, words[word]) }
+    }
+
+    (at, left) = (at + 96, left - 16)
   }
 
   for limb in reverse limbs[..left] {
-    digits[at..at + 6].copy_from(spell(u32(limb)).le_bytes()[..6])
+    digits[at..at + 6].copy_from(six_digits(limb))
     at += 6
   }
 }
 
-// Each product and shift is a division, by 10,000, 100 or 10, that's exact for a limb.
-inline fn spell(limb: u32) -> u64 {
-  first_two = u32.wrap((u64(limb) * 429_497) >> 32)
-  first_four = u32.wrap((u64(limb) * 42_949_673) >> 32)
-  middle_two = u64(first_four) -% u64(first_two) * 100
-  last_two = u64(limb) -% u64(first_four) * 100
-  pairs = u64(first_two) | (middle_two <<% 16) | (last_two <<% 32)
-  tens = ((pairs *% 103) >> 10) & 0x000f_000f_000f
-  ((pairs <<% 8) -% tens *% (10 * 256 - 1)) | six_zeros
+fn six_digits(limb: Limb) -> [u8; 6] {
+  (high, low) = spell(limb)
+  (a, b) = (high.le_bytes(), low.le_bytes())
+  [a[0], a[1], a[2], b[0], b[1], b[2]]
 }
 
-// Word w of the text is the end of one limb's digits and the start of the next's. The last two
-// words are filler, which the next row overwrites.
-const first_limb_of_word: [Int; 8] = [7, 6, 5, 3, 2, 1, 1, 1]
-const bits_already_used: Words = [0, 16, 32, 0, 16, 32, 0, 0]
+// Returns a limb's first three digits and its last three, a byte each, with the first lowest.
+inline fn spell(limb: Limb) -> (u32, u32) {
+  high = quotient(limb, 1000.0)
+  (spell_three(high), spell_three(high.mul_add(-1000.0, limb)))
+}
 
-inline fn packed(spelled: Words) -> Words {
-  var ends = [u64(0); 8], starts = [u64(0); 8], words = [u64(0); 8]
-  for word in 0..8 { ends[word] = spelled[first_limb_of_word[word]] }
-  for word in 0..8 { starts[word] = spelled[first_limb_of_word[word] - 1] }
-  for word in 0..8 {
-    used = Int(bits_already_used[word] & 63)
-    words[word] = (ends[word] >> used) | (starts[word] <<% ((48 - used) & 63))
+inline fn spell_three(number: F32) -> u32 {
+  (tens, hundreds) = (quotient(number, 10.0), quotient(number, 100.0))
+  bytes =
+    hundreds.mul_add(1.0 - 10.0 * 256.0, tens.mul_add(256.0 - 10.0 * 65_536.0, number * 65_536.0))
+
+  // With 2^23 added, a float holds a small whole number in its low bits.
+  (bytes + F32((1 << 23) + 0x30_3030)).bits() & 0x7f_ffff
+}
+
+// Rounds down. Adding and subtracting 1.5 · 2^23 rounds to the nearest.
+inline fn quotient(number: F32, divisor: F32) -> F32 {
+  (number - (divisor - 1.0) / 2.0).mul_add(1.0 / divisor, 12_582_912.0) - 12_582_912.0
+}
+
+// Each word of the text is the end of one group of three digits and the start of the next. Sixteen
+// limbs fill 24 words, and the next sixteen overwrite the filler after those.
+inline fn packed(highs: [u32; 16], lows: [u32; 16], first_word: Int) -> [u32; 16] {
+  var ends = [u32(0); 16], starts = [u32(0); 16], words = [u32(0); 16]
+  for word in 0..16 { ends[word] = group(highs, lows, 4 * (first_word + word) / 3) }
+  for word in 0..16 {
+    starts[word] = group(highs, lows, 4 * (first_word + word) / 3 + 1)
+  }
+
+  for word in 0..16 {
+    used = 8 * ((first_word + word) % 3)
+    words[word] = (ends[word] >> used) | (starts[word] <<% (24 - used))
   }
 
   words
 }
 
-// Returns none unless the text is one or more decimal digits.
-pub simd fn parse(digits: [u8]) -> Integer? {
-  if digits.is_empty() { return none }
+inline fn group(highs: [u32; 16], lows: [u32; 16], at: Int) -> u32 {
+  if at % 2 == 0 { highs[15 - at / 2 % 16] } else { lows[15 - at / 2 % 16] }
+}
 
-  var limbs = List.filled(digits.size.ceil_div(digits_per_limb), i32(0))
-  var at = (digits.size - 1) % digits_per_limb + 1, left = limbs.size - 1, strays = [u64(0); 8]
-  limbs[left] = i32(try digits[..at].parse_digits(10))
-  while at + 64 <= digits.size {
-    text = digits[at..at + 64]
-    var words = [u64(0); 8]
-    for lane in 0..8 { words[lane] = text.load_le64(8 * lane) }
-    spelled = unpacked(words)
-    edit eight = limbs[left - 8..left]
-    for lane in 0..8 {
-      values = (spelled[lane] ^ six_zeros) & 0xffff_ffff_ffff
-      strays[lane] |= values | (values + 0x0606_0606_0606)  // A value above 9 sets a high bit.
-      eight[lane] = limb_of(values)
+// Reads the digits back, and says whether they're this number, with no zero in front.
+pub fn reads_as(digits: [u8], number: Integer) -> Bool {
+  whole_limbs = digits.size / digits_per_limb
+  if digits.is_empty() or digits[0] == '0' or number.limbs.size < whole_limbs { return false }
+
+  var block = [Limb(0); block_size], comparison = Comparison.with_gap(0.0)
+  for start in 0..whole_limbs by block_size {
+    size = min(block_size, whole_limbs - start)
+    end = digits.size - digits_per_limb * start
+    if not read_limbs(digits[end - digits_per_limb * size..end], edit block[..size]) {
+      return false
     }
 
+    comparison.add(block[..size], number.limbs[start..start + size])
+  }
+
+  rest = digits[..digits.size % digits_per_limb]
+  top = if rest.is_empty() { 0 } else { rest.parse_digits(10) else return false }
+  comparison.add([F32(top)], [number.limb(whole_limbs)])
+  for at in whole_limbs + 1..number.limbs.size { comparison.add([0.0], [number.limb(at)]) }
+  comparison.is_equal()
+}
+
+// Returns false if there's anything but digits. In the vector code, a lane of 64 bits holds one
+// limb's six digits, a byte each, with the first digit lowest.
+simd fn read_limbs(digits: [u8], edit limbs: [Limb]) -> Bool {
+  var at = 0, left = limbs.size
+  while at + 64 <= digits.size {
+    text = digits[at..at + 64]
+    var words = [u64(0); 8], values = [u64(0); 8], strays: u32 = 0
+    for lane in 0..8 { words[lane] = text.load_le64(8 * lane) }
+    spelled = unpacked(words)
+    for lane in 0..8 {
+      values[lane] = (spelled[lane] ^ six_zeros) & 0xffff_ffff_ffff
+    }
+
+    for lane in 0..8 {
+      // A value above 9 has a high bit, or gets one when 6 is added.
+      high_bits = (values[lane] | (values[lane] + 0x0606_0606_0606)) & 0xf0f0_f0f0_f0f0
+      strays |= if high_bits != 0 { u32(1) << lane } else { 0 }
+    }
+
+    if strays != 0 { return false }
+    edit eight = limbs[left - 8..left]
+    for lane in 0..8 { eight[lane] = limb_of(values[lane]) }
     (at, left) = (at + 48, left - 8)
   }
 
   for place in reverse 0..left {
-    limbs[place] = i32(try digits[at..at + 6].parse_digits(10))
+    limbs[place] = F32(digits[at..at + 6].parse_digits(10) else return false)
     at += 6
   }
 
-  var stray: u64 = 0
-  for lane in 0..8 { stray |= strays[lane] }
-  if stray & 0xf0f0_f0f0_f0f0 != 0 { return none }
-  Integer.of_plain_limbs(limbs)
+  true
 }
 
-inline fn limb_of(values: u64) -> i32 {
+inline fn limb_of(values: u64) -> Limb {
   pairs = (values *% 10 +% (values >> 8)) & 0x00ff_00ff_00ff
-  i32.wrap((pairs & 0xff) * 10_000 + ((pairs >> 16) & 0xff) * 100 + (pairs >> 32))
+  F32(i32((pairs & 0xff) * 10_000 + ((pairs >> 16) & 0xff) * 100 + ((pairs >> 32) & 0xff)))
 }
 
 // A limb's digits begin in one word of the text, and may run on into the next.

@@ -29,39 +29,59 @@ fn plain_parse(digits: Str) -> Integer {
   number
 }
 
+fn written(number: Integer) -> List<u8> {
+  var digits = List.filled(digit_count(number), u8(0))
+  write(number, edit digits)
+  digits
+}
+
 test "digits are written and read as the same number" (pieces: List<Piece>) {
   digits = digits_of(pieces.first_items(20))
-  expected = plain_parse(digits)
-  found = try parse(digits)
-  expect found.is_above(expected, 0)
-  expect write(expected) == digits.bytes and write(found) == digits.bytes
+  number = plain_parse(digits)
+  expect written(number) == digits.bytes and reads_as(digits, number)
 }
 
-test "every length reads back, with or without zeros in front" {
-  digits = "9876543210123456789".repeat(9)[..each(1..170)]
-  expect write(try parse(each("", "0000000") + digits)) == digits.bytes
+test "every length reads back, but not with a zero in front" {
+  digits = "9876543210123456789".repeat(13)[..each(1..240)]
+  number = plain_parse(digits)
+  expect written(number) == digits.bytes and reads_as(digits, number)
+  expect not reads_as("0" + digits, number)
+  expect not reads_as(digits + "0", number) and not reads_as(digits[1..], number)
 }
 
+test "a borrow passes through zeros, from one block to the next" {
+  var power = Integer(1_000_000_000_000_000_000)
+  for _ in 0..9 { power = power.squared() }
+  nines = integer.sum([Term { factor: 1, number: power }, Term { factor: -1, number: Integer(1) }])
+  expect written(nines) == "9".repeat(18 * 512).bytes and reads_as("9".repeat(18 * 512), nines)
+  expect written(power) == "1{"0".repeat(18 * 512)}".bytes
+}
+
+// The first three digits are nearest to going wrong at the ends of a thousand.
 test "every limb is spelled right" {
-  for limb in 0..1_000_000 by 99 {
-    for near in [limb, limb / 100 * 100 + 99, limb / 10_000 * 10_000 + 9999] {
-      expect spell(u32(near)).le_bytes()[..6] == near.zero_pad(6).bytes
-      expect limb_of(spell(u32(near)) ^ six_zeros) == i32(near)
+  for three in 0..1000 {
+    for limb in [1000 * three, 1000 * three + 999, 1001 * three] {
+      digits = six_digits(F32(limb))
+      expect digits[..] == limb.zero_pad(6).bytes
+      expect limb_of(concat([digits, [0, 0]]).load_le64(0) ^ six_zeros) == F32(limb)
     }
   }
 }
 
 test "a machine integer keeps its value" {
-  number = each(i128(0), 999_999, 1_000_000, 999_999_999_999, 1_000_000_000_000, i128.max_value())
-  expect write(Integer(number)) == "{number}".bytes
+  number = each(i128(1), 999_999, 1_000_000, 999_999_999_999, 1_000_000_000_000, i128.max_value())
+  expect written(Integer(number)) == "{number}".bytes
 }
 
 test "only digits are read" {
-  expect parse(each("", "-1", "+1", "1 ", "1,000", "é", "x" + "1".repeat(18))) is none
+  expect not reads_as(each("", "-1", "+1", "1 ", "1,000", "é", "+00001"), Integer(each(1, 1000)))
 }
 
+// A colon would count as ten, and so make up for the digit before it.
 test "nor does anything else get by in a long number" {
-  var digits = List.filled(130, u8('7'))
-  digits[each(0..130)] = each(u8('/'), u8(':'), 0, 0xb5, 0xcf)
-  expect parse(digits) is none
+  number = plain_parse("70".repeat(65))
+  var digits = written(number)
+  at = 2 * each(0..65)
+  (digits[at], digits[at + 1]) = each((u8('6'), u8(':')), (u8('7'), u8(0)), (u8(0xb7), u8('0')))
+  expect not reads_as(digits, number)
 }

@@ -89,10 +89,7 @@ fn print_riddles(chosen: [Estimate]) {
     (edit waiting, take outcome) => {
       match take outcome {
         :fractions(batch) => waiting = batch
-        :parade(parade) => report.riddle_with_answer(
-          parade.confirm(waiting.remove(0)),
-          piece => io.write_stdout(piece),
-        )
+        :parade(parade) => io.write_stdout(parade.confirm(waiting.remove(0)).text)
       }
     },
   )

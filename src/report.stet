@@ -1,28 +1,25 @@
 // The text that the commands print.
-import ./answer { Answer }
 import ./estimate { Estimate }
+import ./squares { Count }
 import ./verse
 
-// Passes `add` a verse and its solution, followed by a blank line. Each long number has a line to
-// itself, with no commas or breaks, so that it can be pasted into another program.
-pub fn riddle_with_answer<E>(answer: Answer, add: fn([u8]) fails E) {
-  count = answer.digits.squares.count
-  add(
+// A verse and its solution, followed by a blank line, in the four pieces that go around N·y², y and
+// x. Each long number has a line to itself, with no commas or breaks, so that it can be pasted into
+// another program.
+pub fn frame(count: Count, marchers_digits: Int) -> [Text; 4] {
+  opening = """
+    ~ The Parade of {count.with_commas()} Squares ~
+
+    {verse.riddle(count)}
+
+    Solution of {count} * y^2 + 1 = x^2. The answer has {digits(marchers_digits)}.
     """
-      ~ The Parade of {count.with_commas()} Squares ~
-
-      {verse.riddle(count)}
-
-      Solution of {count} * y^2 + 1 = x^2. The answer has {digits(answer.digits.marchers.size)}.
-      """
-      + "\nPenguins marching: "
-  )
-  add(answer.digits.marchers)
-  add("\nSide of each square (y): ")
-  add(answer.digits.side)
-  add("\nSide of the great square (x): ")
-  add(answer.digits.great_side)
-  add("\n\n")
+  [
+    "{opening}\nPenguins marching: ",
+    "\nSide of each square (y): ",
+    "\nSide of the great square (x): ",
+    "\n\n",
+  ]
 }
 
 // A line for each number of squares, which comes first so that a script can pass it on.

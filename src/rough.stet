@@ -31,7 +31,7 @@ type Wheels {
   k: Row = [1.0; group_size],
   c: Row = [1.0; group_size],
   alpha: Row = [1.0; group_size],
-  exponent: [u32; group_size] = [0; group_size],
+  exponent: Row = [0.0; group_size],
 }
 
 // No lane stops by itself. When one has passed the middle of its cycle, the ordinary wheel takes
@@ -86,7 +86,7 @@ fn Lanes.load(edit self, lane: Int, squares: Squares) -> Bool {
   group.now.k[at] = F32(wheel.k)
   group.now.c[at] = if wheel.m > squares.root { -1.0 } else { 1.0 }
   group.now.alpha[at] = F32((F64(wheel.m) + root) / F64(1 << first_exponent))
-  group.now.exponent[at] = first_exponent
+  group.now.exponent[at] = F32(first_exponent)
   true
 }
 
@@ -162,7 +162,7 @@ inline fn Wheels.turn(edit self, group: Group, edit is_past: [u32; group_size]) 
 inline fn Wheels.rescale(edit self) {
   for at in 0..group_size {
     bits = @alpha[at].bits()
-    @exponent[at] = @exponent[at] +% (bits >> 23) -% 127
+    @exponent[at] += F32(i32(bits >> 23) - 127)
     @alpha[at] = F32.from_bits((bits & 0x7f_ffff) | (127 << 23))
   }
 }

@@ -178,5 +178,5 @@ simd fn Sieve.drafts_in_stride(
 }
 
 inline fn next_remainder(remainder: Int, modulus: Int) -> Int {
-  Int(min(u32.wrap(remainder + stride), u32.wrap(remainder + stride - modulus)))
+  remainder + stride - modulus * Int(remainder + stride >= modulus)
 }

@@ -14,14 +14,8 @@ pub fn solve(estimate: Estimate) -> Solution {
   if not estimate.needs_squaring { return Solution { x: a, y: b } }
 
   // Here N·b² = a² + 1, so the square of a + b√N is 2a² + 1 + 2ab√N.
-  products = integer.products(a, b, 2)
-  Solution {
-    x: integer.sum([
-      Term { factor: 2, number: products[0] },
-      Term { factor: 1, number: Integer(1) },
-    ]),
-    y: integer.sum([Term { factor: 2, number: products[1] }]),
-  }
+  var products = integer.products(a, b, 2)
+  Solution { y: products.remove(1).doubled(0.0), x: products.remove(0).doubled(1.0) }
 }
 
 // Returns the a and b of the least a + b√N with a² - N·b² = ±1.

@@ -2,9 +2,15 @@ import ./decimal
 import ./model
 import ./squares { Squares }
 
+fn written(number: Integer) -> Text? {
+  var digits = List.filled(decimal.digit_count(number), u8(0))
+  decimal.write(number, edit digits)
+  digits.into_text()
+}
+
 fn solved(count: Int) -> (Text, Text)? {
   solution = solve(Estimate.of(try Squares.of(count)))
-  (try decimal.write(solution.x).into_text(), try decimal.write(solution.y).into_text())
+  (try written(solution.x), try written(solution.y))
 }
 
 fn modeled(count: Int) -> (Text, Text)? {
