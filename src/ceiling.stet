@@ -20,15 +20,15 @@ pub const primes: [Int; prime_count] = [
 ]
 
 // What the bound on L is multiplied by, or has added to it, at a prime where χ isn't 1.
-data Effect { density: F64, shift: F64, error: F64 }
+data Effect { density: F32, shift: F32, error: F32 }
 
 const effects: [Effect; prime_count] = arrays.map(primes, prime => effect_of(F64(prime)))
 
 fn effect_of(p: F64) -> Effect {
   Effect {
-    density: (p - 1.0) / (p + 1.0),
-    shift: 2.0 * p * p.ln() / (p * p - 1.0),
-    error: (p.sqrt() + 1.0) / (p.sqrt() - 1.0),
+    density: F32((p - 1.0) / (p + 1.0)),
+    shift: F32(2.0 * p * p.ln() / (p * p - 1.0)),
+    error: F32((p.sqrt() + 1.0) / (p.sqrt() - 1.0)),
   }
 }
 
@@ -41,9 +41,23 @@ pub fn is_split(remainder: Int, prime: Int) -> Bool {
   false
 }
 
-// Bit r of the low word and the high is set if the remainder r is split.
-const low_splits: [u64; prime_count] = arrays.map(primes, prime => split_bits(prime, 0))
-const high_splits: [u64; prime_count] = arrays.map(primes, prime => split_bits(prime, 64))
+// What it takes to find a remainder in floats, which vectors can divide. Bit r of `low_splits` is
+// set if the remainder r is split, and `high_splits` goes on from 64.
+data Divisor {
+  prime: F64,
+  reciprocal: F64,
+  remainder_of_2_to_32: F64,
+  low_splits: u64,
+  high_splits: u64,
+}
+
+const divisors: [Divisor; prime_count] = arrays.map(primes, prime => Divisor {
+  prime: F64(prime),
+  reciprocal: 1.0 / F64(prime),
+  remainder_of_2_to_32: F64((1 << 32) % prime),
+  low_splits: split_bits(prime, 0),
+  high_splits: split_bits(prime, 64),
+})
 
 fn split_bits(prime: Int, first: Int) -> u64 {
   var bits: u64 = 0
@@ -51,130 +65,130 @@ fn split_bits(prime: Int, first: Int) -> u64 {
   bits
 }
 
-const float_primes: [F64; prime_count] = arrays.map(primes, prime => F64(prime))
-const reciprocals: [F64; prime_count] = arrays.map(float_primes, prime => 1.0 / prime)
+// Numbers are worked on this many at a time, side by side.
+pub const lane_count = 16
 
-const remainders_of_2_to_32: [F64; prime_count] =
-  arrays.map(primes, prime => F64((1 << 32) % prime))
+// For each number, a bit for each prime where χ isn't 1, and one for each that divides it.
+data Marks { unsplit: [u32; lane_count], dividing: [u32; lane_count] }
 
-// Returns a bit for each prime where χ isn't 1, and one for each that divides N. The remainders are
-// taken in floats, which vectors can divide, from a smaller number that has the same ones.
-inline fn marks_of(count: Count) -> (u32, u32) {
-  (high, low) = (F64(count >> 32), F64(count & 0xffff_ffff))
-  var unsplit: u32 = 0, dividing: u32 = 0
-  for group in 0..prime_count / 8 {
-    var remainders = [u64(0); 8], group_unsplit: u32 = 0, group_dividing: u32 = 0
-    for lane in 0..8 {
-      index = 8 * group + lane
-      smaller = high.mul_add(remainders_of_2_to_32[index], low)
-      remainder = smaller - ((smaller + 0.5) * reciprocals[index]).floor() * float_primes[index]
-      remainders[lane] = (remainder + F64(1 << 52)).bits() & 127
-    }
-
-    for lane in 0..8 {
-      splits = if remainders[lane] < 64 {
-        low_splits[8 * group + lane]
-      } else {
-        high_splits[8 * group + lane]
-      }
-
-      group_unsplit |= if (splits >> Int(remainders[lane] & 63)) & 1 == 0 {
-        u32(1) << lane
-      } else {
-        0
-      }
-    }
-
-    for lane in 0..8 {
-      group_dividing |= if remainders[lane] == 0 { u32(1) << lane } else { 0 }
-    }
-
-    unsplit |= group_unsplit <<% (8 * group)
-    dividing |= group_dividing <<% (8 * group)
+simd fn marks_of(counts: [Int; lane_count]) -> Marks {
+  var highs = [0.0; lane_count], lows = [0.0; lane_count]
+  var unsplit = [u64(0); lane_count], dividing = [u64(0); lane_count]
+  for lane in 0..lane_count {
+    (highs[lane], lows[lane]) = (F64(counts[lane] >> 32), F64(counts[lane] & 0xffff_ffff))
   }
 
-  (unsplit, dividing)
+  for index, divisor in divisors {
+    bit = u64(1) << index
+    for lane in 0..lane_count {
+      smaller = highs[lane].mul_add(divisor.remainder_of_2_to_32, lows[lane])
+      quotient = ((smaller + 0.5) * divisor.reciprocal).floor()
+      remainder = quotient.mul_add(-divisor.prime, smaller)
+      splits = if remainder < 64.0 { divisor.low_splits } else { divisor.high_splits }
+      place = Int((remainder + F64(1 << 52)).bits() & 63)
+      unsplit[lane] |= (~(splits >> place) & 1) << index
+      dividing[lane] |= if remainder == 0.0 { bit } else { 0 }
+    }
+  }
+
+  Marks {
+    unsplit: arrays.map(unsplit, bits => u32(bits)),
+    dividing: arrays.map(dividing, bits => u32(bits)),
+  }
 }
 
 // The bound on L depends on N's squarefree part, which isn't known and may be anything from 1 to N.
 // So that span is cut into cells, and each cell gets a bound of its own.
 const cell_count = 8
 
-type Cells = [F64; cell_count]
-
-// One end of every cell. For a squarefree part n, these are ½ ln n and the fourth root of 1/n.
-data Ends { half_log: Cells, error: Cells }
-
-// Gives ceilings for the numbers up to some limit. They're tightest for those near it.
-pub type Ceilings { low: Ends, high: Ends }
+// Gives ceilings for the numbers up to some limit. They're tightest for those near it. For the
+// squarefree part n at each end of a cell, it has ½ ln n and the fourth root of 1/n.
+pub type Ceilings { half_logs: [F32; cell_count + 1], errors: [F32; cell_count + 1] }
 
 pub fn Ceilings.up_to(last: Count) -> Ceilings {
-  Ceilings { low: ends_from(0, last), high: ends_from(1, last) }
+  var half_logs = [0.0; cell_count + 1]
+  for end in 0..=cell_count {
+    half_logs[end] = F64(last).ln() * F64(end) / F64(2 * cell_count)
+  }
+
+  Ceilings {
+    half_logs: arrays.map(half_logs, half_log => F32(half_log)),
+    errors: arrays.map(half_logs, half_log => F32((-half_log / 2.0).exp())),
+  }
 }
 
-fn ends_from(first_cell: Int, last: Count) -> Ends {
-  var half_log = [0.0; cell_count]
+type Row = [F32; lane_count]
+
+// Returns what N's remainder by 8 adds to ½ ln n.
+pub fn shift_of_two(count: Int) -> F32 {
+  if count & 7 == 1 { 0.047 } else if count & 7 == 5 { 0.971 } else { 1.433 }
+}
+
+// Returns each number's bound on L, given its `shift_of_two`, and a bit for each of the first
+// `known` primes where χ isn't 1. Each of those lowers the main term but raises the error term, so
+// each cell keeps the least bound that it has had.
+pub simd fn Ceilings.bounds(self, shifts: Row, unsplit: [u32; lane_count], known: Int) -> Row {
+  var density = [F32(0.5); lane_count]
+  var shift = [F32(0); lane_count]
+  var error = [F32(0.61); lane_count]
+  var least = [[F32.infinity(); lane_count]; cell_count]
+  for lane in 0..lane_count { shift[lane] = shifts[lane] }
+  @lower(edit least, density, shift, error)
+  for index, effect in effects[..known] {
+    bit = u32(1) << index
+    for lane in 0..lane_count {
+      is_unsplit = unsplit[lane] & bit != 0
+      density[lane] *= if is_unsplit { effect.density } else { 1.0 }
+      shift[lane] += if is_unsplit { effect.shift } else { 0.0 }
+      error[lane] *= if is_unsplit { effect.error } else { 1.0 }
+    }
+
+    @lower(edit least, density, shift, error)
+  }
+
+  var highest = [F32(0); lane_count]
   for cell in 0..cell_count {
-    half_log[cell] = F64(last).ln() * F64(first_cell + cell) / F64(2 * cell_count)
+    for lane in 0..lane_count { highest[lane] = larger(highest[lane], least[cell][lane]) }
   }
 
-  Ends { half_log, error: arrays.map(half_log, it => (-it / 2.0).exp()) }
-}
-
-// A bound on L, from the primes that have been taken in so far. Each prime lowers the main term but
-// raises the error term, so `least` keeps the best that each cell has had.
-pub type Bound { total: Effect, least: Cells }
-
-// Returns the bound that follows from N's remainder by 8 alone.
-pub inline fn Ceilings.first_bound(self, count: Int) -> Bound {
-  shift = match count % 8 {
-    1 => 0.047
-    5 => 0.971
-    else => 1.433
-  }
-
-  @improved(Effect { density: 0.5, shift, error: 0.61 }, [F64.infinity(); cell_count])
-}
-
-// Takes in that χ isn't 1 at the prime with this index.
-pub inline fn Ceilings.tightened(self, bound: Bound, index: Int) -> Bound {
-  effect = effects[index]
-  total = Effect {
-    density: bound.total.density * effect.density,
-    shift: bound.total.shift + effect.shift,
-    error: bound.total.error * effect.error,
-  }
-
-  @improved(total, bound.least)
+  for lane in 0..lane_count { highest[lane] *= 1.0001 }  // This outweighs all of the rounding.
+  highest
 }
 
 // The formula is convex, so in each cell it's highest at one end or the other.
-inline fn Ceilings.improved(self, total: Effect, earlier: Cells) -> Bound {
-  var least = earlier
+inline fn Ceilings.lower(
+  self,
+  edit least: [Row; cell_count],
+  density: Row,
+  shift: Row,
+  error: Row,
+) {
+  var ends = [[F32(0); lane_count]; cell_count + 1]
+  for end in 0..cell_count + 1 {
+    for lane in 0..lane_count {
+      main = density[lane].mul_add(@half_logs[end], density[lane] * shift[lane])
+      ends[end][lane] = error[lane].mul_add(@errors[end], main)
+    }
+  }
+
   for cell in 0..cell_count {
-    low = total.density * (@low.half_log[cell] + total.shift) + total.error * @low.error[cell]
-    high = total.density * (@high.half_log[cell] + total.shift) + total.error * @high.error[cell]
-    highest = if low > high { low } else { high }
-    least[cell] = if highest < least[cell] { highest } else { least[cell] }
+    for lane in 0..lane_count {
+      bound = larger(ends[cell][lane], ends[cell + 1][lane])
+      least[cell][lane] = if bound < least[cell][lane] { bound } else { least[cell][lane] }
+    }
   }
-
-  Bound { total, least }
 }
 
-pub inline fn Bound.value(self) -> F64 {
-  var highest = @least[0]
-  for least in @least {
-    highest = if least > highest { least } else { highest }
-  }
-
-  highest
+inline fn larger(a: F32, b: F32) -> F32 {
+  if a > b { a } else { b }
 }
+
+const digits = 4.0 / F64(10).ln()
 
 // The ceiling is √N times the bound on L times N's share. The share is this, for 2 ln u in decimal
 // digits and the genera that the prime 2 accounts for, times `share_of_prime` for each odd prime in
 // N.
 pub fn share_of_two(count: Int) -> F64 {
-  digits = 4.0 / F64(10).ln()
   if count % 4 == 1 { 2.0 * digits } else if count % 8 == 0 { 0.5 * digits } else { digits }
 }
 
@@ -203,15 +217,24 @@ pub fn settle(drafts: [Draft]) -> List<Candidate> {
   candidates
 }
 
-pub simd fn Ceilings.draft(self, count: Count) -> Draft {
-  var (unsplit, dividing) = marks_of(count)
-  var bound = @first_bound(count)
-  while unsplit != 0 {
-    bound = @tightened(bound, unsplit.trailing_zeros())
-    unsplit &= unsplit - 1
+pub fn Ceilings.drafts(self, counts: [Count]) -> List<Draft> {
+  var drafts = List<Draft>()
+  drafts.reserve_exact(counts.size)
+  for batch in counts.chunks(lane_count) {
+    var row = [1; lane_count]
+    for lane, count in batch { row[lane] = count }
+    marks = marks_of(row)
+    bounds = @bounds(arrays.map(row, count => shift_of_two(count)), marks.unsplit, prime_count)
+    for lane, count in batch {
+      drafts.push(draft(count, F64(bounds[lane]), marks.dividing[lane]))
+    }
   }
 
-  var share = share_of_two(count), rest = count >> count.trailing_zeros()
+  drafts
+}
+
+inline fn draft(count: Count, bound: F64, small_primes: u32) -> Draft {
+  var share = share_of_two(count), rest = count >> count.trailing_zeros(), dividing = small_primes
   while dividing != 0 {
     prime = primes[dividing.trailing_zeros()]
     share *= share_of_prime(prime)
@@ -222,6 +245,6 @@ pub simd fn Ceilings.draft(self, count: Count) -> Draft {
   // A single large prime only raises L if the rest is a square, and N itself is never one.
   large = share_of_prime(next_prime)
   one_prime = if rest == 1 { 1.0 } else if rest == count { 0.5 } else { large }
-  so_far = F64(count).sqrt() * bound.value() * share
+  so_far = F64(count).sqrt() * bound * share
   Draft { count, rest, if_two_primes: so_far * large * large, otherwise: so_far * one_prime }
 }

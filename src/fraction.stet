@@ -61,11 +61,14 @@ simd fn Step.advance(edit self, roots: Row, is_pending: Row) {
   }
 
   for lane in 0..lane_count { (b[lane], earlier_b[lane]) = (@b[lane], @earlier_b[lane]) }
-  var has_moved = false
+
+  // This is p + √N, rounded down. Keeping it beside p takes an addition out of each step's wait.
+  var top = [0.0; lane_count], has_moved = false
+  for lane in 0..lane_count { top[lane] = roots[lane] + p[lane] }
   loop {
     var terms = [0.0; lane_count], drops = [0.0; lane_count], middles: u32 = 0
     for lane in 0..lane_count {
-      terms[lane] = ((roots[lane] + p[lane]) / q[lane]).floor()
+      terms[lane] = (top[lane] / q[lane]).floor()
       drops[lane] = (-terms[lane]).mul_add(q[lane], 2.0 * p[lane])
       is_middle = (drops[lane] * (q[lane] - earlier_q[lane]) == 0.0) & (is_pending[lane] != 0.0)
       middles |= if is_middle { u32(1) << lane } else { 0 }
@@ -74,7 +77,7 @@ simd fn Step.advance(edit self, roots: Row, is_pending: Row) {
     if middles != 0 and has_moved { break }
     has_moved = true
     for lane in 0..lane_count {
-      p[lane] -= drops[lane]
+      (p[lane], top[lane]) = (p[lane] - drops[lane], top[lane] - drops[lane])
       (q[lane], earlier_q[lane]) = (terms[lane].mul_add(drops[lane], earlier_q[lane]), q[lane])
       term = (terms[lane] + rounder).bits() & 0xf_ffff_ffff_ffff
       (b[lane], earlier_b[lane]) = (b[lane] *% term +% earlier_b[lane], b[lane])

@@ -10,7 +10,7 @@ pub type Precision = rough | fine
 // A part's last few wheels leave most of its lanes idle, so each core gets only one part, unless
 // the parts would be larger than this. Then it gets several, in case one core is slower than
 // another.
-const large_part = 4096
+const large_part = 640
 const max_parts_per_core = 16
 
 // Numbers are dealt to the parts this many at a time, so that each gets every remainder by 8.

@@ -92,15 +92,14 @@ fn ceiling_of_top(sieve: Sieve, first: Count, last: Count, quota: Count) -> F64 
   0.0
 }
 
-// The wheels that may turn longest start first, so that the lanes all finish at about the same
-// time.
 fn compete(
   edit leaders: List<Estimate>,
   take candidates: List<Candidate>,
   contest: Contest,
   precision: Precision,
 ) {
-  candidates.sort_by_int(candidate => -Int(F32(candidate.ceiling).bits() >> 16))
+  // If each lane has only a few wheels to turn, the longest should start first.
+  if candidates.size < 8 * least_first_round { candidates.sort_by(candidate => -candidate.ceiling) }
   leaders.append(contest.leaders_among(candidates.size, at => candidates[at].count, precision))
   contest.keep_leaders(edit leaders)
 }

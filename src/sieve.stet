@@ -2,8 +2,9 @@
 //
 // A looser ceiling, from the first twelve primes, is looked up in a table. Those up to 7 rule out
 // most remainders modulo 840 whole, so the numbers that have them are never visited.
+import arrays
 import parallel
-import ./ceiling { Bound, Candidate, Ceilings, Draft, primes }
+import ./ceiling { Candidate, Ceilings, Draft, lane_count, primes }
 import ./squares { Count }
 
 const stride = 8 * 3 * 5 * 7
@@ -14,23 +15,41 @@ type Marks = u16
 
 const table_size = 1 << table_primes
 
-// The marks of three primes, for each remainder modulo their product.
-const marks_to_7: List<Marks> = marks_of_three(0)
-const marks_to_17: List<Marks> = marks_of_three(3)
-const marks_to_29: List<Marks> = marks_of_three(6)
-const marks_to_41: List<Marks> = marks_of_three(9)
+// Which numbers pass the table can't be predicted, so it's tried on this many at a time, with no
+// branch.
+const run_size = 1024
 
-fn marks_of_three(first: Int) -> List<Marks> {
-  List.filled_by(primes[first] * primes[first + 1] * primes[first + 2], count => {
-    var marks: Marks = 0
-    for index in first..first + 3 {
-      remainder = count % primes[index]
-      if not ceiling.is_split(remainder, primes[index]) { marks += u16(1) << index }
-      if remainder == 0 { marks += table_size }
-    }
+fn marks_of_three(first_prime: Int, count: Int) -> Marks {
+  var marks: Marks = 0
+  for index in first_prime..first_prime + 3 {
+    remainder = count % primes[index]
+    if not ceiling.is_split(remainder, primes[index]) { marks += u16(1) << index }
+    if remainder == 0 { marks += table_size }
+  }
 
-    marks
-  })
+  marks
+}
+
+const marks_to_7: List<Marks> = List.filled_by(3 * 5 * 7, count => marks_of_three(0, count))
+
+// The marks of three larger primes, in the order that a stride meets them. They repeat after
+// `period` steps. Adding 1 to a number moves it `steps_per_unit` along.
+type Pattern { marks: List<Marks>, period: Int, steps_per_unit: Int }
+
+const patterns: [Pattern; 3] = [Pattern(3), Pattern(6), Pattern(9)]
+
+fn Pattern.new(first_prime: Int) -> Pattern {
+  period = primes[first_prime] * primes[first_prime + 1] * primes[first_prime + 2]
+  var steps_per_unit = 1
+  while steps_per_unit * stride % period != 1 { steps_per_unit += 1 }
+  marks = List.filled_by(period + run_size, step => marks_of_three(first_prime, step * stride))
+  Pattern { marks, period, steps_per_unit }
+}
+
+// Returns the marks for a run of numbers, a stride apart.
+fn Pattern.from(self, count: Count) -> [Marks] {
+  start = count % @period * @steps_per_unit % @period
+  @marks[start..start + run_size]
 }
 
 // N's share for its odd primes is at most this, by how many of the twelve divide it. If that's
@@ -79,21 +98,17 @@ pub type Sieve { ceilings: Ceilings, bounds: List<F32> }
 
 pub fn Sieve.up_to(last: Count) -> Sieve {
   ceilings = Ceilings.up_to(last)
-  var bounds = List.filled(3 * table_size, F32(0))
-  for kind, remainder in [1, 5, 2] {
-    fill(edit bounds.chunk(kind, table_size), ceilings, ceilings.first_bound(remainder), 0, 0)
+  var bounds = List<F32>()
+  for remainder in [1, 5, 2] {
+    shifts = [ceiling.shift_of_two(remainder); lane_count]
+    for first in 0..table_size by lane_count {
+      var unsplit = [u32(0); lane_count]
+      for lane in 0..lane_count { unsplit[lane] = u32(first + lane) }
+      bounds.extend(ceilings.bounds(shifts, unsplit, table_primes))
+    }
   }
 
   Sieve { ceilings, bounds }
-}
-
-// Fills in the bound for these marks, and for each way of adding marks from prime `first` on.
-simd fn fill(edit bounds: [F32], ceilings: Ceilings, bound: Bound, marks: Int, first: Int) {
-  // The margin keeps the looser ceiling above the other, however either is rounded.
-  bounds[marks] = F32(bound.value() * 1.000_001)
-  for index in first..table_primes {
-    fill(edit bounds, ceilings, ceilings.tightened(bound, index), marks | 1 << index, index + 1)
-  }
 }
 
 // Returns the numbers from `first` to `last` whose ceilings are at least `low`, and below `high`.
@@ -102,7 +117,7 @@ pub fn Sieve.find(self, first: Count, last: Count, low: F64, high: F64) -> List<
   var starts = List<Count>()
   for offset in 0..=min(stride - 1, last - first) {
     start = first + offset
-    if F64(last) * @slopes_from(start).squared(0) >= low * low { starts.push(start) }
+    if @may_reach(low, start, last) { starts.push(start) }
   }
 
   apart = exceptions(first, last)
@@ -114,33 +129,28 @@ pub fn Sieve.find(self, first: Count, last: Count, low: F64, high: F64) -> List<
     })
     .flatten()
 
-  found.append(ceiling.settle(apart.map(count => @ceilings.draft(count))))
+  found.append(ceiling.settle(@ceilings.drafts(apart)))
   found.retain(candidate => low <= candidate.ceiling < high)
   found
 }
 
-// What the numbers of one stride have in common.
-type Slopes { bounds: [F32], share: F64, marks: Marks }
-
-fn Sieve.slopes_from(self, start: Count) -> Slopes {
-  kind = if start % 8 == 1 { 0 } else if start % 8 == 5 { 1 } else { 2 }
-  Slopes {
-    bounds: @bounds.chunk(kind, table_size),
-    share: ceiling.share_of_two(start),
-    marks: marks_to_7[start % marks_to_7.size],
-  }
+// Says whether the looser ceiling reaches `low` for any number of a stride up to `last`.
+fn Sieve.may_reach(self, low: F64, start: Count, last: Count) -> Bool {
+  marks = Int(marks_to_7[start % marks_to_7.size])
+  @table_for(start)[marks % table_size] >= least_bounds(low, start, last)[marks / table_size]
 }
 
-// The square of the looser ceiling is N times this, given the marks of the primes above 7.
-inline fn Slopes.squared(self, more_marks: Int) -> F64 {
-  marks = Int(u16(more_marks + @marks))
-  slope = F64(@bounds[marks % table_size]) * odd_shares[marks / table_size] * @share
-  slope * slope
+fn Sieve.table_for(self, count: Count) -> [F32] {
+  @bounds.chunk(if count % 8 == 1 { 0 } else if count % 8 == 5 { 1 } else { 2 }, table_size)
 }
 
-// Which numbers pass the table can't be predicted, so it's tried on this many at a time, with no
-// branch.
-const run_size = 256
+// Returns the bound on L that a stride's numbers up to `last` need, to reach `low`. There's one for
+// each count of primes that divide them. They're a little low, so that rounding can't lose a
+// number.
+fn least_bounds(low: F64, start: Count, last: Count) -> [F32; 16] {
+  least = 0.999_999 * low / (F64(last).sqrt() * ceiling.share_of_two(start))
+  arrays.map(odd_shares, share => F32(least / share))
+}
 
 simd fn Sieve.drafts_in_stride(
   self,
@@ -149,34 +159,29 @@ simd fn Sieve.drafts_in_stride(
   low: F64,
   high: F64,
 ) -> List<Draft> {
-  slopes = @slopes_from(start)
+  table = @table_for(start)[..table_size]
+  first_marks = marks_to_7[start % marks_to_7.size]
   steps = (last - start) / stride + 1
-  var drafts = List<Draft>(), passed = [u8(0); run_size]
-  var at_17 = start % marks_to_17.size
-  var at_29 = start % marks_to_29.size
-  var at_41 = start % marks_to_41.size
+  var drafts = List<Draft>(), passed = [u16(0); run_size]
   for first_step in 0..steps by run_size {
-    size = min(run_size, steps - first_step)
-    least = low * low / F64(start + (first_step + size - 1) * stride)
+    (first, size) = (start + first_step * stride, min(run_size, steps - first_step))
+    least = least_bounds(low, start, first + (size - 1) * stride)
+    (a, b, c) = (
+      patterns[0].from(first)[..size],
+      patterns[1].from(first)[..size],
+      patterns[2].from(first)[..size],
+    )
     var passed_count = 0
     for step in 0..size {
-      marks = Int(marks_to_17[at_17]) + marks_to_29[at_29] + marks_to_41[at_41]
-      passed[passed_count] = u8(step)
-      passed_count += Int(slopes.squared(marks) >= least)
-      at_17 = next_remainder(at_17, marks_to_17.size)
-      at_29 = next_remainder(at_29, marks_to_29.size)
-      at_41 = next_remainder(at_41, marks_to_41.size)
+      marks = Int(u16(Int(first_marks) + a[step] + b[step] + c[step]))
+      passed[passed_count] = u16(step)
+      passed_count += Int(table[marks % table_size] >= least[marks / table_size])
     }
 
-    for step in passed[..passed_count] {
-      draft = @ceilings.draft(start + (first_step + step) * stride)
+    for draft in @ceilings.drafts(passed[..passed_count].map(step => first + Int(step) * stride)) {
       if low <= draft.otherwise < high or low <= draft.if_two_primes < high { drafts.push(draft) }
     }
   }
 
   drafts
-}
-
-inline fn next_remainder(remainder: Int, modulus: Int) -> Int {
-  remainder + stride - modulus * Int(remainder + stride >= modulus)
 }
