@@ -1,5 +1,6 @@
 // A riddle's answer, as the text that's printed.
 import arrays
+import ./convolution { Workspace }
 import ./decimal
 import ./estimate { Estimate }
 import ./fraction { LowBits }
@@ -21,9 +22,7 @@ type Numbers = [Integer; 3]
 
 // A failed audit can only be a bug, so it panics.
 pub fn Parade.find(estimate: Estimate) -> Parade {
-  solution = solver.solve(estimate)
-  numbers = multiply_out(estimate.squares, take solution.y, take solution.x)
-    else panic("the answer doesn't satisfy its equation")
+  numbers = audited_numbers(estimate)
   parade = Parade.write(estimate.squares, numbers)
   if not parade.reads_as(numbers) { panic("the digits aren't those of the answer") }
   parade
@@ -35,10 +34,27 @@ pub fn Parade.confirm(take self, least: LowBits) -> Answer {
   Answer { text: take @text }
 }
 
+// The workspace is gone before the text is made, so they can use the same memory.
+fn audited_numbers(estimate: Estimate) -> Numbers {
+  var room = Workspace(estimate.digits() / 2 / decimal.digits_per_limb + 1)
+  solution = solver.solve(estimate, edit room)
+  multiply_out(estimate.squares, take solution.y, take solution.x, edit room)
+    else panic("the answer doesn't satisfy its equation")
+}
+
 // Returns none unless N·y² + 1 = x².
-fn multiply_out(squares: Squares, take side: Integer, take great_side: Integer) -> Numbers? {
-  marchers = times(side.squared(), squares.count)
-  if great_side.squared().is_above(marchers, 1.0) { [marchers, side, great_side] } else { none }
+fn multiply_out(
+  squares: Squares,
+  take side: Integer,
+  take great_side: Integer,
+  edit room: Workspace,
+) -> Numbers? {
+  marchers = times(side.squared(edit room), squares.count)
+  if great_side.squared(edit room).is_above(marchers, 1.0) {
+    [marchers, side, great_side]
+  } else {
+    none
+  }
 }
 
 fn times(take number: Integer, factor: Int) -> Integer { integer.sum([Term { factor, number }]) }

@@ -2,9 +2,11 @@ fn squares_of(count: Int) -> Squares { Squares.of(count) else panic("a perfect s
 
 fn parade_for(count: Int) -> Parade { Parade.find(Estimate.of(squares_of(count))) }
 
-fn numbers_for(count: Int) -> Numbers {
-  solution = solver.solve(Estimate.of(squares_of(count)))
-  multiply_out(squares_of(count), solution.y, solution.x) else panic("it should fit")
+fn numbers_for(count: Int) -> Numbers { audited_numbers(Estimate.of(squares_of(count))) }
+
+fn checked(count: Int, side: Integer, great_side: Integer) -> Numbers? {
+  var room = Workspace(0)
+  multiply_out(squares_of(count), side, great_side, edit room)
 }
 
 fn is_smallest(parade: Parade) -> Bool {
@@ -32,18 +34,18 @@ test "the audit notices a side that's wrong in any limb" {
   var error = Integer(1)
   for _ in 0..each(0..wrong.limbs.size) { error = times(error, 1_000_000) }
   wrong = integer.sum([Term { factor: 1, number: wrong }, Term { factor: 1, number: error }])
-  expect multiply_out(squares_of(9949), numbers[1], numbers[2]) is none
+  expect checked(9949, numbers[1], numbers[2]) is none
 }
 
 test "the audit notices a parade that fits but isn't the smallest" {
-  numbers = try multiply_out(squares_of(2), Integer(12), Integer(17))
+  numbers = try checked(2, Integer(12), Integer(17))
   parade = Parade.write(squares_of(2), numbers)
   expect parade.reads_as(numbers) and not is_smallest(parade)
 }
 
 test "and one that fits but is empty" {
   spans = [Span { start: 0, end: 1 }, Span { start: 1, end: 2 }, Span { start: 2, end: 3 }]
-  expect multiply_out(squares_of(2), Integer(0), Integer(1)) is not none
+  expect checked(2, Integer(0), Integer(1)) is not none
   expect not is_smallest(Parade { squares: squares_of(2), text: copy "001".bytes, spans })
 }
 

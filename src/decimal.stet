@@ -4,7 +4,7 @@ import ./carry { Limb, base }
 import ./comparison { Comparison }
 import ./integer { Integer }
 
-const digits_per_limb = 6
+pub const digits_per_limb = 6
 const six_zeros: u64 = 0x3030_3030_3030
 
 // Limbs are converted this many at a time, which stay in the fastest cache.

@@ -1,3 +1,4 @@
+import ./convolution { Workspace }
 import ./integer { Term }
 
 // Runs of nines and zeros make carries and borrows travel a long way.
@@ -50,8 +51,8 @@ test "every length reads back, but not with a zero in front" {
 }
 
 test "a borrow passes through zeros, from one block to the next" {
-  var power = Integer(1_000_000_000_000_000_000)
-  for _ in 0..9 { power = power.squared() }
+  var power = Integer(1_000_000_000_000_000_000), room = Workspace(0)
+  for _ in 0..9 { power = power.squared(edit room) }
   nines = integer.sum([Term { factor: 1, number: power }, Term { factor: -1, number: Integer(1) }])
   expect written(nines) == "9".repeat(18 * 512).bytes and reads_as("9".repeat(18 * 512), nines)
   expect written(power) == "1{"0".repeat(18 * 512)}".bytes

@@ -13,39 +13,40 @@ pub const leaf_size = 8
 // Blocks up to this size fit in the fastest cache, three at a time.
 const cached_size = 64
 
-// Replaces the first polynomial, a, with a². If there's a second, b, it becomes a·b, and a third
-// becomes b², whatever it was. All have the same size. The products wrap around, and have some
-// rounding error.
-pub fn multiply(edit polynomials: [List<Pair>]) {
-  require 1 <= polynomials.size <= 3
-  require polynomials[0].size >= leaf_size, polynomials[0].size.is_power_of_two()
+// `rows` has one, two or three polynomials of `size` rows each. This replaces the first, a, with
+// a². If there's a second, b, it becomes a·b, and a third becomes b², whatever it was. The products
+// wrap around, and have some rounding error.
+pub fn multiply(edit rows: [Pair], size: Size) {
+  require size >= leaf_size, size.is_power_of_two()
+  require rows.size == size or rows.size == 2 * size or rows.size == 3 * size
 
-  multiply_block(edit polynomials, 0, polynomials[0].size, 2)
+  multiply_block(edit rows, size, 0, size, 2)
 }
 
 // It goes depth first, so that a block is multiplied and transformed back while it's in the cache.
-fn multiply_block(edit polynomials: [List<Pair>], start: Size, size: Size, block: Size) {
-  end = start + size
-  inputs = min(polynomials.size, 2)
+// The block's rows begin at `start` in each polynomial, and those are `spacing` apart.
+fn multiply_block(edit rows: [Pair], spacing: Size, start: Size, size: Size, block: Size) {
+  inputs_end = min(rows.size, 2 * spacing)
   if size <= cached_size {
-    for at in 0..inputs { transform(edit polynomials[at][start..end], block) }
-    multiply_points(edit polynomials, start, end)
-    for edit polynomial in polynomials { transform_back(edit polynomial[start..end], block) }
+    for at in start..inputs_end by spacing { transform(edit rows[at..at + size], block) }
+    multiply_points(edit rows, spacing, start, size)
+    for at in start..rows.size by spacing { transform_back(edit rows[at..at + size], block) }
     return
   }
 
   parts = parts_of(size)
-  for at in 0..inputs { split(edit polynomials[at][start..end], block) }
+  for at in start..inputs_end by spacing { split(edit rows[at..at + size], block) }
   for part in 0..parts {
     multiply_block(
-      edit polynomials,
+      edit rows,
+      spacing,
       start + part * size / parts,
       size / parts,
       block * parts + part,
     )
   }
 
-  for edit polynomial in polynomials { join(edit polynomial[start..end], block) }
+  for at in start..rows.size by spacing { join(edit rows[at..at + size], block) }
 }
 
 // Three levels are done in each pass over a block. Any that are left over go first.
@@ -58,19 +59,18 @@ fn parts_of(size: Size) -> Size {
 }
 
 // This also divides by the length, since the way back multiplies by it.
-simd fn multiply_points(edit polynomials: [List<Pair>], start: Size, end: Size) {
-  scale = 1.0 / F64(8 * polynomials[0].size)
-  if polynomials.size == 1 {
-    for edit a in polynomials[0][start..end] { store(edit a, a.times(a.scaled(scale))) }
+simd fn multiply_points(edit rows: [Pair], spacing: Size, start: Size, size: Size) {
+  scale = 1.0 / F64(8 * spacing)
+  if rows.size == spacing {
+    for edit a in rows[start..start + size] { store(edit a, a.times(a.scaled(scale))) }
     return
   }
 
-  for at in start..end {
-    a = loaded(polynomials[0][at])
-    b = loaded(polynomials[1][at])
-    store(edit polynomials[0][at], a.times(a.scaled(scale)))
-    store(edit polynomials[1][at], b.times(a.scaled(scale)))
-    if polynomials.size == 3 { store(edit polynomials[2][at], b.times(b.scaled(scale))) }
+  for at in start..start + size {
+    (a, b) = (loaded(rows[at]), loaded(rows[at + spacing]))
+    store(edit rows[at], a.times(a.scaled(scale)))
+    store(edit rows[at + spacing], b.times(a.scaled(scale)))
+    if rows.size > 2 * spacing { store(edit rows[at + 2 * spacing], b.times(b.scaled(scale))) }
   }
 }
 

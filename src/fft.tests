@@ -36,10 +36,11 @@ test "each product matches the plain one" {
   size = 16 * each(8, 16, 32, 64, 128, 256, 512, 2048)
   (a, b) = (sparse(size, 1), sparse(size, 2))
   count = each(1..4)
-  var polynomials = copy [packed(a), packed(b), packed(a)][..count]
-  multiply(edit polynomials)
+  var rows = packed(a) + packed(b) + packed(a)
+  rows.truncate(count * size / 16)
+  multiply(edit rows, size / 16)
   expected = [plain_product(a, a), plain_product(a, b), plain_product(b, b)]
-  for at, polynomial in polynomials {
+  for at, polynomial in rows.chunks(size / 16).list() {
     for row, exact in packed(expected[at]) {
       for lane in 0..8 {
         expect (polynomial[row].re[lane] - exact.re[lane]).abs() < 1e-7

@@ -5,7 +5,7 @@
 // column mostly cancel, and a float can hold their sum.
 import ./carry { Carry, Limb, base }
 import ./comparison { Comparison }
-import ./convolution { Columns }
+import ./convolution { Columns, Workspace }
 
 // Up to this many limbs, long multiplication is faster than a transform.
 const max_short_size = 12
@@ -145,10 +145,12 @@ inline fn add_multiple(edit columns: [F64], factor: F64, limbs: [Limb]) {
   for at in 0..limbs.size { columns[at] = F64(limbs[at]).mul_add(factor, columns[at]) }
 }
 
-pub fn Integer.squared(self) -> Integer { products(self, Integer(0), 1).remove(0) }
+pub fn Integer.squared(self, edit room: Workspace) -> Integer {
+  products(self, Integer(0), 1, edit room).remove(0)
+}
 
 // Returns the first `count` of a², a·b and b², which share their transforms.
-pub fn products(a: Integer, b: Integer, count: Int) -> List<Integer> {
+pub fn products(a: Integer, b: Integer, count: Int, edit room: Workspace) -> List<Integer> {
   require 1 <= count <= 3
 
   size = max(a.limbs.size, b.limbs.size)
@@ -159,8 +161,11 @@ pub fn products(a: Integer, b: Integer, count: Int) -> List<Integer> {
     )
   }
 
-  if size <= max_whole_size and whole_products(a, b, count) is some(found) { return found }
-  halved_products(a, b, count)
+  if size <= max_whole_size and whole_products(a, b, count, edit room) is some(found) {
+    return found
+  }
+
+  halved_products(a, b, count, edit room)
 }
 
 fn short_product(a: Integer, b: Integer) -> Integer {
@@ -171,12 +176,10 @@ fn short_product(a: Integer, b: Integer) -> Integer {
 
 // Returns none if rounding may have spoiled a product. That takes limbs that are large and all
 // alike, so that they don't cancel.
-fn whole_products(a: Integer, b: Integer, count: Int) -> List<Integer>? {
+fn whole_products(a: Integer, b: Integer, count: Int, edit room: Workspace) -> List<Integer>? {
+  room.multiply(a.limbs, b.limbs, count)
   var found = List<Integer>()
-  for columns in take convolution.products(a.limbs, b.limbs, count) {
-    found.push(try carried(columns))
-  }
-
+  for product in 0..count { found.push(try carried(room.columns(product))) }
   found
 }
 
@@ -190,9 +193,11 @@ simd fn carried(columns: Columns) -> Integer? {
 
 // With three digits in a limb, the transforms are twice as long, and their errors are a million
 // times smaller.
-fn halved_products(a: Integer, b: Integer, count: Int) -> List<Integer> {
+fn halved_products(a: Integer, b: Integer, count: Int, edit room: Workspace) -> List<Integer> {
+  room.multiply(a.halves(), b.halves(), count)
   var found = List<Integer>()
-  for columns in take convolution.products(a.halves(), b.halves(), count) {
+  for product in 0..count {
+    columns = room.columns(product)
     (even, odd) = (every_other(columns, 0), every_other(columns, 1))
     found.push(sum([Term { factor: 1, number: even }, Term { factor: half_base, number: odd }]))
   }

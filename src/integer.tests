@@ -76,21 +76,28 @@ test "every way of multiplying matches the library's" {
   b = filled(each(0, 2, 64, 130, 320), filling)
   (x, y) = (value(a), value(b))
   expected = [times(x, x), times(x, y), times(y, y)]
-  for found in [products(a, b, 2), products(a, b, 3), halved_products(a, b, 3)] {
+
+  // Each way leaves its own rubbish in the workspace for the next.
+  var room = Workspace(0)
+  halved = halved_products(a, b, 3, edit room)
+  two = products(a, b, 2, edit room)
+  three = products(a, b, 3, edit room)
+  for found in [halved, two, three] {
     for at, product in found { expect_value(product, expected[at]) }
   }
 
-  expect_value(a.squared(), expected[0])
+  expect_value(a.squared(edit room), expected[0])
 }
 
 test "a product that floats can't hold is noticed, and done another way" {
   size = 8000
   a = filled(size, :largest)
-  expect whole_products(a, Integer(0), 1) is none
+  var room = Workspace(size)
+  expect whole_products(a, Integer(0), 1, edit room) is none
 
   // Each column of the square is a known multiple of the limb's square.
   var rest: i128 = 0
-  square = a.squared()
+  square = a.squared(edit room)
   for at, limb in square.limbs {
     rest += i128(502_000) * 502_000 * max(min(at + 1, 2 * size - 1 - at), 0) - whole(limb)
     expect rest % base == 0

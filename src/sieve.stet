@@ -125,13 +125,19 @@ pub fn Sieve.find(self, first: Count, last: Count, low: F64, high: F64) -> List<
     .map(starts, start => {
       var drafts = @drafts_in_stride(start, last, low, high)
       drafts.retain(draft => draft.rest > 1 or not apart.has(draft.count))
-      ceiling.settle(drafts)
+      settled_between(drafts, low, high)
     })
     .flatten()
 
-  found.append(ceiling.settle(@ceilings.drafts(apart)))
-  found.retain(candidate => low <= candidate.ceiling < high)
+  found.append(settled_between(@ceilings.drafts(apart), low, high))
   found
+}
+
+fn settled_between(drafts: [Draft], low: F64, high: F64) -> List<Candidate> {
+  var candidates = ceiling.settle(drafts)
+  candidates.retain(candidate => low <= candidate.ceiling < high)
+  candidates.shrink_to_fit()
+  candidates
 }
 
 // Says whether the looser ceiling reaches `low` for any number of a stride up to `last`.

@@ -9,7 +9,8 @@ fn written(number: Integer) -> Text? {
 }
 
 fn solved(count: Int) -> (Text, Text)? {
-  solution = solve(Estimate.of(try Squares.of(count)))
+  var room = Workspace(0)
+  solution = solve(Estimate.of(try Squares.of(count)), edit room)
   (try written(solution.x), try written(solution.y))
 }
 
