@@ -146,10 +146,9 @@ inline fn Wheels.turn(edit self, group: Group, edit is_past: [u32; group_size]) 
     reciprocal = 1.0 / k
     quotient = k.mul_add(-0.5, group.half_root[at] + m).mul_add(reciprocal, rounder) - rounder
     low = quotient.mul_add(k, -m)
-    high = low + k
-    k_low = quotient.mul_add((-quotient).mul_add(k, m + m), @c[at])
-    k_high = low + high - k_low
-    next_m = if k_low < k_high { low } else { high }
+    k_low = quotient.mul_add(m - low, @c[at])
+    k_high = low.mul_add(2.0, k) - k_low
+    next_m = if k_low < k_high { low } else { low + k }
     next_k = if k_low < k_high { k_low } else { k_high }
     (@m[at], @k[at], @c[at]) = (next_m, next_k, if k_low < k_high { k } else { 0.0 - k })
     @alpha[at] *= (next_m + group.root[at]) * reciprocal
