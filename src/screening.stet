@@ -27,13 +27,19 @@ pub fn Contest.leaders_among(
   count_at: pure fn(Int) -> Count,
   precision: Precision,
 ) -> List<Estimate> {
-  parts =
-    min(@cores * (size / @cores / large_part).clamp(1, max_parts_per_core), size.ceil_div(hand))
+  parts = min(@cores * @parts_per_core(size), size.ceil_div(hand))
   var leaders = parallel
     .filled_by(parts, part => @leaders_in_part(size, count_at, part, parts, precision))
     .flatten()
   @keep_leaders(edit leaders)
   leaders
+}
+
+// Each part holds leaders of its own, so if those are many, a part has to be many times larger.
+fn Contest.parts_per_core(self, size: Int) -> Int {
+  share = size / @cores
+  parts = if @wanted > 4 * large_part { share / @wanted / 8 } else { share / large_part }
+  parts.clamp(1, max_parts_per_core)
 }
 
 // Its memory depends on `wanted`, and not on the size of the part.
@@ -93,31 +99,27 @@ pub fn Contest.bar(self, leaders: [Estimate]) -> F64 {
 // Returns just the wanted, in their true order. Any two that are too close to call are estimated
 // again.
 pub fn Contest.winners(self, take leaders: List<Estimate>) -> List<Estimate> {
-  var winners =
-    @refined(leaders, at => is_close_call(leaders, at) or is_close_call(leaders, at + 1))
-  winners.truncate(@wanted)
-  winners
+  @refine(edit leaders, (all, at) => is_close_call(all, at) or is_close_call(all, at + 1))
+  leaders.truncate(@wanted)
+  leaders
 }
 
 fn is_close_call(leaders: [Estimate], at: Int) -> Bool {
   0 < at < leaders.size and leaders[at].most() >= leaders[at - 1].least()
 }
 
-// Replaces the rough estimates at the chosen places with fine ones.
-pub fn Contest.refined(self, leaders: [Estimate], is_chosen: fn(Int) -> Bool) -> List<Estimate> {
-  var kept = List<Estimate>(), chosen = List<Count>()
+// Replaces the rough estimates at the chosen places with fine ones, and keeps the leaders in order.
+pub fn Contest.refine(self, edit leaders: [Estimate], is_chosen: fn([Estimate], Int) -> Bool) {
+  var places = List<Int>()
   for at, leader in leaders {
-    if leader.is_rough() and is_chosen(at) {
-      chosen.push(leader.squares.count)
-    } else {
-      kept.push(leader)
-    }
+    if leader.is_rough() and is_chosen(leaders, at) { places.push(at) }
   }
 
+  if places.is_empty() { return }
   everyone = Contest { wanted: Int.max_value(), cores: @cores }
-  kept.append(everyone.leaders_among(chosen.size, at => chosen[at], :fine))
-  sort(edit kept)
-  kept
+  fine = everyone.leaders_among(places.size, at => leaders[places[at]].squares.count, :fine)
+  for at, estimate in fine { leaders[places[at]] = estimate }
+  sort(edit leaders)
 }
 
 fn sort(edit leaders: [Estimate]) {

@@ -40,8 +40,9 @@ pub fn cruelest(first: Count, last: Count, contest: Contest) -> List<Estimate> {
 
 // The same, with estimates that are good enough to count digits by.
 pub fn ranking(first: Count, last: Count, contest: Contest) -> List<Estimate> {
-  leaders = cruelest(first, last, contest)
-  contest.refined(leaders, at => leaders[at].least().floor() != leaders[at].most().floor())
+  var leaders = cruelest(first, last, contest)
+  contest.refine(edit leaders, (all, at) => all[at].least().floor() != all[at].most().floor())
+  leaders
 }
 
 fn precision_up_to(last: Count) -> Precision {

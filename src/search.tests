@@ -45,10 +45,11 @@ test "the leaders have the largest exact answers, in order" (
 // The plain version turns every wheel, in double precision.
 fn expect_nothing_passed_over(first: Count, size: Count, wanted: Count, slab: Count) {
   contest = Contest { wanted, cores: 3 }
-  found = contest.winners(leaders_by_slabs(first, first + size - 1, contest, slab))
+  var found = contest.winners(leaders_by_slabs(first, first + size - 1, contest, slab))
   expected = contest.leaders_among(size, offset => first + offset, :fine).first_items(wanted)
-  expect contest.refined(found, _ => true) == expected
   expect found.map(leader => leader.squares) == expected.map(leader => leader.squares)
+  contest.refine(edit found, (_, _) => true)
+  expect found == expected
 }
 
 test "the sieve passes over no leader" {
