@@ -56,7 +56,11 @@ pub fn estimate_each(next: fn() -> Squares?, found: fn(Estimate)) {
   loop {
     while busy != u64.max_value() and next() is some(squares) {
       lane = (~busy).trailing_zeros()
-      if lanes.load(lane, squares) { busy |= u64(1) << lane } else { found(Estimate.of(squares)) }
+      if lanes.load(lane, squares) {
+        busy |= u64(1) << lane
+      } else {
+        found(Progress { wheel: Wheel(squares) }.finish(relative_error))
+      }
     }
 
     if busy == 0 { return }

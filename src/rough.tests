@@ -8,7 +8,7 @@ fn expect_same_as_wheel(start: Int, size: Int) {
   for found in estimates {
     exact = Estimate.of(found.squares)
     expect found.least() < exact.magnitude < found.most()
-    expect found.needs_squaring == exact.needs_squaring
+    expect found.is_rough() and found.needs_squaring == exact.needs_squaring
   }
 }
 

@@ -16,7 +16,9 @@ const max_parts_per_core = 16
 // Numbers are dealt to the parts this many at a time, so that each gets every remainder by 8.
 const hand = 8
 
-// How many of the cruelest numbers to keep, and how many cores there are to find them.
+// How many of the cruelest numbers to keep, and how many cores there are to find them. All of one
+// contest's estimates have the same precision, so they're in the same order by either end of their
+// errors.
 pub data Contest { wanted: Count, cores: Count }
 
 // Turns the wheel of each of the `size` numbers that `count_at` gives, apart from perfect squares.

@@ -53,16 +53,21 @@ fn leaders_by_slabs(first: Count, last: Count, contest: Contest, slab: Count) ->
   var leaders = List<Estimate>(), top = last
   while top >= first {
     bottom = max(first, top - slab + 1)
-    search_slab(edit leaders, bottom, top, contest)
+    search_slab(edit leaders, bottom, top, contest, precision_up_to(last))
     top = bottom - 1
   }
 
   leaders
 }
 
-fn search_slab(edit leaders: List<Estimate>, first: Count, last: Count, contest: Contest) {
+fn search_slab(
+  edit leaders: List<Estimate>,
+  first: Count,
+  last: Count,
+  contest: Contest,
+  precision: Precision,
+) {
   sieve = Sieve.up_to(last)
-  precision = precision_up_to(last)
   var high = F64.infinity()
   if leaders.size < contest.wanted {
     quota = max(max(least_first_round, first_round_factor * contest.wanted), (last - first) / 8192)
