@@ -1,5 +1,7 @@
 #!/usr/bin/env python3
 """Runs the built program at the size that SPEC.md speaks of, and checks it with Python's integers."""
+import decimal
+import hashlib
 import math
 import os
 import re
@@ -69,6 +71,44 @@ def every_small_number_is_solved():
     assert sorted(n for n, _ in riddles) == non_squares(1, 30_000)
 
 
+def count_that_fit(output):
+    """Multiplies out each answer in decimal arithmetic, which is quick for millions of digits."""
+    decimal.setcontext(decimal.Context(decimal.MAX_PREC, Emax=decimal.MAX_EMAX))
+    riddles = output.split("~ The Parade")[1:]
+    for riddle in riddles:
+        n = int(re.search(r"Solution of (\d+)", riddle)[1])
+        marchers, y, x = map(decimal.Decimal, re.findall(r": (\d+)$", riddle, re.MULTILINE))
+        assert y * y * n == marchers and marchers + 1 == x * x, f"{n} doesn't fit its verse"
+    return len(riddles)
+
+
+def wide_searches_match_turning_every_wheel():
+    """The hashes are of what was printed before the program had ceilings or transforms."""
+    for first, last, top, expected in [
+        (40_000_000, 60_000_000, 12, "ec7836945600206ee36f5e4e"),
+        (90_000_000, 91_000_000, 1000, "a4692866c14ae09c5b27e37d"),
+        (100_000_000_000, 100_000_050_000, 12, "a72644b8e530d778eb68f8cc"),
+    ]:
+        output = run("hunt", first, last, "--top", top)
+        assert count_that_fit(output) == top
+        assert hashlib.sha256(output.encode()).hexdigest().startswith(expected), f"from {first}"
+
+
+def an_answer_too_long_for_whole_limbs_fits():
+    output = run("solve", 10_000_000_000_729)
+    assert "12,882,839 digits" in output and count_that_fit(output) == 1
+
+
+def lost_output_is_reported():
+    with open("/dev/full", "w") as full:
+        command = [os.environ["PROGRAM"], "hunt", "1000000", "1010000", "--top", "100"]
+        assert subprocess.run(command, stdout=full, stderr=subprocess.DEVNULL).returncode == 3
+
+
 hunt_takes_seconds()
 hunt_misses_nothing()
 every_small_number_is_solved()
+wide_searches_match_turning_every_wheel()
+an_answer_too_long_for_whole_limbs_fits()
+if os.path.exists("/dev/full"):
+    lost_output_is_reported()
