@@ -1,8 +1,8 @@
 // A riddle's answer, as the text that's printed.
-import arrays
 import ./convolution { Workspace }
 import ./decimal
 import ./estimate { Estimate }
+import ./fixed
 import ./fraction { LowBits }
 import ./integer { Integer, Term }
 import ./report
@@ -61,7 +61,7 @@ fn times(take number: Integer, factor: Int) -> Integer { integer.sum([Term { fac
 
 // The digits go straight into their places, since they're nearly all of the text.
 fn Parade.write(squares: Squares, numbers: Numbers) -> Parade {
-  sizes = arrays.map(numbers, number => decimal.digit_count(number))
+  sizes = fixed.map(numbers, number => decimal.digit_count(number))
   frame = report.frame(squares.count, sizes[0])
   var text = List<u8>(), spans = [Span { start: 0, end: 0 }; 3]
   text.reserve_exact(sizes.sum() + frame.sum(piece => piece.size))

@@ -8,8 +8,8 @@
 // 1 / (1 - χ(p)/p) over the odd primes. χ(p) is 0 if p divides N, and otherwise 1 or -1 as N is or
 // isn't a square modulo p. N's remainders by a few small primes bound h from below and L from
 // above. Both bounds are theorems with no hypothesis, and docs/ceiling.md derives them.
-import arrays
 import ./fermat
+import ./fixed
 import ./squares { Count }
 
 const prime_count = 24
@@ -22,7 +22,7 @@ pub const primes: [Int; prime_count] = [
 // What the bound on L is multiplied by, or has added to it, at a prime where χ isn't 1.
 data Effect { density: F32, shift: F32, error: F32 }
 
-const effects: [Effect; prime_count] = arrays.map(primes, prime => effect_of(F64(prime)))
+const effects: [Effect; prime_count] = fixed.map(primes, prime => effect_of(F64(prime)))
 
 fn effect_of(p: F64) -> Effect {
   Effect {
@@ -51,7 +51,7 @@ data Divisor {
   high_splits: u64,
 }
 
-const divisors: [Divisor; prime_count] = arrays.map(primes, prime => Divisor {
+const divisors: [Divisor; prime_count] = fixed.map(primes, prime => Divisor {
   prime: F64(prime),
   reciprocal: 1.0 / F64(prime),
   remainder_of_2_to_32: F64((1 << 32) % prime),
@@ -92,8 +92,8 @@ simd fn marks_of(counts: [Int; lane_count]) -> Marks {
   }
 
   Marks {
-    unsplit: arrays.map(unsplit, bits => u32(bits)),
-    dividing: arrays.map(dividing, bits => u32(bits)),
+    unsplit: fixed.map(unsplit, bits => u32(bits)),
+    dividing: fixed.map(dividing, bits => u32(bits)),
   }
 }
 
@@ -112,8 +112,8 @@ pub fn Ceilings.up_to(last: Count) -> Ceilings {
   }
 
   Ceilings {
-    half_logs: arrays.map(half_logs, half_log => F32(half_log)),
-    errors: arrays.map(half_logs, half_log => F32((-half_log / 2.0).exp())),
+    half_logs: fixed.map(half_logs, half_log => F32(half_log)),
+    errors: fixed.map(half_logs, half_log => F32((-half_log / 2.0).exp())),
   }
 }
 
@@ -224,7 +224,7 @@ pub fn Ceilings.drafts(self, counts: [Count]) -> List<Draft> {
     var row = [1; lane_count]
     for lane, count in batch { row[lane] = count }
     marks = marks_of(row)
-    bounds = @bounds(arrays.map(row, count => shift_of_two(count)), marks.unsplit, prime_count)
+    bounds = @bounds(fixed.map(row, count => shift_of_two(count)), marks.unsplit, prime_count)
     for lane, count in batch {
       drafts.push(draft(count, F64(bounds[lane]), marks.dividing[lane]))
     }

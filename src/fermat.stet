@@ -1,6 +1,5 @@
 // Fermat's test, which shows that a number has several prime factors without finding them.
-
-import arrays
+import ./fixed
 
 // Each step waits for three multiplications, so this many numbers take their steps in turn.
 pub const batch_size = 4
@@ -11,8 +10,8 @@ pub const batch_size = 4
 // For a prime p, 2^(n - 1) - 1 is a multiple of p whenever n is a power of p. So its 64th power is
 // a multiple of n.
 pub simd fn shows_two_primes(numbers: [u64; batch_size]) -> [Bool; batch_size] {
-  moduli = arrays.map(numbers, number => Modulus(number))
-  var powers = arrays.map(moduli, modulus => modulus.one), all_bits: u64 = 0
+  moduli = fixed.map(numbers, number => Modulus(number))
+  var powers = fixed.map(moduli, modulus => modulus.one), all_bits: u64 = 0
   for number in numbers { all_bits |= number }
   for bit in reverse 0..all_bits.bit_width() {
     for at in 0..batch_size {
@@ -26,7 +25,7 @@ pub simd fn shows_two_primes(numbers: [u64; batch_size]) -> [Bool; batch_size] {
     for at in 0..batch_size { powers[at] = moduli[at].times(powers[at], powers[at]) }
   }
 
-  arrays.map(powers, power => power != 0)
+  fixed.map(powers, power => power != 0)
 }
 
 // Arithmetic in Montgomery's form, where x is held as x·2^64, so that no step divides.

@@ -2,9 +2,9 @@
 //
 // A looser ceiling, from the first twelve primes, is looked up in a table. Those up to 7 rule out
 // most remainders modulo 840 whole, so the numbers that have them are never visited.
-import arrays
 import parallel
 import ./ceiling { Candidate, Ceilings, Draft, lane_count, primes }
+import ./fixed
 import ./squares { Count }
 
 const stride = 8 * 3 * 5 * 7
@@ -155,7 +155,7 @@ fn Sieve.table_for(self, count: Count) -> [F32] {
 // number.
 fn least_bounds(low: F64, start: Count, last: Count) -> [F32; 16] {
   least = 0.999_999 * low / (F64(last).sqrt() * ceiling.share_of_two(start))
-  arrays.map(odd_shares, share => F32(least / share))
+  fixed.map(odd_shares, share => F32(least / share))
 }
 
 simd fn Sieve.drafts_in_stride(
