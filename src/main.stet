@@ -75,6 +75,9 @@ type Outcome = fractions(List<LowBits>) | parade(Parade)
 
 // One core writes an answer while the others work on the next few.
 fn print_riddles(chosen: [Estimate]) {
+  // From this size, an answer's buffers fill whole huge pages, which are quicker to get.
+  if chosen.any(estimate => estimate.digits() >= 1_000_000) { cores.use_huge_pages() }
+
   var jobs = List<Job>()
   for batch in chosen.chunks(fraction.lane_count) {
     jobs.push(:fractions(batch))
