@@ -7,6 +7,9 @@ joins it: N·y² + 1 = x².
   N·y². The verses say so, and x and y are printed too.
 - Is the cruelest number the one with the largest answer, or the largest for its size? We rank by
   the answer alone, since the setter already chooses the size by choosing the range.
+- Does the chakravala have to be run on every number in a range? We take it that it has to give
+  every estimate, but that a number may be skipped if a theorem shows that it can't be among the
+  cruelest. That's most of a wide range, and the output is the same.
 
 ## Rules that must always hold
 1. Every printed answer fits its verse exactly, when I read its digits back and multiply them out.
