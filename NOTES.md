@@ -15,7 +15,8 @@ joins it: N·y² + 1 = x².
 1. Every printed answer fits its verse exactly, when I read its digits back and multiply them out.
 2. No smaller parade fits the verse: the answer is the one that continued fractions give.
 3. A number of squares that is a perfect square is refused, and no other positive number is.
-4. A search never passes over a crueler number in my range for a milder one.
+4. A search never passes over a crueler number in my range for a milder one, however near their
+   answers are.
 5. Screening tens of thousands of numbers in the tens of millions, and solving the worst dozen,
    takes seconds at most.
 
@@ -24,8 +25,10 @@ joins it: N·y² + 1 = x².
 - A number of squares below 1 is a wrong command line.
 - If any number given to `solve` is a perfect square, nothing is printed for the others.
 - A range with fewer candidates than were asked for gives all that it has.
-- Ranking goes by an estimate in floats. Numbers with the very same answer, such as 2 and 8, or
-  with answers that agree in their first several digits, may come in either order, though it's the
-  same on every run. The digit count that `rank` prints can be off by one next to a power of ten.
+- The order is that of the exact answers. Of numbers with the very same answer, such as 2 and 8, the
+  smaller comes first.
+- If two different answers are too close for their estimates, which takes logarithms that agree in
+  about twelve digits, both are solved. That goes for `rank` too, with the time and memory it takes.
+- The digit count that `rank` prints can be off by one next to a power of ten.
 - The same number always gets the same verse.
 - A closed output pipe ends the program quietly, with 141.

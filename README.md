@@ -6,7 +6,7 @@ This command finds those N, and prints each as a gentle verse with its solution.
     stet build -o tmp/penguins
     tmp/penguins solve 61                  # one riddle, with a 19-digit answer
     tmp/penguins hunt 50000000 50050000    # the cruelest dozen; the worst has 39,538 digits
-    tmp/penguins rank 1 1000000 --top 5    # only the estimates, with nothing solved
+    tmp/penguins rank 1 1000000 --top 5    # only the numbers, and their answers' sizes
 
 A range includes both ends, and its perfect squares are passed over. The cruelest number is the one
 with the most penguins marching, not counting the king. The program exits with 1 if it's given a
@@ -36,7 +36,7 @@ leader is solved by a chain of squarings, which its estimate aims at the least s
 | chakravala.stet | The method's small quantities, as far as the middle of its cycle |
 | estimate.stet, lanes.stet, rough.stet | The estimates: one at a time, 32 side by side, and 64 in single precision |
 | ceiling.stet, fermat.stet, sieve.stet | The ceilings, and finding the numbers whose ceilings are high |
-| screening.stet, search.stet | Keeping the leaders on all cores, and the rounds of a search |
+| screening.stet, ties.stet, search.stet | Keeping the leaders on all cores, settling near ties, and the rounds of a search |
 | integer.stet, carry.stet, comparison.stet, decimal.stet | Long integers in base 10^6, and their digits |
 | convolution.stet, fft.stet, roots.stet, pairs.stet | Their multiplication, by a fast Fourier transform |
 | doubling.stet, solver.stet | The chain of squarings, and the full solution |

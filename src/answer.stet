@@ -34,6 +34,12 @@ pub fn Parade.confirm(take self, least: LowBits) -> Answer {
   Answer { text: take @text }
 }
 
+// Says whether more penguins march in this parade than in the other.
+pub fn Parade.outnumbers(self, other: Parade) -> Bool {
+  (mine, theirs) = (@digits(0), other.digits(0))
+  (mine.size, mine) > (theirs.size, theirs)
+}
+
 // The workspace is gone before the text is made, so they can use the same memory.
 fn audited_numbers(estimate: Estimate) -> Numbers {
   var room = Workspace(estimate.digits() / 2 / decimal.digits_per_limb + 1)

@@ -54,6 +54,14 @@ test "rank lists the cruelest numbers" with scenarios {
   })
 }
 
+test "rank keeps the crueler of two whose answers differ only in the fifteenth digit"
+    with scenarios {
+  with_tool(() => {
+    ranked = run_command("rank 899999999999998 900000000000002 -n 2").stdout
+    expect ranked.lines().map(line => "{line.cut(' ').0}") == ["900000000000001", "900000000000002"]
+  })
+}
+
 test "hunt solves the dozen that rank lists" with scenarios {
   with_tool(() => {
     ranked = run_command("rank 5000 6000").stdout

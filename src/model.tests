@@ -24,10 +24,25 @@ pub fn least_solution(n: Int) -> (Nat, Nat)? {
   }
 }
 
+fn marchers(n: Int) -> Nat {
+  (_, y) = least_solution(n) else panic("a perfect square")
+  y.mul(y).mul(nat(n))
+}
+
+// Returns a range's numbers with the cruelest first, and the smaller first if they tie.
+pub fn ranking(first: Int, last: Int) -> List<Int> {
+  var answers = List<(Int, Nat)>()
+  for n in first..=last {
+    if n.isqrt() * n.isqrt() != n { answers.push((n, marchers(n))) }
+  }
+
+  answers.sort_with((a, b) => a.1.compare(b.1) > 0)
+  answers.map(((n, _)) => n)
+}
+
 // Returns the base-10 logarithm of the number marching, from its exact digits.
 pub fn magnitude(n: Int) -> F64 {
-  (_, y) = least_solution(n) else panic("a perfect square")
-  digits = y.mul(y).mul(nat(n)).decimal()
+  digits = marchers(n).decimal()
   fraction = "0.{digits.first_bytes(17)}".to_float() else panic("not a number")
   F64(digits.size) + fraction.log10()
 }

@@ -4,6 +4,7 @@ import ./estimate { Estimate }
 import ./lanes
 import ./rough
 import ./squares { Count, Squares }
+import ./ties
 
 pub type Precision = rough | fine
 
@@ -99,9 +100,19 @@ pub fn Contest.bar(self, leaders: [Estimate]) -> F64 {
 }
 
 // Returns just the wanted, in their true order. Any two that are too close to call are estimated
-// again.
+// again, and if they're still too close, their exact answers decide.
 pub fn Contest.winners(self, take leaders: List<Estimate>) -> List<Estimate> {
   @refine(edit leaders, (all, at) => is_close_call(all, at) or is_close_call(all, at + 1))
+  sort(edit leaders)
+
+  var start = 0
+  while start < min(@wanted, leaders.size) {
+    var end = start + 1
+    while is_close_call(leaders, end) { end += 1 }
+    if end - start > 1 { ties.settle(edit leaders[start..end]) }
+    start = end
+  }
+
   leaders.truncate(@wanted)
   leaders
 }
@@ -110,7 +121,7 @@ fn is_close_call(leaders: [Estimate], at: Int) -> Bool {
   0 < at < leaders.size and leaders[at].most() >= leaders[at - 1].least()
 }
 
-// Replaces the rough estimates at the chosen places with fine ones, and keeps the leaders in order.
+// Replaces the rough estimates at the chosen places with fine ones for the same numbers.
 pub fn Contest.refine(self, edit leaders: [Estimate], is_chosen: fn([Estimate], Int) -> Bool) {
   var places = List<Int>()
   for at, leader in leaders {
@@ -119,9 +130,10 @@ pub fn Contest.refine(self, edit leaders: [Estimate], is_chosen: fn([Estimate], 
 
   if places.is_empty() { return }
   everyone = Contest { wanted: Int.max_value(), cores: @cores }
-  fine = everyone.leaders_among(places.size, at => leaders[places[at]].squares.count, :fine)
+  var fine = everyone.leaders_among(places.size, at => leaders[places[at]].squares.count, :fine)
+  fine.sort_by_int(estimate => estimate.squares.count)
+  places.sort_by_int(place => leaders[place].squares.count)
   for at, estimate in fine { leaders[places[at]] = estimate }
-  sort(edit leaders)
 }
 
 fn sort(edit leaders: [Estimate]) {

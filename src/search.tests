@@ -26,20 +26,30 @@ test "no number is lost or repeated" (first: Small, extra: Small) {
 
 type Few = Int where 1 <= it <= 20
 
-// Different numbers can have the very same answer, so this compares the answers' sizes.
 test "the leaders have the largest exact answers, in order" (
   first: Small,
   extra: Small,
   wanted: Few,
 ) {
   last = first + 3 * extra
-  var exact = List<F64>()
-  for n in first..=last {
-    if n.isqrt() * n.isqrt() != n { exact.push(model.magnitude(n)) }
-  }
+  expect counts(first, last, wanted) == model.ranking(first, last).first_items(wanted)
+}
 
-  found = counts(first, last, wanted).map(n => model.magnitude(n))
-  expect found == exact.sorted_by(magnitude => -magnitude).first_items(wanted)
+test "of two numbers with the very same answer, the smaller comes first" {
+  expect counts(2, 8, 6) == [5, 7, 6, 2, 8, 3]
+  expect counts(1, 3000, 3000) == model.ranking(1, 3000)
+}
+
+// Beside a large square r², the answers for r² - d and r² + d agree in more digits than a float
+// has. They're short if d divides r.
+test "near ties are in their exact order, wherever the list is cut" {
+  root = each(840, 30_000_000, 94_906_260, 3_037_000_440)
+  (first, last) = (root * root - 6, root * root + 6)
+  expected = model.ranking(first, last)
+  contest = Contest { wanted: each(1..=12), cores: 4 }
+  for leaders in [cruelest(first, last, contest), ranking(first, last, contest)] {
+    expect leaders.map(leader => leader.squares.count) == expected[..contest.wanted]
+  }
 }
 
 // The plain version turns every wheel, in double precision.
