@@ -25,6 +25,7 @@ pub fn Parade.find(estimate: Estimate) -> Parade {
   numbers = audited_numbers(estimate)
   parade = Parade.write(estimate.squares, numbers)
   if not parade.reads_as(numbers) { panic("the digits aren't those of the answer") }
+  if not estimate.allows(parade.magnitude()) { panic("the answer isn't the size of its estimate") }
   parade
 }
 
@@ -87,6 +88,12 @@ fn Parade.digits(self, at: Int) -> [u8] { @text[@spans[at].start..@spans[at].end
 // Reads the digits back, and says whether they're the very numbers that were multiplied out.
 fn Parade.reads_as(self, numbers: Numbers) -> Bool {
   [0, 1, 2].all(at => decimal.reads_as(@digits(at), numbers[at]))
+}
+
+// Returns the base-10 logarithm of the number marching.
+fn Parade.magnitude(self) -> F64 {
+  leading = @digits(0).first_items(17)
+  F64(@digits(0).size - leading.size) + (leading.to_float() else panic("not a number")).log10()
 }
 
 fn Parade.agrees_with(self, least: LowBits) -> Bool {

@@ -1,3 +1,5 @@
+import ./panics
+
 fn squares_of(count: Int) -> Squares { Squares.of(count) else panic("a perfect square") }
 
 fn parade_for(count: Int) -> Parade { Parade.find(Estimate.of(squares_of(count))) }
@@ -47,6 +49,13 @@ test "and one that fits but is empty" {
   spans = [Span { start: 0, end: 1 }, Span { start: 1, end: 2 }, Span { start: 2, end: 3 }]
   expect checked(2, Integer(0), Integer(1)) is not none
   expect not is_smallest(Parade { squares: squares_of(2), text: copy "001".bytes, spans })
+}
+
+test "an answer that's outside its estimate's error isn't made" {
+  right = Estimate.of(squares_of(9949))
+  wrong = Estimate { ..right, magnitude: right.magnitude + each(-1e-8, 1e-8) }
+  expect panics.message_of(() => { _ = Parade.find(wrong) })
+    == "the answer isn't the size of its estimate"
 }
 
 type ModestCount = Int where 1 <= it <= 50_000_000

@@ -14,13 +14,21 @@ const fine_error = 1e-12
 // itself.
 pub data Estimate { squares: Squares, magnitude: F64, error: F64, needs_squaring: Bool }
 
+// A number whose wheel is to be turned, and a magnitude that its answer is known to be below.
+pub data Entry { squares: Squares, ceiling: F64 = F64.infinity() }
+
 // An estimate that's under way. The wheel's α is `alpha` times 10 to the power `dropped_digits`.
-pub data Progress { wheel: Wheel, alpha: F64 = 1.0, dropped_digits: F64 = 0.0 }
+pub data Progress { wheel: Wheel, ceiling: F64, alpha: F64 = 1.0, dropped_digits: F64 = 0.0 }
 
-pub fn Estimate.of(squares: Squares) -> Estimate { Progress { wheel: Wheel(squares) }.finish() }
+pub fn Estimate.of(squares: Squares) -> Estimate { Entry { squares }.start().finish() }
 
-// Turns the wheel the rest of the way.
+pub fn Entry.start(self) -> Progress { Progress { wheel: Wheel(@squares), ceiling: @ceiling } }
+
+// Turns the wheel the rest of the way. Skipping numbers is only sound if no answer reaches its
+// ceiling, so that's checked here for each one that wasn't skipped.
 pub fn Progress.finish(self, relative_error: F64 = fine_error) -> Estimate {
+  claim result.least() < @ceiling and result.squares == @wheel.squares
+
   var wheel = @wheel, alpha = @alpha, dropped_digits = @dropped_digits
   squares = wheel.squares
   root = F64(squares.count).sqrt()
@@ -32,12 +40,15 @@ pub fn Progress.finish(self, relative_error: F64 = fine_error) -> Estimate {
       needs_squaring = hinge.needs_squaring(squares)
       log_solution = if needs_squaring { 2.0 * log_unit } else { log_unit }
       magnitude = log_marchers(log_solution)
-      return Estimate {
+      found = Estimate {
         squares,
         magnitude,
         error: relative_error * (magnitude + 1.0),
         needs_squaring,
       }
+
+      if not (found.least() < @ceiling) { panic("an answer reaches its ceiling") }
+      return found
     }
 
     alpha *= (F64(wheel.m) + root) / k
@@ -63,6 +74,8 @@ pub fn Estimate.is_rough(self) -> Bool { @error > fine_error * (@magnitude + 1.0
 pub fn Estimate.least(self) -> F64 { @magnitude - @error }
 
 pub fn Estimate.most(self) -> F64 { @magnitude + @error }
+
+pub fn Estimate.allows(self, magnitude: F64) -> Bool { @least() <= magnitude <= @most() }
 
 // Returns a little less than the natural logarithm of the least unit.
 pub fn Estimate.least_log_unit(self) -> F64 {

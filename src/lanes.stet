@@ -4,8 +4,7 @@
 // the small quantities are whole numbers held in floats, which vectors can divide. A lane stops in
 // the middle of its cycle, where the ordinary wheel takes over to work out the hinge.
 import ./chakravala { Wheel }
-import ./estimate { Estimate, Progress }
-import ./squares { Squares }
+import ./estimate { Entry, Estimate, Progress }
 
 const lane_count = 32
 
@@ -17,10 +16,10 @@ const turns_per_round = 24
 
 type Row = [F64; lane_count]
 
-// A lane with no `squares` is idle. It starts out as the wheel for 2, which is already in the
+// A lane with no entry is idle. It starts out as the wheel for 2, which is already in the
 // middle of its cycle, and so stays put just as a lane that has finished does.
 type Lanes {
-  squares: [Squares?; lane_count] = [none; lane_count],
+  entries: [Entry?; lane_count] = [none; lane_count],
   n: Row = [2.0; lane_count],
   root: Row = [1.0; lane_count],
   whole_root: Row = [1.0; lane_count],
@@ -31,20 +30,20 @@ type Lanes {
 }
 
 // Passes `found` an estimate for each number that `next` gives, in the order that they finish.
-pub fn estimate_each(next: fn() -> Squares?, found: fn(Estimate)) {
+pub fn estimate_each(next: fn() -> Entry?, found: fn(Estimate)) {
   var lanes = Lanes {}
   loop {
     for lane in 0..lane_count {
-      while lanes.squares[lane] is none and next() is some(squares) {
-        if squares.count < count_limit {
-          lanes.load(lane, squares)
+      while lanes.entries[lane] is none and next() is some(entry) {
+        if entry.squares.count < count_limit {
+          lanes.load(lane, entry)
         } else {
-          found(Estimate.of(squares))
+          found(entry.start().finish())
         }
       }
     }
 
-    if lanes.squares.all(squares => squares is none) { return }
+    if lanes.entries.all(entry => entry is none) { return }
     has_stopped = lanes.turn_all()
     for lane in 0..lane_count {
       estimate.rescale(edit lanes.alpha[lane], edit lanes.dropped_digits[lane])
@@ -55,8 +54,9 @@ pub fn estimate_each(next: fn() -> Squares?, found: fn(Estimate)) {
   }
 }
 
-fn Lanes.load(edit self, lane: Int, squares: Squares) {
-  @squares[lane] = squares
+fn Lanes.load(edit self, lane: Int, entry: Entry) {
+  squares = entry.squares
+  @entries[lane] = entry
   @n[lane] = F64(squares.count)
   @root[lane] = F64(squares.count).sqrt()
   @whole_root[lane] = F64(squares.root)
@@ -68,9 +68,14 @@ fn Lanes.load(edit self, lane: Int, squares: Squares) {
 
 // Returns none if the lane is idle.
 fn Lanes.unload(edit self, lane: Int) -> Progress? {
-  squares = try @squares[lane].take()
-  wheel = Wheel.resume(squares, whole(@m[lane]), whole(@k[lane]))
-  Progress { wheel, alpha: @alpha[lane], dropped_digits: @dropped_digits[lane] }
+  entry = try @entries[lane].take()
+  wheel = Wheel.resume(entry.squares, whole(@m[lane]), whole(@k[lane]))
+  Progress {
+    wheel,
+    ceiling: entry.ceiling,
+    alpha: @alpha[lane],
+    dropped_digits: @dropped_digits[lane],
+  }
 }
 
 fn whole(number: F64) -> Int {

@@ -1,8 +1,10 @@
+import ./squares { Squares }
+
 // The ordinary wheel, in integers, is the plain version.
 fn expect_same_as_wheel(start: Int, size: Int) {
   var estimates = List<Estimate>()
   expected = List.filled_by(size, offset => start + offset).filter_map(count => Squares.of(count))
-  var waiting = expected.reversed()
+  var waiting = expected.reversed().map(squares => Entry { squares })
   estimate_each(() => waiting.pop(), found => estimates.push(found))
   estimates.sort_by(found => found.squares.count)
   expect estimates.map(found => found.squares) == expected
@@ -28,7 +30,7 @@ type Offset = Int where 1 <= it <= 1 << 50
 test "floats follow the wheel exactly, up to the limit" (offset: Offset) {
   squares = Squares.of(count_limit - offset) else return
   var lanes = Lanes {}, wheel = Wheel(squares)
-  lanes.load(0, squares)
+  lanes.load(0, Entry { squares })
   for _ in 0..5 {
     _ = lanes.turn_all()
     for _ in 0..turns_per_round { _ = wheel.turn() }

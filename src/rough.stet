@@ -4,8 +4,7 @@
 // The small quantities are still exact, so the wheel takes the very same turns. Only α is rough.
 import masks
 import ./chakravala { Wheel }
-import ./estimate { Estimate, Progress }
-import ./squares { Squares }
+import ./estimate { Entry, Estimate, Progress }
 
 const lane_count = 64
 
@@ -35,7 +34,7 @@ type Wheels {
 }
 
 // No lane stops by itself. When one has passed the middle of its cycle, the ordinary wheel takes
-// over from `before` that round. A lane with no `squares` is idle, and keeps turning whatever it
+// over from `before` that round. A lane with no entry is idle, and keeps turning whatever it
 // last had, which at first is the wheel for 2. `half_root` is √N rounded down, plus a half.
 type Group {
   root: Row = [1.4; group_size],
@@ -46,20 +45,20 @@ type Group {
 
 type Lanes {
   groups: [Group; group_count] = [Group {}; group_count],
-  squares: [Squares?; lane_count] = [none; lane_count],
+  entries: [Entry?; lane_count] = [none; lane_count],
 }
 
 // Passes `found` an estimate for each number that `next` gives, in the order that they finish. The
 // numbers have to be below `count_limit`.
-pub fn estimate_each(next: fn() -> Squares?, found: fn(Estimate)) {
+pub fn estimate_each(next: fn() -> Entry?, found: fn(Estimate)) {
   var lanes = Lanes {}, busy: u64 = 0
   loop {
-    while busy != u64.max_value() and next() is some(squares) {
+    while busy != u64.max_value() and next() is some(entry) {
       lane = (~busy).trailing_zeros()
-      if lanes.load(lane, squares) {
+      if lanes.load(lane, entry) {
         busy |= u64(1) << lane
       } else {
-        found(Progress { wheel: Wheel(squares) }.finish(relative_error))
+        found(entry.start().finish(relative_error))
       }
     }
 
@@ -74,14 +73,15 @@ pub fn estimate_each(next: fn() -> Squares?, found: fn(Estimate)) {
 }
 
 // Takes the first turn, after which c is small. Returns false if that's already the middle.
-fn Lanes.load(edit self, lane: Int, squares: Squares) -> Bool {
-  require squares.count < count_limit
+fn Lanes.load(edit self, lane: Int, entry: Entry) -> Bool {
+  require entry.squares.count < count_limit
 
+  squares = entry.squares
   var wheel = Wheel(squares)
   if wheel.turn() is not none { return false }
 
   root = F64(squares.count).sqrt()
-  @squares[lane] = squares
+  @entries[lane] = entry
   edit group = @groups[lane / group_size]
   at = lane % group_size
   group.root[at] = F32(root)
@@ -98,11 +98,12 @@ fn Lanes.load(edit self, lane: Int, squares: Squares) -> Bool {
 const first_exponent = 21
 
 fn Lanes.unload(edit self, lane: Int) -> Progress {
-  squares = @squares[lane].take() else panic("the lane should be busy")
+  entry = @entries[lane].take() else panic("the lane should be busy")
   before = @groups[lane / group_size].before
   at = lane % group_size
   Progress {
-    wheel: Wheel.resume(squares, whole(before.m[at]), whole(before.k[at])),
+    wheel: Wheel.resume(entry.squares, whole(before.m[at]), whole(before.k[at])),
+    ceiling: entry.ceiling,
     alpha: F64(before.alpha[at]),
     dropped_digits: F64(before.exponent[at]) * log_of_2,
   }

@@ -1,7 +1,9 @@
+import ./squares { Squares }
+
 // The ordinary wheel, in integers, is the plain version.
 fn expect_same_as_wheel(start: Int, size: Int) {
   expected = List.filled_by(size, offset => start + offset).filter_map(count => Squares.of(count))
-  var waiting = expected.reversed(), estimates = List<Estimate>()
+  var waiting = expected.reversed().map(squares => Entry { squares }), estimates = List<Estimate>()
   estimate_each(() => waiting.pop(), found => estimates.push(found))
   estimates.sort_by(found => found.squares.count)
   expect estimates.map(found => found.squares) == expected
@@ -30,7 +32,7 @@ type Offset = Int where 1 <= it <= 1 << 39
 test "floats follow the wheel exactly, up to the limit" (offset: Offset) {
   squares = Squares.of(count_limit - offset) else return
   var lanes = Lanes {}, wheel = Wheel(squares)
-  if not lanes.load(0, squares) { return }
+  if not lanes.load(0, Entry { squares }) { return }
   _ = wheel.turn()
   for _ in 0..40 {
     // An idle lane is always at its middle, so to call one busy stops them after a single round.

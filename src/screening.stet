@@ -1,6 +1,7 @@
 // Turns the wheels of many numbers on all cores, and keeps the cruelest.
 import parallel
-import ./estimate { Estimate }
+import ./ceiling { Candidate }
+import ./estimate { Entry, Estimate }
 import ./lanes
 import ./rough
 import ./squares { Count, Squares }
@@ -22,17 +23,17 @@ const hand = 8
 // errors.
 pub data Contest { wanted: Count, cores: Count }
 
-// Turns the wheel of each of the `size` numbers that `count_at` gives, apart from perfect squares.
-// Returns all that may be among the wanted, with the worst first.
+// Turns the wheel of each of the `size` numbers that `candidate_at` gives, apart from perfect
+// squares. Returns all that may be among the wanted, with the worst first.
 pub fn Contest.leaders_among(
   self,
   size: Int,
-  count_at: pure fn(Int) -> Count,
+  candidate_at: pure fn(Int) -> Candidate,
   precision: Precision,
 ) -> List<Estimate> {
   parts = min(@cores * @parts_per_core(size), size.ceil_div(hand))
   var leaders = parallel
-    .filled_by(parts, part => @leaders_in_part(size, count_at, part, parts, precision))
+    .filled_by(parts, part => @leaders_in_part(size, candidate_at, part, parts, precision))
     .flatten()
   @keep_leaders(edit leaders)
   leaders
@@ -49,7 +50,7 @@ fn Contest.parts_per_core(self, size: Int) -> Int {
 fn Contest.leaders_in_part(
   self,
   size: Int,
-  count_at: fn(Int) -> Count,
+  candidate_at: fn(Int) -> Candidate,
   part: Int,
   parts: Int,
   precision: Precision,
@@ -59,9 +60,11 @@ fn Contest.leaders_in_part(
     precision,
     () => {
       while at < size {
-        count = count_at(Int(at))
+        candidate = candidate_at(Int(at))
         at += if Int(at) % hand == hand - 1 { (parts - 1) * hand + 1 } else { 1 }
-        if Squares.of(count) is some(squares) { return squares }
+        if Squares.of(candidate.count) is some(squares) {
+          return Entry { squares, ceiling: candidate.ceiling }
+        }
       }
 
       none
@@ -80,7 +83,7 @@ fn Contest.leaders_in_part(
   leaders
 }
 
-fn estimate_each(precision: Precision, next: fn() -> Squares?, found: fn(Estimate)) {
+fn estimate_each(precision: Precision, next: fn() -> Entry?, found: fn(Estimate)) {
   match precision {
     :rough => rough.estimate_each(next, found)
     :fine => lanes.estimate_each(next, found)
@@ -130,10 +133,21 @@ pub fn Contest.refine(self, edit leaders: [Estimate], is_chosen: fn([Estimate], 
 
   if places.is_empty() { return }
   everyone = Contest { wanted: Int.max_value(), cores: @cores }
-  var fine = everyone.leaders_among(places.size, at => leaders[places[at]].squares.count, :fine)
+  var fine = everyone.leaders_among(
+    places.size,
+    at => Candidate { count: leaders[places[at]].squares.count },
+    :fine,
+  )
   fine.sort_by_int(estimate => estimate.squares.count)
   places.sort_by_int(place => leaders[place].squares.count)
-  for at, estimate in fine { leaders[places[at]] = estimate }
+  for at, estimate in fine {
+    edit leader = leaders[places[at]]
+    if not leader.allows(estimate.magnitude) {
+      panic("a rough estimate is off by more than its error")
+    }
+
+    leader = estimate
+  }
 }
 
 fn sort(edit leaders: [Estimate]) {

@@ -1,3 +1,5 @@
+import ./panics
+
 fn estimate_of(count: Count) -> Estimate {
   Estimate.of(Squares.of(count) else panic("a perfect square"))
 }
@@ -5,7 +7,7 @@ fn estimate_of(count: Count) -> Estimate {
 test "every number is dealt to just one part" {
   size = each(0, 1, 7, 8, 9, 100)
   contest = Contest { wanted: 1000, cores: each(1, 3, 4, 64) }
-  leaders = contest.leaders_among(size, at => 10_001 + at, each(Precision.all))
+  leaders = contest.leaders_among(size, at => Candidate { count: 10_001 + at }, each(Precision.all))
   expect leaders.map(leader => leader.squares.count).sorted()
     == List.filled_by(size, at => 10_001 + at)
 }
@@ -21,4 +23,33 @@ test "a close call is settled by fine estimates, even at the last place" {
   contest.keep_leaders(edit leaders)
   expect leaders.size == 2
   expect contest.winners(leaders).map(winner => winner.squares.count) == [661]
+}
+
+// The first and last are next to squares, and so hardly need the lanes.
+test "an answer that reaches its ceiling stops the search, even if it isn't a leader's" {
+  (precision, wrong) = (each(Precision.all), 10_001 + each(0, 77, 199))
+  candidates = List.filled_by(200, at => {
+    count = 10_001 + at
+    Candidate {
+      count,
+      ceiling: estimate_of(count).magnitude + if count == wrong { -0.01 } else { 0.01 },
+    }
+  })
+
+  message = panics.message_of(() => {
+    _ = Contest { wanted: 1, cores: 2 }.leaders_among(200, at => candidates[at], precision)
+  })
+
+  expect message == "an answer reaches its ceiling"
+}
+
+test "so does a rough estimate that its fine one shows to be wrong" {
+  right = estimate_of(661)
+  wrong = Estimate { ..right, magnitude: right.magnitude + each(-0.02, 0.02), error: 0.01 }
+  message = panics.message_of(() => {
+    var leaders = [wrong]
+    Contest { wanted: 1, cores: 1 }.refine(edit leaders, (_, _) => true)
+  })
+
+  expect message == "a rough estimate is off by more than its error"
 }

@@ -33,7 +33,7 @@ pub fn cruelest(first: Count, last: Count, contest: Contest) -> List<Estimate> {
     } else {
       // If most of the range is wanted, most of it would be too close to call.
       precision = if is_selective { precision_up_to(last) } else { :fine }
-      contest.leaders_among(size, offset => first + offset, precision)
+      contest.leaders_among(size, offset => Candidate { count: first + offset }, precision)
     }
   )
 }
@@ -106,6 +106,6 @@ fn compete(
 ) {
   // If each lane has only a few wheels to turn, the longest should start first.
   if candidates.size < 8 * least_first_round { candidates.sort_by(candidate => -candidate.ceiling) }
-  leaders.append(contest.leaders_among(candidates.size, at => candidates[at].count, precision))
+  leaders.append(contest.leaders_among(candidates.size, at => candidates[at], precision))
   contest.keep_leaders(edit leaders)
 }

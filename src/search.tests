@@ -56,7 +56,9 @@ test "near ties are in their exact order, wherever the list is cut" {
 fn expect_nothing_passed_over(first: Count, size: Count, wanted: Count, slab: Count) {
   contest = Contest { wanted, cores: 3 }
   var found = contest.winners(leaders_by_slabs(first, first + size - 1, contest, slab))
-  expected = contest.leaders_among(size, offset => first + offset, :fine).first_items(wanted)
+  expected = contest
+    .leaders_among(size, offset => Candidate { count: first + offset }, :fine)
+    .first_items(wanted)
   expect found.map(leader => leader.squares) == expected.map(leader => leader.squares)
   contest.refine(edit found, (_, _) => true)
   expect found == expected
