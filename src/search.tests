@@ -56,9 +56,8 @@ test "near ties are in their exact order, wherever the list is cut" {
 fn expect_nothing_passed_over(first: Count, size: Count, wanted: Count, slab: Count) {
   contest = Contest { wanted, cores: 3 }
   var found = contest.winners(leaders_by_slabs(first, first + size - 1, contest, slab))
-  expected = contest
-    .leaders_among(size, offset => Candidate { count: first + offset }, :fine)
-    .first_items(wanted)
+  everyone = contest.leaders_among(size, offset => Candidate { count: first + offset }, :fine)
+  expected = contest.winners(everyone)
   expect found.map(leader => leader.squares) == expected.map(leader => leader.squares)
   contest.refine(edit found, (_, _) => true)
   expect found == expected
@@ -66,6 +65,10 @@ fn expect_nothing_passed_over(first: Count, size: Count, wanted: Count, slab: Co
 
 test "the sieve passes over no leader" {
   expect_nothing_passed_over(each(1, 200_000), 6000, each(1, 12, 100), each(2500, slab_size))
+}
+
+test "nor when a tie is at the last place, as 5 and 20 are here" {
+  expect_nothing_passed_over(1, 20, 8, 501)
 }
 
 type First = Int where 1 <= it <= 100_000
