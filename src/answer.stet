@@ -57,7 +57,7 @@ fn multiply_out(
   edit room: Workspace,
 ) -> Numbers? {
   marchers = times(side.squared(edit room), squares.count)
-  if great_side.squared(edit room).is_above(marchers, 1.0) {
+  if great_side.squared(edit room).is_above(marchers, 1) {
     [marchers, side, great_side]
   } else {
     none

@@ -3,50 +3,46 @@
 // A number can have several forms. But if two are equal, each pair of their limbs differs by the
 // carry in, less the base times the carry out. So the difference shows both carries, and no lane
 // has to wait for the one before.
-import ./carry { Limb, base }
+must only panic explicitly
+
+import cpu/simd512
+import ./carry { Bit, Limb, base }
+
+type Carry = i32 where -2 <= it <= 2
 
 // `carry` is what the stretches so far have left over.
-pub type Comparison { carry: F32, has_differed: Bool }
+pub type Comparison { carry: Carry, has_differed: Bool }
 
 // The first number has to be the second plus `gap`.
-pub fn Comparison.with_gap(gap: Limb) -> Comparison {
+pub fn Comparison.with_gap(gap: Bit) -> Comparison {
   Comparison { carry: -gap, has_differed: false }
 }
 
 pub simd fn Comparison.add(edit self, first: [Limb], second: [Limb]) {
   require first.size == second.size
 
-  var faults = [F32(0); 16], carries = [@carry; 16]
-  for row in 0..first.size / 16 {
-    (a, b) = (first[16 * row..16 * row + 16], second[16 * row..16 * row + 16])
-    var outgoing = [F32(0); 16], incoming = [F32(0); 16]
-    for lane in 0..16 { outgoing[lane] = carry_out(a[lane] - b[lane]) }
-    for lane in 0..16 {
-      incoming[lane] = if lane == 0 { carries[15] } else { outgoing[lane - 1] }
-    }
-
-    for lane in 0..16 {
-      faults[lane] += fault(a[lane] - b[lane], incoming[lane], outgoing[lane])
-      carries[lane] = outgoing[lane]
-    }
+  simd512.enable()
+  if first.is_empty() { return }
+  var faults = fault(first[0] - second[0], @carry)
+  for at in 1..first.size {
+    faults |= fault(first[at] - second[at], carry_out(first[at - 1] - second[at - 1]))
   }
 
-  var total: F32 = 0.0, carry = carries[15]
-  for lane in 0..16 { total += faults[lane] }
-  for at in first.size / 16 * 16..first.size {
-    outgoing = carry_out(first[at] - second[at])
-    total += fault(first[at] - second[at], carry, outgoing)
-    carry = outgoing
+  last = first.size - 1
+  self = Comparison {
+    carry: carry_out(first[last] - second[last]),
+    has_differed: @has_differed or faults != 0,
   }
-
-  self = Comparison { carry, has_differed: @has_differed or total != 0.0 }
 }
 
-pub fn Comparison.is_equal(self) -> Bool { @carry == 0.0 and not @has_differed }
+pub fn Comparison.is_equal(self) -> Bool { @carry == 0 and not @has_differed }
 
-inline fn carry_out(difference: F32) -> F32 { (difference * (1.0 / F32(base))).round_half_even() }
+type Difference = i32 where -2 * base < it < 2 * base
 
-// This is never negative, and is 0 only if the difference fits its carries.
-inline fn fault(difference: F32, incoming: F32, outgoing: F32) -> F32 {
-  outgoing.mul_add(-F32(base), difference + incoming).abs()
+// The base is so near 2^20 that this finds any multiple of it that the difference is close to.
+inline fn carry_out(difference: Difference) -> Carry { (difference + (1 << 19)) >> 20 }
+
+// This is 0 only if the difference fits its carries.
+inline fn fault(difference: Difference, incoming: Carry) -> u32 {
+  u32.wrap(difference + incoming - carry_out(difference) * base)
 }

@@ -1,6 +1,6 @@
 // Writes a long number's digits, and reads them back.
 import masks
-import ./carry { Limb, base }
+import ./carry { Bit, Limb, base }
 import ./comparison { Comparison }
 import ./integer { Integer }
 
@@ -12,25 +12,27 @@ const block_size = 1024
 
 type Words = [u64; 8]
 
+// One of the usual limbs, which is just six digits.
+type PlainLimb = i32 where 0 <= it < base
+
 // Returns the number of digits in a positive number.
 pub fn digit_count(number: Integer) -> Size {
-  require (number.limbs.last() else 0.0) > 0.0
+  require (number.limbs.last() else 0) > 0
 
   // The top limb may have lent all that it has.
   top = number.limbs.size - 1
-  leading = if plain_limb(number, top) > 0.0 { top } else { top - 1 }
+  leading = if plain_limb(number, top) > 0 { top } else { top - 1 }
   digits_per_limb * leading + "{plain_limb(number, leading)}".size
 }
 
-// Returns one of the usual limbs, from 0 to base - 1.
-fn plain_limb(number: Integer, at: Size) -> Limb {
-  below = number.limbs[..at].last_where(limb => limb != 0.0) else 0.0
+fn plain_limb(number: Integer, at: Size) -> PlainLimb {
+  below = number.limbs[..at].last_where(limb => limb != 0) else 0
   lifted(number.limb(at) - borrow_by(below))
 }
 
 // Fills `digits` with the number's digits, given that there are that many.
 pub fn write(number: Integer, edit digits: [u8]) {
-  var block = [Limb(0); block_size], borrow: F32 = 0.0
+  var block = [PlainLimb(0); block_size], borrow: Bit = 0
   whole_limbs = digits.size / digits_per_limb
   for start in 0..whole_limbs by block_size {
     size = min(block_size, whole_limbs - start)
@@ -44,7 +46,7 @@ pub fn write(number: Integer, edit digits: [u8]) {
 }
 
 // Makes the usual limbs, and returns what they borrow from the next.
-simd fn to_plain(limbs: [Limb], first_borrow: F32, edit plain: [Limb]) -> F32 {
+simd fn to_plain(limbs: [Limb], first_borrow: Bit, edit plain: [PlainLimb]) -> Bit {
   require limbs.size == plain.size, limbs.size > 0
 
   // Each negative limb borrows from the next. So does a zero that has lent, but that's rare, so
@@ -66,11 +68,11 @@ simd fn to_plain(limbs: [Limb], first_borrow: F32, edit plain: [Limb]) -> F32 {
 }
 
 // Stops before a row that has a zero, and returns how far it got.
-inline fn to_plain_by_rows(limbs: [Limb], start: Size, edit plain: [Limb]) -> Size {
+inline fn to_plain_by_rows(limbs: [Limb], start: Size, edit plain: [PlainLimb]) -> Size {
   var at = start
   while at + 16 <= limbs.size {
     row = limbs[at - 1..at + 16]
-    if masks.bitmask_x16(lane => row[lane + 1] == 0.0) != 0 { break }
+    if masks.bitmask_x16(lane => row[lane + 1] == 0) != 0 { break }
     edit out = plain[at..at + 16]
     for lane in 0..16 { out[lane] = lifted(row[lane + 1] - borrow_by(row[lane])) }
     at += 16
@@ -79,15 +81,15 @@ inline fn to_plain_by_rows(limbs: [Limb], start: Size, edit plain: [Limb]) -> Si
   at
 }
 
-inline fn borrow_by(limb: Limb) -> F32 {
-  if limb < 0.0 { 1.0 } else { 0.0 }
+inline fn borrow_by(limb: i32) -> Bit {
+  if limb < 0 { 1 } else { 0 }
 }
 
-inline fn lifted(limb: Limb) -> F32 {
-  if limb < 0.0 { limb + F32(base) } else { limb }
+inline fn lifted(limb: i32) -> PlainLimb {
+  if limb < 0 { limb + base } else { limb }
 }
 
-simd fn write_limbs(edit digits: [u8], limbs: [Limb]) {
+simd fn write_limbs(edit digits: [u8], limbs: [PlainLimb]) {
   var at = 0, left = limbs.size
   while at + 128 <= digits.size {
     row = limbs[left - 16..left]
@@ -108,16 +110,16 @@ simd fn write_limbs(edit digits: [u8], limbs: [Limb]) {
   }
 }
 
-fn six_digits(limb: Limb) -> [u8; 6] {
+fn six_digits(limb: PlainLimb) -> [u8; 6] {
   (high, low) = spell(limb)
   (a, b) = (high.le_bytes(), low.le_bytes())
   [a[0], a[1], a[2], b[0], b[1], b[2]]
 }
 
 // Returns a limb's first three digits and its last three, a byte each, with the first lowest.
-inline fn spell(limb: Limb) -> (u32, u32) {
-  high = quotient(limb, 1000.0)
-  (spell_three(high), spell_three(high.mul_add(-1000.0, limb)))
+inline fn spell(limb: PlainLimb) -> (u32, u32) {
+  high = quotient(F32(limb), 1000.0)
+  (spell_three(high), spell_three(high.mul_add(-1000.0, F32(limb))))
 }
 
 inline fn spell_three(number: F32) -> u32 {
@@ -160,7 +162,7 @@ pub fn reads_as(digits: [u8], number: Integer) -> Bool {
   whole_limbs = digits.size / digits_per_limb
   if digits.is_empty() or digits[0] == '0' or number.limbs.size < whole_limbs { return false }
 
-  var block = [Limb(0); block_size], comparison = Comparison.with_gap(0.0)
+  var block = [Limb(0); block_size], comparison = Comparison.with_gap(0)
   for start in 0..whole_limbs by block_size {
     size = min(block_size, whole_limbs - start)
     end = digits.size - digits_per_limb * start
@@ -173,8 +175,8 @@ pub fn reads_as(digits: [u8], number: Integer) -> Bool {
 
   rest = digits[..digits.size % digits_per_limb]
   top = if rest.is_empty() { 0 } else { rest.parse_digits(10) else return false }
-  comparison.add([F32(top)], [number.limb(whole_limbs)])
-  for at in whole_limbs + 1..number.limbs.size { comparison.add([0.0], [number.limb(at)]) }
+  comparison.add([Limb(top)], [number.limb(whole_limbs)])
+  for at in whole_limbs + 1..number.limbs.size { comparison.add([0], [number.limb(at)]) }
   comparison.is_equal()
 }
 
@@ -204,16 +206,18 @@ simd fn read_limbs(digits: [u8], edit limbs: [Limb]) -> Bool {
   }
 
   for place in reverse 0..left {
-    limbs[place] = F32(digits[at..at + 6].parse_digits(10) else return false)
+    limbs[place] = Limb(digits[at..at + 6].parse_digits(10) else return false)
     at += 6
   }
 
   true
 }
 
+// Six digits are below the base anyway. The `min` tells the compiler so, which saves a guard.
 inline fn limb_of(values: u64) -> Limb {
   pairs = (values *% 10 +% (values >> 8)) & 0x00ff_00ff_00ff
-  F32(i32((pairs & 0xff) * 10_000 + ((pairs >> 16) & 0xff) * 100 + ((pairs >> 32) & 0xff)))
+  number = i32((pairs & 0xff) * 10_000 + ((pairs >> 16) & 0xff) * 100 + ((pairs >> 32) & 0xff))
+  min(number, base - 1)
 }
 
 // A limb's digits begin in one word of the text, and may run on into the next.

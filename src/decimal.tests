@@ -62,9 +62,9 @@ test "a borrow passes through zeros, from one block to the next" {
 test "every limb is spelled right" {
   for three in 0..1000 {
     for limb in [1000 * three, 1000 * three + 999, 1001 * three] {
-      digits = six_digits(F32(limb))
+      digits = six_digits(PlainLimb(limb))
       expect digits[..] == limb.zero_pad(6).bytes
-      expect limb_of(concat([digits, [0, 0]]).load_le64(0) ^ six_zeros) == F32(limb)
+      expect limb_of(concat([digits, [0, 0]]).load_le64(0) ^ six_zeros) == PlainLimb(limb)
     }
   }
 }

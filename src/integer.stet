@@ -3,7 +3,7 @@
 // A limb holds six decimal digits. Every answer is printed and then read back, and with decimal
 // limbs both take linear time. Limbs lie on both sides of zero, so that the terms of a product's
 // column mostly cancel, and a float can hold their sum.
-import ./carry { Carry, Limb, base }
+import ./carry { Bit, Carry, Limb, are_balanced, base }
 import ./comparison { Comparison }
 import ./convolution { Columns, Workspace }
 
@@ -20,9 +20,11 @@ const max_whole_factor = 1 << 28
 // Sums are worked out this many limbs at a time, which stay in the fastest cache.
 const block_size = 512
 
-// The least significant limb comes first, and the last isn't zero. No limb is further than 502,000
-// from zero, so the last gives the sign. A number can have several forms, so `==` is no use.
+// The least significant limb comes first. Each is smaller than the base, so the last gives the
+// sign. A number can have several forms, so `==` is no use.
 pub type Integer { pub readonly limbs: List<Limb> }
+  claim are_balanced(@limbs)
+  claim @limbs.is_empty() or @limbs[@limbs.size - 1] != 0
 
 // One part of a sum: `factor` times a long number.
 pub data Term { factor: i128, number: read Integer }
@@ -32,15 +34,15 @@ pub fn Integer.new(number: i128) -> Integer {
   while rest != 0 {
     (high, low) = (rest / base, rest % base)
     nearest = low / (base / 2)
-    limbs.push(F32(Int(low - nearest * base)))
+    limbs.push(Limb(low - nearest * base))
     rest = high + nearest
   }
 
   Integer { limbs }
 }
 
-// Says whether this number is the other plus `gap`, which is 0 or 1.
-pub fn Integer.is_above(self, other: Integer, gap: Limb) -> Bool {
+// Says whether this number is the other plus `gap`.
+pub fn Integer.is_above(self, other: Integer, gap: Bit) -> Bool {
   shared = min(@limbs.size, other.limbs.size)
   var comparison = Comparison.with_gap(gap)
   comparison.add(@limbs[..shared], other.limbs[..shared])
@@ -52,30 +54,33 @@ pub fn Integer.is_above(self, other: Integer, gap: Limb) -> Bool {
 }
 
 // Limbs above the last are 0.
-pub inline fn Integer.limb(self, at: Int) -> Limb { @limbs.get(at) else 0.0 }
+pub inline fn Integer.limb(self, at: Int) -> Limb { @limbs.get(at) else 0 }
 
-// Returns twice the number, plus `extra`, which is 0 or 1.
-pub simd fn Integer.doubled(take self, extra: Limb) -> Integer {
-  var limbs = take @limbs, carries = [extra; 16]
-  limbs.grow_to(limbs.size.round_down(16) + 16, 0.0)
+// Returns twice the number, plus `extra`.
+pub simd fn Integer.doubled(take self, extra: Bit) -> Integer {
+  var limbs = take @limbs, carries = [Overflow(extra); 16]
+  limbs.grow_to(limbs.size.round_down(16) + 16, 0)
   for at in 0..limbs.size / 16 {
     edit row = limbs.chunk(at, 16)
-    var outgoing = [F32(0); 16], incoming = [F32(0); 16]
-    for lane in 0..16 {
-      outgoing[lane] = (row[lane] * (2.0 / F32(base))).round_half_even()
-    }
-
+    var outgoing = [Overflow(0); 16], incoming = [Overflow(0); 16]
+    for lane in 0..16 { outgoing[lane] = overflow_of_double(row[lane]) }
     for lane in 0..16 {
       incoming[lane] = if lane == 0 { carries[15] } else { outgoing[lane - 1] }
     }
 
     for lane in 0..16 {
-      row[lane] = outgoing[lane].mul_add(-F32(base), row[lane].mul_add(2.0, incoming[lane]))
+      row[lane] = 2 * row[lane] - overflow_of_double(row[lane]) * base + incoming[lane]
       carries[lane] = outgoing[lane]
     }
   }
 
   trimmed(limbs)
+}
+
+type Overflow = i32 where -1 <= it <= 1
+
+inline fn overflow_of_double(limb: Limb) -> Overflow {
+  if limb > base / 4 { 1 } else if limb < -base / 4 { -1 } else { 0 }
 }
 
 pub fn sum(terms: [Term]) -> Integer {
@@ -100,7 +105,7 @@ fn add_parts(edit parts: List<Part>, short: Integer, long: Integer) {
   from long
 
   for shift, limb in short.limbs {
-    if limb != 0.0 {
+    if limb != 0 {
       parts.push(Part { factor: F64(limb), shift, limbs: long.limbs })
     }
   }
@@ -208,8 +213,8 @@ fn halved_products(a: Integer, b: Integer, count: Int, edit room: Workspace) -> 
 fn Integer.halves(self) -> List<Limb> {
   var halves = List.filled(2 * @limbs.size, Limb(0))
   for at, limb in @limbs {
-    high = (limb / F32(half_base)).round()
-    (halves[2 * at], halves[2 * at + 1]) = (limb - high * F32(half_base), high)
+    high = (limb + half_base / 2).floor_div(half_base)
+    (halves[2 * at], halves[2 * at + 1]) = (limb - high * half_base, high)
   }
 
   halves
@@ -234,6 +239,8 @@ simd fn every_other(columns: Columns, first: Int) -> Integer {
 }
 
 fn trimmed(take limbs: List<Limb>) -> Integer {
-  limbs.truncate((limbs.find_last_where(limb => limb != 0.0) else -1) + 1)
+  proved require are_balanced(limbs)
+
+  limbs.truncate((limbs.find_last_where(limb => limb != 0) else -1) + 1)
   Integer { limbs }
 }

@@ -5,15 +5,9 @@ import random
 // A number is the first less the second.
 type Signed = (Nat, Nat)
 
-fn whole(limb: Limb) -> Int {
-  expect limb == limb.floor()
-  limb.to_int() else panic("not a number")
-}
-
 fn value(number: Integer) -> Signed {
   var above = Nat.from_u64(0), below = Nat.from_u64(0)
-  for float in reverse number.limbs {
-    limb = whole(float)
+  for limb in reverse number.limbs {
     expect limb.abs() <= 502_000
     above = above.mul(Nat.from_u64(base)).add(Nat.from_u64(u64(max(limb, 0))))
     below = below.mul(Nat.from_u64(base)).add(Nat.from_u64(u64(max(-limb, 0))))
@@ -44,7 +38,7 @@ type Filling = largest | mixed | extremes
 fn filled(size: Size, filling: Filling) -> Integer {
   var rng = random.new(size), limbs = List<Limb>()
   for _ in 0..size {
-    limbs.push(F32(match filling {
+    limbs.push(Limb(match filling {
       :largest => 502_000
       :mixed => rng.below(base) - base / 2
       :extremes => (rng.below(3) - 1) * 502_000
@@ -99,7 +93,7 @@ test "a product that floats can't hold is noticed, and done another way" {
   var rest: i128 = 0
   square = a.squared(edit room)
   for at, limb in square.limbs {
-    rest += i128(502_000) * 502_000 * max(min(at + 1, 2 * size - 1 - at), 0) - whole(limb)
+    rest += i128(502_000) * 502_000 * max(min(at + 1, 2 * size - 1 - at), 0) - limb
     expect rest % base == 0
     rest /= base
   }
@@ -110,8 +104,8 @@ test "a product that floats can't hold is noticed, and done another way" {
 test "doubling matches the library's" {
   number = filled(each(0, 1, 15, 16, 17, 40), each(Filling.all))
   twice = plus(value(number), value(number))
-  expect_value(number.doubled(0.0), twice)
-  expect_value(number.doubled(1.0), plus(twice, of_machine_integer(1)))
+  expect_value(number.doubled(0), twice)
+  expect_value(number.doubled(1), plus(twice, of_machine_integer(1)))
 }
 
 test "the largest factors that aren't split still sum exactly" {
@@ -120,24 +114,24 @@ test "the largest factors that aren't split still sum exactly" {
   expect_value(sum([term, term, term]), times(of_machine_integer(3 * term.factor), value(number)))
 }
 
-fn of_limbs(limbs: [Int]) -> Integer { Integer { limbs: limbs.map(limb => F32(limb)) } }
+fn of_limbs(limbs: [Int]) -> Integer { Integer { limbs: limbs.map(limb => Limb(limb)) } }
 
 test "numbers are compared by value, whatever their forms" {
   zeros = List.filled(each(0, 14, 15, 16), 0)
   one_form = of_limbs(zeros + [500_000, 500_500, -1, 1])
   other_form = of_limbs(zeros + [-500_000, -499_499, 0, 1])
-  expect one_form.is_above(other_form, 0.0) and other_form.is_above(one_form, 0.0)
-  expect not one_form.is_above(other_form, 1.0)
-  expect of_limbs([500_000]).is_above(Integer(499_999), 1.0)
-  expect Integer(500_000).is_above(of_limbs([499_999]), 1.0)
-  expect Integer(1).is_above(Integer(0), 1.0) and not Integer(0).is_above(Integer(0), 1.0)
+  expect one_form.is_above(other_form, 0) and other_form.is_above(one_form, 0)
+  expect not one_form.is_above(other_form, 1)
+  expect of_limbs([500_000]).is_above(Integer(499_999), 1)
+  expect Integer(500_000).is_above(of_limbs([499_999]), 1)
+  expect Integer(1).is_above(Integer(0), 1) and not Integer(0).is_above(Integer(0), 1)
 }
 
 test "a difference in any limb is noticed" {
   number = filled(40, each(Filling.all))
   var other = copy number
-  other.limbs.push(0.0)
+  other.limbs.push(0)
   edit limb = other.limbs[each(0..other.limbs.size)]
-  limb += each(F32(1), F32(base)) * if limb > 0.0 { -1.0 } else { 1.0 }
-  expect not number.is_above(trimmed(other.limbs), 0.0)
+  limb += each(1, if limb == 0 { base - 1 } else { base }) * if limb > 0 { -1 } else { 1 }
+  expect not number.is_above(trimmed(other.limbs), 0)
 }

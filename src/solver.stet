@@ -16,7 +16,7 @@ pub fn solve(estimate: Estimate, edit room: Workspace) -> Solution {
 
   // Here N·b² = a² + 1, so the square of a + b√N is 2a² + 1 + 2ab√N.
   var products = integer.products(a, b, 2, edit room)
-  Solution { y: products.remove(1).doubled(0.0), x: products.remove(0).doubled(1.0) }
+  Solution { y: products.remove(1).doubled(0), x: products.remove(0).doubled(1) }
 }
 
 // Returns the a and b of the least a + b√N with a² - N·b² = ±1.
