@@ -6,6 +6,7 @@
 import ./carry { Bit, Carry, Limb, are_balanced, base }
 import ./comparison { Comparison }
 import ./convolution { Columns, Workspace }
+import ./value { value_of, weight }
 
 // Up to this many limbs, long multiplication is faster than a transform.
 const max_short_size = 12
@@ -26,12 +27,18 @@ pub type Integer { pub readonly limbs: List<Limb> }
   claim are_balanced(@limbs)
   claim @limbs.is_empty() or @limbs[@limbs.size - 1] != 0
 
+pub spec fn Integer.value(self) -> Int { value_of(@limbs) }
+
 // One part of a sum: `factor` times a long number.
 pub data Term { factor: i128, number: read Integer }
 
 pub fn Integer.new(number: i128) -> Integer {
+  claim result.value() == number
+
   var limbs = List<Limb>(), rest = number
   while rest != 0 {
+    invariant value_of(limbs) + rest * weight(limbs.size) == number
+
     (high, low) = (rest / base, rest % base)
     nearest = low / (base / 2)
     limbs.push(Limb(low - nearest * base))
@@ -43,11 +50,19 @@ pub fn Integer.new(number: i128) -> Integer {
 
 // Says whether this number is the other plus `gap`.
 pub fn Integer.is_above(self, other: Integer, gap: Bit) -> Bool {
+  claim if result { @value() == other.value() + gap }
+
   shared = min(@limbs.size, other.limbs.size)
   var comparison = Comparison.with_gap(gap)
   comparison.add(@limbs[..shared], other.limbs[..shared])
   for at in shared..max(@limbs.size, other.limbs.size) {
-    comparison.add([@limb(at)], [other.limb(at)])
+    invariant if not comparison.has_differed {
+      @value_below(at) - other.value_below(at) - gap == comparison.carry * weight(at)
+    }
+
+    proof one_more_place(self, at)
+    proof one_more_place(other, at)
+    comparison.add_one(@limb(at), other.limb(at))
   }
 
   comparison.is_equal()
@@ -56,11 +71,30 @@ pub fn Integer.is_above(self, other: Integer, gap: Bit) -> Bool {
 // Limbs above the last are 0.
 pub inline fn Integer.limb(self, at: Int) -> Limb { @limbs.get(at) else 0 }
 
+// What the limbs below this place are worth.
+pub spec fn Integer.value_below(self, place: Int) -> Int {
+  value_of(@limbs[..max(0, min(place, @limbs.size))])
+}
+
+pub proof fn one_more_place(number: Integer, at: Size) {
+  claim number.value_below(at + 1) == number.value_below(at) + number.limb(at) * weight(at)
+
+  if at < number.limbs.size { value.one_more_limb(number.limbs, at) }
+}
+
 // Returns twice the number, plus `extra`.
 pub simd fn Integer.doubled(take self, extra: Bit) -> Integer {
+  claim result.value() == 2 * @value() + extra
+
   var limbs = take @limbs, carries = [Overflow(extra); 16]
   limbs.grow_to(limbs.size.round_down(16) + 16, 0)
+  spec padded = limbs
+  proof value.zeros_add_nothing(padded, (old self).limbs.size)
   for at in 0..limbs.size / 16 {
+    invariant limbs.size == padded.size and carries[15] == carried_into(padded, 16 * at, extra)
+    invariant every i in 0..16 * at { limbs[i] == doubled_limb(padded, i, extra) }
+    invariant every i in 16 * at..limbs.size { limbs[i] == padded[i] }
+
     edit row = limbs.chunk(at, 16)
     var outgoing = [Overflow(0); 16], incoming = [Overflow(0); 16]
     for lane in 0..16 { outgoing[lane] = overflow_of_double(row[lane]) }
@@ -74,7 +108,32 @@ pub simd fn Integer.doubled(take self, extra: Bit) -> Integer {
     }
   }
 
+  proof doubling_adds_up(padded, limbs, extra, limbs.size)
   trimmed(limbs)
+}
+
+spec fn carried_into(limbs: [Limb], at: Int, extra: Bit) -> Int {
+  if 0 < at <= limbs.size { overflow_of_double(limbs[at - 1]) } else { extra }
+}
+
+spec fn doubled_limb(limbs: [Limb], at: Int, extra: Bit) -> Int {
+  require 0 <= at < limbs.size
+
+  2 * limbs[at] - overflow_of_double(limbs[at]) * base + carried_into(limbs, at, extra)
+}
+
+proof fn doubling_adds_up(before: [Limb], after: [Limb], extra: Bit, size: Int) {
+  require 0 <= size <= before.size == after.size
+  require every at in 0..after.size { after[at] == doubled_limb(before, at, extra) }
+  claim value_of(after[..size]) + carried_into(before, size, extra) * weight(size)
+    == 2 * value_of(before[..size]) + extra
+  decreases size
+
+  if size > 0 {
+    doubling_adds_up(before, after, extra, size - 1)
+    value.one_more_limb(before, size - 1)
+    value.one_more_limb(after, size - 1)
+  }
 }
 
 type Overflow = i32 where -1 <= it <= 1
@@ -240,7 +299,10 @@ simd fn every_other(columns: Columns, first: Int) -> Integer {
 
 fn trimmed(take limbs: List<Limb>) -> Integer {
   proved require are_balanced(limbs)
+  claim result.value() == value_of(limbs)
 
-  limbs.truncate((limbs.find_last_where(limb => limb != 0) else -1) + 1)
+  size = (limbs.find_last_where(limb => limb != 0) else -1) + 1
+  proof value.zeros_add_nothing(limbs, size)
+  limbs.truncate(size)
   Integer { limbs }
 }
