@@ -1,8 +1,11 @@
 // Writes a long number's digits, and reads them back.
+part proofs/decimal
+
 import masks
 import ./carry { Bit, Limb, base }
 import ./comparison { Comparison }
 import ./integer { Integer }
+import ./value { value_of, weight }
 
 pub const digits_per_limb = 6
 const six_zeros: u64 = 0x3030_3030_3030
@@ -157,60 +160,134 @@ inline fn group(highs: [u32; 16], lows: [u32; 16], at: Int) -> u32 {
   if at % 2 == 0 { highs[15 - at / 2 % 16] } else { lows[15 - at / 2 % 16] }
 }
 
+pub spec fn are_digits(text: [u8]) -> Bool {
+  every at in 0..text.size { '0' <= text[at] <= '9' }
+}
+
+// The number that some digits spell.
+pub spec fn spelled(digits: [u8]) -> Int { value_of_digits(digits, 10) }
+
 // Reads the digits back, and says whether they're this number, with no zero in front.
 pub fn reads_as(digits: [u8], number: Integer) -> Bool {
+  claim if result { are_digits(digits) and spelled(digits) == number.value() }
+  claim if result { digits.size > 0 and digits[0] != '0' }
+
   whole_limbs = digits.size / digits_per_limb
   if digits.is_empty() or digits[0] == '0' or number.limbs.size < whole_limbs { return false }
 
-  var block = [Limb(0); block_size], comparison = Comparison.with_gap(0)
-  for start in 0..whole_limbs by block_size {
+  var block = [Limb(0); block_size], comparison = Comparison.with_gap(0), start = 0
+  while start < whole_limbs {
+    invariant 0 <= start <= whole_limbs
+    invariant every at in digits.size - digits_per_limb * start..digits.size {
+      '0' <= digits[at] <= '9'
+    }
+
+    invariant if not comparison.has_differed {
+      spelled(digits) - number.value_below(start)
+        == (spelled(digits[..digits.size - digits_per_limb * start]) + comparison.carry)
+          * weight(start)
+    }
+
     size = min(block_size, whole_limbs - start)
     end = digits.size - digits_per_limb * start
     if not read_limbs(digits[end - digits_per_limb * size..end], edit block[..size]) {
       return false
     }
 
+    proof last_limbs_are_spelled(digits[..end], block[..size])
+    proof value.more_limbs(number.limbs, start, start + size)
+    proof value.weights_multiply(start, size)
     comparison.add(block[..size], number.limbs[start..start + size])
+    start += size
   }
 
   rest = digits[..digits.size % digits_per_limb]
   top = if rest.is_empty() { 0 } else { rest.parse_digits(10) else return false }
-  comparison.add([Limb(top)], [number.limb(whole_limbs)])
-  for at in whole_limbs + 1..number.limbs.size { comparison.add([0], [number.limb(at)]) }
+  proof integer.one_more_place(number, whole_limbs)
+  comparison.add_one(Limb(top), number.limb(whole_limbs))
+  for at in whole_limbs + 1..number.limbs.size {
+    invariant if not comparison.has_differed {
+      spelled(digits) - number.value_below(at) == comparison.carry * weight(at)
+    }
+
+    proof integer.one_more_place(number, at)
+    comparison.add_one(0, number.limb(at))
+  }
+
   comparison.is_equal()
 }
 
 // Returns false if there's anything but digits. In the vector code, a lane of 64 bits holds one
 // limb's six digits, a byte each, with the first digit lowest.
 simd fn read_limbs(digits: [u8], edit limbs: [Limb]) -> Bool {
+  proved require digits.size == digits_per_limb * limbs.size
+  claim if result {
+    every place in 0..limbs.size {
+      is_limb_at(digits, digits.size - 6 * place - 6, limbs[place])
+    }
+  }
+
   var at = 0, left = limbs.size
   while at + 64 <= digits.size {
-    text = digits[at..at + 64]
-    var words = [u64(0); 8], values = [u64(0); 8], strays: u32 = 0
-    for lane in 0..8 { words[lane] = text.load_le64(8 * lane) }
-    spelled = unpacked(words)
-    for lane in 0..8 {
-      values[lane] = (spelled[lane] ^ six_zeros) & 0xffff_ffff_ffff
+    invariant 0 <= left <= limbs.size and at + 6 * left == digits.size
+    invariant every place in left..limbs.size {
+      is_limb_at(digits, digits.size - 6 * place - 6, limbs[place])
     }
 
+    values = digit_values(digits[at..at + 64])
+    var strays: u32 = 0
     for lane in 0..8 {
-      // A value above 9 has a high bit, or gets one when 6 is added.
-      high_bits = (values[lane] | (values[lane] + 0x0606_0606_0606)) & 0xf0f0_f0f0_f0f0
-      strays |= if high_bits != 0 { u32(1) << lane } else { 0 }
+      invariant if strays == 0 {
+        every earlier in 0..lane { not has_stray(values[earlier]) }
+      }
+
+      strays |= if has_stray(values[lane]) { u32(1) << lane } else { 0 }
     }
 
     if strays != 0 { return false }
     edit eight = limbs[left - 8..left]
     for lane in 0..8 { eight[lane] = limb_of(values[lane]) }
+    prove every lane in 0..8 {
+      is_limb_at(digits, at + 42 - 6 * lane, limb_of(values[lane]))
+    } by {
+      lane_is_limb(digits[at..at + 64], 42 - 6 * lane, values[lane])
+    }
+
     (at, left) = (at + 48, left - 8)
   }
 
   for place in reverse 0..left {
+    invariant at + 6 * place == digits.size
+    invariant every done in place..limbs.size {
+      is_limb_at(digits, digits.size - 6 * done - 6, limbs[done])
+    }
+
     limbs[place] = Limb(digits[at..at + 6].parse_digits(10) else return false)
+    proof last_limb_is_spelled(digits[at..at + 6])
     at += 6
   }
 
   true
+}
+
+// Returns the digits of the text's first eight limbs, with the last limb first.
+inline fn digit_values(text: [u8]) -> Words {
+  require text.size == 64
+  claim every lane in 0..8 { holds_digits_at(text, 42 - 6 * lane, result[lane]) }
+
+  var words = [u64(0); 8], values = [u64(0); 8]
+  for lane in 0..8 { words[lane] = text.load_le64(8 * lane) }
+  letters = unpacked(words)
+  for lane in 0..8 {
+    values[lane] = (letters[lane] ^ six_zeros) & 0xffff_ffff_ffff
+  }
+
+  values
+}
+
+// A value above 9 has a high bit, or gets one when 6 is added.
+inline fn has_stray(values: u64) -> Bool {
+  (values | (values +% 0x0606_0606_0606)) & 0xf0f0_f0f0_f0f0 != 0
 }
 
 // Six digits are below the base anyway. The `min` tells the compiler so, which saves a guard.
