@@ -5,6 +5,7 @@ import ./estimate { Estimate }
 import ./fixed
 import ./fraction { LowBits }
 import ./integer { Integer, Term }
+import ./remainder
 import ./report
 import ./solver
 import ./squares { Squares }
@@ -25,6 +26,15 @@ pub fn Parade.find(estimate: Estimate) -> Parade {
   numbers = audited_numbers(estimate)
   parade = Parade.write(estimate.squares, numbers)
   if not parade.reads_as(numbers) { panic("the digits aren't those of the answer") }
+  if not remainder.digits_fit(
+    parade.squares.count,
+    parade.digits(0),
+    parade.digits(1),
+    parade.digits(2),
+  ) {
+    panic("the digits don't satisfy their equation")
+  }
+
   if not estimate.allows(parade.magnitude()) { panic("the answer isn't the size of its estimate") }
   parade
 }
@@ -87,7 +97,9 @@ fn Parade.digits(self, at: Int) -> [u8] { @text[@spans[at].start..@spans[at].end
 
 // Reads the digits back, and says whether they're the very numbers that were multiplied out.
 fn Parade.reads_as(self, numbers: Numbers) -> Bool {
-  [0, 1, 2].all(at => decimal.reads_as(@digits(at), numbers[at]))
+  decimal.reads_as(@digits(0), numbers[0])
+    and decimal.reads_as(@digits(1), numbers[1])
+    and decimal.reads_as(@digits(2), numbers[2])
 }
 
 // Returns the base-10 logarithm of the number marching.

@@ -24,7 +24,7 @@ pub fn least_solution(n: Int) -> (Nat, Nat)? {
   }
 }
 
-fn marchers(n: Int) -> Nat {
+pub fn marchers(n: Int) -> Nat {
   (_, y) = least_solution(n) else panic("a perfect square")
   y.mul(y).mul(nat(n))
 }

@@ -90,3 +90,12 @@ proof fn last_limbs_are_spelled(digits: [u8], limbs: [Limb]) {
     last_limb_is_spelled(digits[..digits.size - 6 * last])
   }
 }
+
+pub proof fn more_digits(digits: [u8], start: Int, end: Int) {
+  require 0 <= start <= end <= digits.size
+  claim spelled(digits[..end])
+    == spelled(digits[..start]) * Int(10).power(end - start) + spelled(digits[start..end])
+  decreases end
+
+  if end > start { more_digits(digits, start, end - 1) }
+}
