@@ -1,6 +1,6 @@
 // A riddle's answer, as the text that's printed.
 import ./convolution { Workspace }
-import ./decimal
+import ./decimal { are_digits, spelled }
 import ./estimate { Estimate }
 import ./fixed
 import ./fraction { LowBits }
@@ -13,41 +13,79 @@ import ./squares { Squares }
 // Where a number's digits are in the text.
 type Span { start: Size, end: Size }
 
+// A riddle's text, before its digits have been read back.
+type Draft { squares: Squares, text: List<u8>, spans: [Span; 3] }
+
 // Only this module can make these two, and it audits each, so no unchecked digits are printed. A
 // Parade fits its verse, and an Answer is also the smallest that does.
-pub type Parade { squares: Squares, text: List<u8>, spans: [Span; 3] }
+pub type Parade { draft: Draft }
+  claim @draft.fits_its_verse()
+
 pub type Answer { pub readonly text: List<u8> }
 
 // N·y², y and x, in the order that they're printed.
 type Numbers = [Integer; 3]
 
-// A failed audit can only be a bug, so it panics.
+spec fn Draft.has_digits_in(self, at: Int) -> Bool {
+  0 <= at < 3
+    and @spans[at].start < @spans[at].end <= @text.size
+    and are_digits(@text[@spans[at].start..@spans[at].end])
+}
+
+// The number that a reader finds at one of the three places.
+spec fn Draft.number(self, at: Int) -> Int {
+  if @has_digits_in(at) { spelled(@text[@spans[at].start..@spans[at].end]) } else { -1 }
+}
+
+spec fn Draft.spells(self, numbers: Numbers) -> Bool {
+  every at in 0..3 { @has_digits_in(at) and @number(at) == numbers[at].value() }
+}
+
+spec fn Draft.fits_its_verse(self) -> Bool {
+  (every at in 0..3 { @has_digits_in(at) })
+    and remainder.fit(@squares.count, @number(0), @number(1), @number(2))
+}
+
+spec fn Draft.ends_as(self, least: LowBits) -> Bool {
+  least.squares == @squares
+    and @number(1) % (1 << 64) == least.y
+    and @number(2) % (1 << 64) == least.x
+}
+
 pub fn Parade.find(estimate: Estimate) -> Parade {
+  claim result.draft.squares == estimate.squares
+  claim any multiply_out(squares, _, _, _) returned some(numbers) {
+    squares == estimate.squares and result.draft.spells(numbers)
+  }
+
   numbers = audited_numbers(estimate)
-  parade = Parade.write(estimate.squares, numbers)
-  if not parade.reads_as(numbers) { panic("the digits aren't those of the answer") }
-  if not remainder.digits_fit(
-    parade.squares.count,
-    parade.digits(0),
-    parade.digits(1),
-    parade.digits(2),
-  ) {
+  Draft.write(estimate.squares, numbers).audit(numbers, estimate)
+}
+
+// A failed audit can only be a bug, so it panics.
+fn Draft.audit(take self, numbers: Numbers, estimate: Estimate) -> Parade {
+  claim result.draft == self and @spells(numbers)
+
+  if not @reads_as(numbers) { panic("the digits aren't those of the answer") }
+  if not remainder.digits_fit(@squares.count, @digits(0), @digits(1), @digits(2)) {
     panic("the digits don't satisfy their equation")
   }
 
-  if not estimate.allows(parade.magnitude()) { panic("the answer isn't the size of its estimate") }
-  parade
+  if not estimate.allows(@magnitude()) { panic("the answer isn't the size of its estimate") }
+  Parade { draft: self }
 }
 
 // So does this.
 pub fn Parade.confirm(take self, least: LowBits) -> Answer {
-  if not @agrees_with(least) { panic("the answer isn't the smallest") }
-  Answer { text: take @text }
+  claim result.text == @draft.text and @draft.ends_as(least)
+
+  if not @draft.agrees_with(least) { panic("the answer isn't the smallest") }
+  Answer { text: take @draft.text }
 }
 
 // Says whether more penguins march in this parade than in the other.
 pub fn Parade.outnumbers(self, other: Parade) -> Bool {
-  (mine, theirs) = (@digits(0), other.digits(0))
+  (mine, theirs) = (@draft.digits(0), other.draft.digits(0))
   (mine.size, mine) > (theirs.size, theirs)
 }
 
@@ -66,6 +104,13 @@ fn multiply_out(
   take great_side: Integer,
   edit room: Workspace,
 ) -> Numbers? {
+  claim if result is some(numbers) { numbers[1] == side and numbers[2] == great_side }
+  claim if result is some(numbers) {
+    any Integer.squared(number, _) returned square {
+      number == great_side and square.value() == numbers[0].value() + 1
+    }
+  }
+
   marchers = times(side.squared(edit room), squares.count)
   if great_side.squared(edit room).is_above(marchers, 1) {
     [marchers, side, great_side]
@@ -77,7 +122,7 @@ fn multiply_out(
 fn times(take number: Integer, factor: Int) -> Integer { integer.sum([Term { factor, number }]) }
 
 // The digits go straight into their places, since they're nearly all of the text.
-fn Parade.write(squares: Squares, numbers: Numbers) -> Parade {
+fn Draft.write(squares: Squares, numbers: Numbers) -> Draft {
   sizes = fixed.map(numbers, number => decimal.digit_count(number))
   frame = report.frame(squares.count, sizes[0])
   var text = List<u8>(), spans = [Span { start: 0, end: 0 }; 3]
@@ -90,31 +135,49 @@ fn Parade.write(squares: Squares, numbers: Numbers) -> Parade {
   }
 
   text.extend(frame[3])
-  Parade { squares, text, spans }
+  Draft { squares, text, spans }
 }
 
-fn Parade.digits(self, at: Int) -> [u8] { @text[@spans[at].start..@spans[at].end] }
+fn Draft.digits(self, at: Int) -> [u8] { @text[@spans[at].start..@spans[at].end] }
 
 // Reads the digits back, and says whether they're the very numbers that were multiplied out.
-fn Parade.reads_as(self, numbers: Numbers) -> Bool {
+fn Draft.reads_as(self, numbers: Numbers) -> Bool {
+  claim if result { @spells(numbers) }
+
   decimal.reads_as(@digits(0), numbers[0])
     and decimal.reads_as(@digits(1), numbers[1])
     and decimal.reads_as(@digits(2), numbers[2])
 }
 
 // Returns the base-10 logarithm of the number marching.
-fn Parade.magnitude(self) -> F64 {
+fn Draft.magnitude(self) -> F64 {
   leading = @digits(0).first_items(17)
   F64(@digits(0).size - leading.size) + (leading.to_float() else panic("not a number")).log10()
 }
 
-fn Parade.agrees_with(self, least: LowBits) -> Bool {
+fn Draft.agrees_with(self, least: LowBits) -> Bool {
+  claim if @has_digits_in(1) and @has_digits_in(2) { result == @ends_as(least) }
+
   least.squares == @squares and least.y == low_bits(@digits(1)) and least.x == low_bits(@digits(2))
 }
 
 // Returns a decimal number modulo 2^64, which divides 10^64.
 fn low_bits(digits: [u8]) -> u64 {
+  claim if are_digits(digits) { result == spelled(digits) % (1 << 64) }
+
   var bits: u64 = 0
-  for digit in digits.last_items(64) { bits = bits *% 10 +% u64(digit - '0') }
+  last = digits.last_items(64)
+  for at, digit in last {
+    invariant if are_digits(digits) { bits == spelled(last[..at]) % (1 << 64) }
+
+    bits = bits *% 10 +% u64(digit - '0')
+  }
+
+  proof decimal.more_digits(digits, digits.size - last.size, digits.size)
+  prove Int(10).power(64) == (1 << 64) * Int(5).power(64) by {
+    power_of_product(2, 5, 64)
+    shift_is_power(64)
+  }
+
   bits
 }

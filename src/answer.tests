@@ -2,7 +2,7 @@ import ./panics
 
 fn squares_of(count: Int) -> Squares { Squares.of(count) else panic("a perfect square") }
 
-fn parade_for(count: Int) -> Parade { Parade.find(Estimate.of(squares_of(count))) }
+fn parade_for(count: Int) -> Draft { Parade.find(Estimate.of(squares_of(count))).draft }
 
 fn numbers_for(count: Int) -> Numbers { audited_numbers(Estimate.of(squares_of(count))) }
 
@@ -11,9 +11,7 @@ fn checked(count: Int, side: Integer, great_side: Integer) -> Numbers? {
   multiply_out(squares_of(count), side, great_side, edit room)
 }
 
-fn is_smallest(parade: Parade) -> Bool {
-  parade.agrees_with(fraction.low_bits([parade.squares])[0])
-}
+fn is_smallest(parade: Draft) -> Bool { parade.agrees_with(fraction.low_bits([parade.squares])[0]) }
 
 test "two squares of four, and the king, make a square of nine" {
   parade = parade_for(2)
@@ -41,21 +39,74 @@ test "the audit notices a side that's wrong in any limb" {
 
 test "the audit notices a parade that fits but isn't the smallest" {
   numbers = try checked(2, Integer(12), Integer(17))
-  parade = Parade.write(squares_of(2), numbers)
+  parade = Draft.write(squares_of(2), numbers)
   expect parade.reads_as(numbers) and not is_smallest(parade)
 }
 
 test "and one that fits but is empty" {
   spans = [Span { start: 0, end: 1 }, Span { start: 1, end: 2 }, Span { start: 2, end: 3 }]
   expect checked(2, Integer(0), Integer(1)) is not none
-  expect not is_smallest(Parade { squares: squares_of(2), text: copy "001".bytes, spans })
+  expect not is_smallest(Draft { squares: squares_of(2), text: copy "001".bytes, spans })
 }
 
-test "an answer that's outside its estimate's error isn't made" {
+// The rest of these make a fault, and expect the program's own steps to stop at it.
+fn finding_panics_with(estimate: Estimate) -> Text? {
+  panics.message_of(() => { _ = Parade.find(estimate) })
+}
+
+// This allows an answer of any size.
+fn vague_estimate(count: Int) -> Estimate {
+  Estimate { ..Estimate.of(squares_of(count)), error: F64.infinity() }
+}
+
+fn audit_panics_with(draft: Draft, numbers: Numbers) -> Text? {
+  panics.message_of(() => {
+    _ = draft.audit(numbers, vague_estimate(draft.squares.count))
+  })
+}
+
+test "no parade is made from a solver's wrong answer" {
+  unsquared = Estimate { ..Estimate.of(squares_of(2)), needs_squaring: false }
+  expect finding_panics_with(unsquared) == "the answer doesn't satisfy its equation"
+}
+
+test "nor from one that's outside its estimate's error" {
   right = Estimate.of(squares_of(9949))
   wrong = Estimate { ..right, magnitude: right.magnitude + each(-1e-8, 1e-8) }
-  expect panics.message_of(() => { _ = Parade.find(wrong) })
-    == "the answer isn't the size of its estimate"
+  expect finding_panics_with(wrong) == "the answer isn't the size of its estimate"
+}
+
+test "nor from digits that aren't those of the numbers, even if they fit" {
+  numbers = numbers_for(2)
+  expect audit_panics_with(Draft.write(squares_of(2), numbers), numbers) is none
+  larger = Draft.write(squares_of(2), try checked(2, Integer(12), Integer(17)))
+  expect audit_panics_with(larger, numbers) == "the digits aren't those of the answer"
+}
+
+test "nor from numbers that a faulty multiplication has let by" {
+  var numbers = numbers_for(9949)
+  edit wrong = numbers[each(0..3)]
+  wrong = times(wrong, 3)
+  expect audit_panics_with(Draft.write(squares_of(9949), numbers), numbers)
+    == "the digits don't satisfy their equation"
+}
+
+fn confirming_panics_with(parade: Parade, count: Int) -> Text? {
+  panics.message_of(() => {
+    _ = parade.confirm(fraction.low_bits([squares_of(count)])[0])
+  })
+}
+
+test "a parade that isn't the smallest never becomes an answer" {
+  numbers = try checked(2, Integer(12), Integer(17))
+  larger = Draft.write(squares_of(2), numbers).audit(numbers, vague_estimate(2))
+  expect confirming_panics_with(larger, 2) == "the answer isn't the smallest"
+}
+
+test "nor does one that's compared with another number's continued fraction" {
+  parade = Parade.find(Estimate.of(squares_of(2)))
+  expect confirming_panics_with(parade, 2) is none
+  expect confirming_panics_with(parade, 8) == "the answer isn't the smallest"
 }
 
 type ModestCount = Int where 1 <= it <= 50_000_000
