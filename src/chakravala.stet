@@ -33,13 +33,21 @@ pub fn Wheel.resume(squares: Squares, m: Int, k: Int) -> Wheel {
   Wheel { squares, m, k }
 }
 
+// The method's rule: the next m is -m modulo k, no other such number's square is nearer to N, and
+// the next k is that distance divided by k.
+pub spec fn is_turn(n: Int, m: Int, k: Int, next_m: Int, next_k: Int) -> Bool {
+  k >= 1
+    and (next_m + m) % k == 0
+    and next_k * k == (next_m * next_m - n).abs()
+    and every other: Int {
+      if other >= 0 and (other + m) % k == 0 { next_k * k <= (other * other - n).abs() }
+    }
+}
+
 // Makes one turn and returns none. In the middle of the cycle, it stays put and returns the hinge.
 pub fn Wheel.turn(edit self) -> Hinge? {
   claim @squares == old @squares
-  claim if result is none {
-    (@m + old @m) % old @k == 0 and @k * old @k == (@m * @m - @squares.count).abs()
-  }
-
+  claim if result is none { is_turn(@squares.count, old @m, old @k, @m, @k) }
   claim never panics
 
   // The new m is -m modulo k, and is the nearest such number below √N or the nearest above it.
@@ -57,11 +65,31 @@ pub fn Wheel.turn(edit self) -> Hinge? {
   if m == @m { return Hinge { p: @k, q: 0 } }
   if k == @k { return Hinge { p: m, q: 1 } }
   proof multiple_is_divisible(k, if k_low < k_high { @k } else { -@k })
+  proof nearer_is_turn(@squares, @m, @k, low, m, k)
   (@m, @k) = (m, k)
   none
 }
 
-proof fn multiple_is_divisible(k: Int, factor: Int) {
+// Only the two candidates on either side of √N need to be compared.
+pub proof fn nearer_is_turn(squares: Squares, m: Int, k: Int, low: Int, next_m: Int, next_k: Int) {
+  require k >= 1, (low + m) % k == 0, low <= squares.root < low + k
+  require next_m == low or next_m == low + k, next_k * k == (next_m * next_m - squares.count).abs()
+  require next_k * k <= (low * low - squares.count).abs()
+  require next_k * k <= ((low + k) * (low + k) - squares.count).abs()
+  claim is_turn(squares.count, m, k, next_m, next_k)
+
+  prove every other: Int {
+    if other >= 0 and (other + m) % k == 0 { next_k * k <= (other * other - squares.count).abs() }
+  } by {
+    prove other <= low or other >= low + k
+    prove if other <= low { other * other <= low * low <= squares.root * squares.root }
+    prove if other >= low + k {
+      other * other >= (low + k) * (low + k) >= (squares.root + 1) * (squares.root + 1)
+    }
+  }
+}
+
+pub proof fn multiple_is_divisible(k: Int, factor: Int) {
   require k > 0
   claim (k * factor) % k == 0
 }

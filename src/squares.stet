@@ -19,7 +19,7 @@ pub fn Squares.of(count: Count) -> Squares? {
   Squares { count, root }
 }
 
-proof fn no_square_between(root: Int, side: Int) {
+pub proof fn no_square_between(root: Int, side: Int) {
   require root >= 0
   claim side * side <= root * root or side * side >= (root + 1) * (root + 1)
 }
