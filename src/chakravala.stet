@@ -48,6 +48,9 @@ pub spec fn is_turn(n: Int, m: Int, k: Int, next_m: Int, next_k: Int) -> Bool {
 pub fn Wheel.turn(edit self) -> Hinge? {
   claim @squares == old @squares
   claim if result is none { is_turn(@squares.count, old @m, old @k, @m, @k) }
+
+  // So α is multiplied by at least 1.36, which is what limits an estimate's error.
+  claim if result is none { 100 * @m >= 36 * old @k }
   claim never panics
 
   // The new m is -m modulo k, and is the nearest such number below √N or the nearest above it.
@@ -66,6 +69,10 @@ pub fn Wheel.turn(edit self) -> Hinge? {
   if k == @k { return Hinge { p: m, q: 1 } }
   proof multiple_is_divisible(k, if k_low < k_high { @k } else { -@k })
   proof nearer_is_turn(@squares, @m, @k, low, m, k)
+  if k_low < k_high {
+    proof low_is_large(@squares.count, low, @k)
+  }
+
   (@m, @k) = (m, k)
   none
 }
@@ -111,4 +118,14 @@ proof fn stays_small(n: Int, root: Int, low: Int, k: Int, k_low: Int, k_high: In
   // It's at most their average, low + k/2, and that keeps its square within low² + least·k.
   least = min(k_low, k_high)
   prove least * least <= low * low + least * k <= n
+}
+
+// If the candidate below √N is the nearer, it isn't far below.
+proof fn low_is_large(n: Int, low: Int, k: Int) {
+  require k >= 1, low >= 0, k * k <= n, n - low * low < (low + k) * (low + k) - n
+  claim 100 * low >= 36 * k
+
+  prove if 100 * low < 36 * k {
+    100 * low * k <= 36 * k * k and 10_000 * low * low <= 1296 * k * k
+  }
 }

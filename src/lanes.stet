@@ -87,19 +87,9 @@ simd fn Lanes.turn_all(edit self) -> [u64; lane_count] {
   var has_stopped = [u64(0); lane_count]
   for _ in 0..turns_per_round {
     for lane in 0..lane_count {
-      (m, k, whole_root) = (@m[lane], @k[lane], @whole_root[lane])
-
-      // Each added half is far more than the reciprocal's rounding error, so the floors are exact.
-      reciprocal = 1.0 / k
-      low = ((whole_root + m + 0.5) * reciprocal).floor() * k - m
-      high = low + k
-      k_low = ((@n[lane] - low * low) * reciprocal + 0.5).floor()
-      k_high = low + high - k_low
-      next_m = if k_low < k_high { low } else { high }
-      next_k = if k_low < k_high { k_low } else { k_high }
-      growth = (next_m + @root[lane]) * reciprocal
-
-      is_middle = (k_low == k_high) | (next_m == m) | (next_k == k)
+      (m, k) = (@m[lane], @k[lane])
+      (next_m, next_k, is_middle) = turned(@n[lane], @whole_root[lane], m, k)
+      growth = (next_m + @root[lane]) * (1.0 / k)
       @m[lane] = if is_middle { m } else { next_m }
       @k[lane] = if is_middle { k } else { next_k }
       @alpha[lane] *= if is_middle { 1.0 } else { growth }
@@ -108,4 +98,38 @@ simd fn Lanes.turn_all(edit self) -> [u64; lane_count] {
   }
 
   has_stopped
+}
+
+// Returns one lane's next m and k, and whether it's in the middle of its cycle. Apart from the two
+// divisions, it only adds and multiplies whole numbers that floats hold exactly.
+inline fn turned(n: F64, whole_root: F64, m: F64, k: F64) -> (F64, F64, Bool) {
+  low = floor_quotient(whole_root + m, k) * k - m
+  high = low + k
+  k_low = exact_quotient(n - low * low, k)
+  k_high = low + high - k_low
+  next_m = if k_low < k_high { low } else { high }
+  next_k = if k_low < k_high { k_low } else { k_high }
+  (next_m, next_k, (k_low == k_high) | (next_m == m) | (next_k == k))
+}
+
+// Each added half is far more than the reciprocal's rounding error.
+inline fn floor_quotient(number: F64, k: F64) -> F64 { ((number + 0.5) * (1.0 / k)).floor() }
+
+inline fn exact_quotient(multiple: F64, k: F64) -> F64 { (multiple * (1.0 / k) + 0.5).floor() }
+
+// √N is below 2^26, so √N + m and a candidate for k are below 2^28.
+pub proof fn floor_quotient_is_right(number: Int, k: Int) {
+  require 0 <= number <= 1 << 28, 1 <= k <= 1 << 26
+  claim floor_quotient(F64(number), F64(k)).to_int() == number / k
+
+  quotient = (F64(number) + 0.5) * (1.0 / F64(k))
+  prove (quotient * F64(k) - F64(number) - 0.5).abs() < 0.01
+  prove F64(number / k) < quotient < F64(number / k + 1)
+}
+
+pub proof fn exact_quotient_is_right(quotient: Int, k: Int) {
+  require 0 <= quotient <= 1 << 28, 1 <= k <= 1 << 26
+  claim exact_quotient(F64(quotient * k), F64(k)).to_int() == quotient
+
+  prove (F64(quotient * k) * (1.0 / F64(k)) - F64(quotient)).abs() < 0.01
 }

@@ -1,4 +1,5 @@
 import ./squares { Squares }
+import ./wheels
 
 // The ordinary wheel, in integers, is the plain version.
 fn expect_same_as_wheel(start: Int, size: Int) {
@@ -37,5 +38,15 @@ test "floats follow the wheel exactly, up to the limit" (offset: Offset) {
     expect lanes.m[0] == F64(wheel.m) and lanes.k[0] == F64(wheel.k)
     expect lanes.alpha[0] < F64.infinity()
     estimate.rescale(edit lanes.alpha[0], edit lanes.dropped_digits[0])
+  }
+}
+
+test "from any state, a lane takes the wheel's turn, or stops where it does" (seed: Int) {
+  for start in wheels.any_wheels(count_limit.isqrt(), seed) {
+    var wheel = copy start
+    (n, root) = (F64(wheel.squares.count), F64(wheel.squares.root))
+    (m, k, is_middle) = turned(n, root, F64(wheel.m), F64(wheel.k))
+    expect is_middle == (wheel.turn() is not none)
+    expect is_middle or (m, k) == (F64(wheel.m), F64(wheel.k))
   }
 }

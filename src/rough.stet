@@ -11,8 +11,10 @@ const lane_count = 64
 // Below this, m + √N is below 2^22, where a float has two places to spare after the point.
 pub const count_limit = 1 << 40
 
-// A turn rounds α five times, by up to 2^-24 each, and multiplies it by at least 1.6.
+// A turn rounds α five times, by up to 2^-24 each, and multiplies it by at least 1.36. So this is
+// above `turn_error` / ln 1.36, the most that a turn's part of the logarithm can be off by.
 const relative_error = 1e-6
+const turn_error = 3e-7
 
 // A turn multiplies α by less than 2^22, so this many can't take it past 2^127.
 const turns_per_round = 5
@@ -101,6 +103,7 @@ fn Lanes.unload(edit self, lane: Int) -> Progress {
   entry = @entries[lane].take() else panic("the lane should be busy")
   before = @groups[lane / group_size].before
   at = lane % group_size
+  if before.exponent[at] >= F32(1 << 24) { panic("a float should hold α's exponent exactly") }
   Progress {
     wheel: Wheel.resume(entry.squares, whole(before.m[at]), whole(before.k[at])),
     ceiling: entry.ceiling,
@@ -145,21 +148,35 @@ const rounder: F32 = 12_582_912.0
 inline fn Wheels.turn(edit self, group: Group, edit is_past: [u32; group_size]) {
   for at in 0..group_size {
     (m, k) = (@m[at], @k[at])
-
-    // This is (√N + m) / k, rounded down. The half in `half_root` is more than the reciprocal's
-    // rounding error, so it's exact.
-    reciprocal = 1.0 / k
-    quotient = k.mul_add(-0.5, group.half_root[at] + m).mul_add(reciprocal, rounder) - rounder
+    quotient = floor_quotient(group.half_root[at] + m, k)
     low = quotient.mul_add(k, -m)
     k_low = quotient.mul_add(m - low, @c[at])
     k_high = low.mul_add(2.0, k) - k_low
     next_m = if k_low < k_high { low } else { low + k }
     next_k = if k_low < k_high { k_low } else { k_high }
     (@m[at], @k[at], @c[at]) = (next_m, next_k, if k_low < k_high { k } else { 0.0 - k })
-    @alpha[at] *= (next_m + group.root[at]) * reciprocal
+    @alpha[at] = grown(@alpha[at], next_m, group.root[at], k)
     is_middle = (k_low == k_high) | (next_m == m) | (next_k == k)
     is_past[at] = if is_middle { 1 } else { is_past[at] }
   }
+}
+
+// Divides a whole number plus a half by k, and rounds down. The half is more than the reciprocal's
+// rounding error, so it's exact.
+inline fn floor_quotient(with_half: F32, k: F32) -> F32 {
+  k.mul_add(-0.5, with_half).mul_add(1.0 / k, rounder) - rounder
+}
+
+inline fn grown(alpha: F32, m: F32, root: F32, k: F32) -> F32 { alpha * ((m + root) * (1.0 / k)) }
+
+pub proof fn turn_rounds_little(alpha: F32, m: F32, root: F64, k: F32) {
+  require 1e-7 <= alpha <= 1e31,
+    1.0 <= m <= 2_097_152.0,
+    1.0 <= root <= 1_048_576.0,
+    1.0 <= k <= 1_048_576.0
+
+  spec exact = F64(alpha) * (F64(m) + root) / F64(k)
+  claim (F64(grown(alpha, m, F32(root), k)) - exact).abs() <= turn_error * exact
 }
 
 // Moves each float's own exponent into `exponent`.

@@ -1,4 +1,5 @@
 import ./squares { Squares }
+import ./wheels
 
 // The ordinary wheel, in integers, is the plain version.
 fn expect_same_as_wheel(start: Int, size: Int) {
@@ -40,4 +41,44 @@ test "floats follow the wheel exactly, up to the limit" (offset: Offset) {
     for _ in 0..turns_per_round { expect wheel.turn() is none }
     expect lanes.groups[0].now.m[0] == F32(wheel.m) and lanes.groups[0].now.k[0] == F32(wheel.k)
   }
+}
+
+test "from any state, a lane takes the wheel's turn, or marks where it stops" (seed: Int) {
+  for start in wheels.any_wheels(count_limit.isqrt(), seed) {
+    var wheel = copy start, group = Group {}, now = Wheels {}, is_past = [u32(0); group_size]
+    (count, lane) = (wheel.squares.count, wheel.m % group_size)
+    group.half_root[lane] = F32(wheel.squares.root) + 0.5
+    (now.m[lane], now.k[lane]) = (F32(wheel.m), F32(wheel.k))
+    now.c[lane] = F32((count - wheel.m * wheel.m) / wheel.k)
+    now.turn(group, edit is_past)
+    expect (is_past[lane] == 1) == (wheel.turn() is not none)
+    if is_past[lane] == 1 { continue }
+    expect now.m[lane] == F32(wheel.m) and now.k[lane] == F32(wheel.k)
+    expect now.c[lane] == F32((count - wheel.m * wheel.m) / wheel.k)
+  }
+}
+
+// The quotient never falls as the number grows, so if it's right on both sides of each multiple of
+// k, it's right everywhere. √N + m is below three times the largest √N.
+test "every division that a lane can meet is exact" {
+  set_time_limit(120s)
+  root_limit = count_limit.isqrt()
+  var wrong = 0
+  for k in 1..root_limit {
+    for quotient in 1..=3 * root_limit / k + 1 {
+      multiple = F32(quotient * k)
+      wrong += Int(floor_quotient(multiple + 0.5, F32(k)) != F32(quotient))
+      wrong += Int(floor_quotient(multiple - 0.5, F32(k)) != F32(quotient - 1))
+    }
+  }
+
+  expect wrong == 0
+}
+
+// Rounding errors mostly cancel, so one that comes near its bound means that something has slipped.
+test "long cycles stay far within their errors" {
+  squares = try Squares.of(each(59_895_949, 100_000_015_021, count_limit - 87))
+  var waiting: Entry? = Entry { squares }, exact = Estimate.of(squares), found = List<Estimate>()
+  estimate_each(() => waiting.take(), estimate => found.push(estimate))
+  expect (found[0].magnitude - exact.magnitude).abs() < found[0].error / 10.0
 }
