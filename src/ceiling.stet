@@ -203,13 +203,29 @@ pub data Candidate { count: Count, ceiling: F64 = F64.infinity() }
 // can often be skipped, since the ceiling is one of these two.
 pub data Draft { count: Count, rest: Count, if_two_primes: F64, otherwise: F64 }
 
+pub spec fn Draft.allows(self, candidate: Candidate) -> Bool {
+  candidate.count == @count
+    and (identical(candidate.ceiling, @if_two_primes) or identical(candidate.ceiling, @otherwise))
+}
+
 pub fn settle(drafts: [Draft]) -> List<Candidate> {
+  // No number is lost, and each gets one of its own two ceilings.
+  claim result.size == drafts.size and every at in 0..drafts.size { drafts[at].allows(result[at]) }
+
   var candidates = List<Candidate>()
-  for batch in drafts.chunks(fermat.batch_size) {
+  while candidates.size < drafts.size {
+    invariant candidates.size <= drafts.size
+    invariant every at in 0..candidates.size { drafts[at].allows(candidates[at]) }
+
+    start = candidates.size
+    batch = drafts[start..].first_items(fermat.batch_size)
     var rests = [u64(1); fermat.batch_size]
     for at, draft in batch { rests[at] = u64(draft.rest) }
     has_two = fermat.shows_two_primes(rests)
     for at, draft in batch {
+      invariant candidates.size == start + at
+      invariant every done in 0..candidates.size { drafts[done].allows(candidates[done]) }
+
       ceiling = if has_two[at] { draft.if_two_primes } else { draft.otherwise }
       candidates.push(Candidate { count: draft.count, ceiling })
     }

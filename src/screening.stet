@@ -19,8 +19,7 @@ const max_parts_per_core = 16
 const hand = 8
 
 // How many of the cruelest numbers to keep, and how many cores there are to find them. All of one
-// contest's estimates have the same precision, so they're in the same order by either end of their
-// errors.
+// contest's estimates have the same precision, so a close call is always between neighbors.
 pub data Contest { wanted: Count, cores: Count }
 
 // Turns the wheel of each of the `size` numbers that `candidate_at` gives, apart from perfect
@@ -92,14 +91,45 @@ fn estimate_each(precision: Precision, next: fn() -> Entry?, found: fn(Estimate)
 
 // Sorts the estimates, and drops those that can't be among the wanted.
 pub fn Contest.keep_leaders(self, edit leaders: List<Estimate>) {
+  // An estimate is only dropped if all of its error is below all of enough others'.
+  claim every entrant in old leaders {
+    (any leader in leaders { identical(leader, entrant) })
+      or (old leaders).count(other => entrant.most() < other.least()) >= @wanted
+  }
+
   sort(edit leaders)
+  if leaders.size <= @wanted { return }
   bar = @bar(leaders)
-  leaders.retain(leader => leader.most() >= bar)
+  prove every entrant in leaders {
+    if entrant.most() < bar {
+      leaders.count(other => entrant.most() < other.least()) >= @wanted
+    }
+  } by {
+    prove leaders[..@wanted].count(other => entrant.most() < other.least()) == @wanted
+  }
+
+  leaders.retain(leader => not (leader.most() < bar))
 }
 
-// Returns a magnitude that every wanted number reaches. The leaders are sorted.
+// Returns a magnitude that every wanted number reaches. It's highest if the leaders are sorted.
 pub fn Contest.bar(self, leaders: [Estimate]) -> F64 {
-  if leaders.size < @wanted { 0.0 } else { leaders[@wanted - 1].least() }
+  claim if leaders.size < @wanted {
+    result == 0.0
+  } else {
+    every at in 0..@wanted { result <= leaders[at].least() }
+  }
+
+  if leaders.size < @wanted { return 0.0 }
+  var bar = F64.infinity()
+  for at in 0..@wanted {
+    invariant not bar.is_nan() and every earlier in 0..at { bar <= leaders[earlier].least() }
+
+    least = leaders[at].least()
+    if least.is_nan() { panic("a magnitude should be a number") }
+    if least < bar { bar = least }
+  }
+
+  bar
 }
 
 // Returns just the wanted, in their true order. Any two that are too close to call are estimated

@@ -50,8 +50,17 @@ fn precision_up_to(last: Count) -> Precision {
 }
 
 fn leaders_by_slabs(first: Count, last: Count, contest: Contest, slab: Count) -> List<Estimate> {
+  // Each number is in a slab that's searched.
+  claim every count in first..last + 1 {
+    any search_slab(_, bottom, top, _, _) returned _ { bottom <= count <= top }
+  }
+
   var leaders = List<Estimate>(), top = last
   while top >= first {
+    invariant every count in top + 1..last + 1 {
+      any search_slab(_, lowest, highest, _, _) returned _ { lowest <= count <= highest }
+    }
+
     bottom = max(first, top - slab + 1)
     search_slab(edit leaders, bottom, top, contest, precision_up_to(last))
     top = bottom - 1
@@ -67,6 +76,17 @@ fn search_slab(
   contest: Contest,
   precision: Precision,
 ) {
+  // Between them, the rounds ask for every ceiling that reaches the bar.
+  claim any least_useful_ceiling(_, _) returned bar {
+    every height: F64 {
+      if bar <= height < F64.infinity() {
+        any Sieve.find(_, from, to, low, high) returned _ {
+          from == first and to == last and low <= height < high
+        }
+      }
+    }
+  }
+
   sieve = Sieve.up_to(last)
   var high = F64.infinity()
   if leaders.size < contest.wanted {
@@ -75,14 +95,28 @@ fn search_slab(
     compete(edit leaders, sieve.find(first, last, high, F64.infinity()), contest, precision)
   }
 
-  bar = contest.bar(leaders)
+  bar = least_useful_ceiling(leaders, contest)
   if bar < high {
     compete(edit leaders, sieve.find(first, last, bar, high), contest, precision)
   }
 }
 
+// A number whose ceiling is below this is milder than as many leaders as are wanted.
+fn least_useful_ceiling(leaders: [Estimate], contest: Contest) -> F64 {
+  claim result == 0.0 or leaders.count(leader => result <= leader.least()) >= contest.wanted
+
+  bar = contest.bar(leaders)
+  prove if leaders.size >= contest.wanted {
+    leaders[..contest.wanted].count(leader => bar <= leader.least()) == contest.wanted
+  }
+
+  bar
+}
+
 // Returns a ceiling that about `quota` of the numbers reach. A poor guess only costs time.
 fn ceiling_of_top(sieve: Sieve, first: Count, last: Count, quota: Count) -> F64 {
+  claim not result.is_nan()
+
   sample_first = last - (last - first) / sample_ratio
   var low = F64(last).sqrt() * F64(last).ln() / 2.0
   while low > 1.0 {

@@ -35,6 +35,7 @@ const marks_to_7: List<Marks> = List.filled_by(3 * 5 * 7, count => marks_of_thre
 // The marks of three larger primes, in the order that a stride meets them. They repeat after
 // `period` steps. Adding 1 to a number moves it `steps_per_unit` along.
 type Pattern { marks: List<Marks>, period: Int, steps_per_unit: Int }
+  claim @period > 1 and @steps_per_unit >= 1 and @steps_per_unit * stride % @period == 1
 
 const patterns: [Pattern; 3] = [Pattern(3), Pattern(6), Pattern(9)]
 
@@ -48,8 +49,24 @@ fn Pattern.new(first_prime: Int) -> Pattern {
 
 // Returns the marks for a run of numbers, a stride apart.
 fn Pattern.from(self, count: Count) -> [Marks] {
-  start = count % @period * @steps_per_unit % @period
+  start = @step_like(count)
   @marks[start..start + run_size]
+}
+
+// Returns a step whose number has the same remainders by the three primes as this one.
+fn Pattern.step_like(self, count: Count) -> Int {
+  claim 0 <= result < @period and result * stride % @period == count % @period
+
+  proof steps_make_up(count % @period, @steps_per_unit, @period)
+  count % @period * @steps_per_unit % @period
+}
+
+proof fn steps_make_up(units: Int, steps_per_unit: Int, period: Int) {
+  require 0 <= units < period, steps_per_unit >= 1, steps_per_unit * stride % period == 1
+  claim units * steps_per_unit % period * stride % period == units
+
+  laps = units * (steps_per_unit * stride / period) - units * steps_per_unit / period * stride
+  prove units * steps_per_unit % period * stride == units + laps * period
 }
 
 // N's share for its odd primes is at most this, by how many of the twelve divide it. If that's
@@ -73,21 +90,67 @@ fn shares_by_count() -> [F64; 16] {
 
 // Returns the numbers in a range whose odd part is 1, or a power of one of the twelve primes.
 fn exceptions(first: Count, last: Count) -> List<Count> {
+  claim every index in 0..table_primes { has_powers(result, primes[index], first, last) }
+
   var found = List<Count>()
   add_doubles(edit found, 1, first, last)
-  for prime in primes[..table_primes] {
-    var power = 1
-    while power <= last / prime {
-      power *= prime
-      add_doubles(edit found, power, first, last)
-    }
+  for index in 0..table_primes {
+    invariant has_doubles(found, 1, first, last)
+    invariant every done in 0..index { has_powers(found, primes[done], first, last) }
+
+    add_powers(edit found, primes[index], first, last)
   }
 
   found
 }
 
+spec fn has_doubles(found: [Count], odd: Int, first: Int, last: Int) -> Bool {
+  every doublings in 0..63 {
+    if first <= odd << doublings <= last {
+      any count in found { count == odd << doublings }
+    }
+  }
+}
+
+spec fn has_powers(found: [Count], prime: Int, first: Int, last: Int) -> Bool {
+  every exponent in 0..63 {
+    if prime.power(exponent) <= last { has_doubles(found, prime.power(exponent), first, last) }
+  }
+}
+
+fn add_powers(edit found: List<Count>, prime: Int, first: Count, last: Count) {
+  proved require prime >= 2, has_doubles(found, 1, first, last)
+  claim has_powers(found, prime, first, last)
+  claim every count in old found { found.has(count) }
+
+  var power = 1
+  spec var exponent = 0
+  while power <= last / prime {
+    invariant exponent >= 0 and power == prime.power(exponent) and power >= 1
+    invariant every done in 0..exponent + 1 { has_doubles(found, prime.power(done), first, last) }
+    invariant every count in old found { found.has(count) }
+
+    power *= prime
+    spec exponent += 1
+    add_doubles(edit found, power, first, last)
+  }
+
+  prove every higher in exponent + 1..63 { prime.power(higher) > last }
+}
+
 fn add_doubles(edit found: List<Count>, odd: Count, first: Count, last: Count) {
+  claim has_doubles(found, odd, first, last)
+  claim every count in old found { found.has(count) }
+
+  prove every doublings in u64(last / odd).bit_width()..63 { odd << doublings > last } by {
+    prove last / odd < 1 << doublings
+  }
+
   for doublings in reverse 0..u64(last / odd).bit_width() {
+    invariant every done in doublings..63 { odd << done > last or found.has(odd << done) }
+    invariant every count in old found { found.has(count) }
+
+    prove every fewer in 0..doublings + 1 { odd << fewer <= odd << doublings }
     if odd << doublings < first { return }
     found.push(odd << doublings)
   }
@@ -114,6 +177,8 @@ pub fn Sieve.up_to(last: Count) -> Sieve {
 // Returns the numbers from `first` to `last` whose ceilings are at least `low`, and below `high`.
 // For any one number and sieve, the ceiling is the same in every call.
 pub fn Sieve.find(self, first: Count, last: Count, low: F64, high: F64) -> List<Candidate> {
+  claim every candidate in result { low <= candidate.ceiling < high }
+
   var starts = List<Count>()
   for offset in 0..=min(stride - 1, last - first) {
     start = first + offset
@@ -134,6 +199,8 @@ pub fn Sieve.find(self, first: Count, last: Count, low: F64, high: F64) -> List<
 }
 
 fn settled_between(drafts: [Draft], low: F64, high: F64) -> List<Candidate> {
+  claim every candidate in result { low <= candidate.ceiling < high }
+
   var candidates = ceiling.settle(drafts)
   candidates.retain(candidate => low <= candidate.ceiling < high)
   candidates.shrink_to_fit()
@@ -154,8 +221,19 @@ fn Sieve.table_for(self, count: Count) -> [F32] {
 // each count of primes that divide them. They're a little low, so that rounding can't lose a
 // number.
 fn least_bounds(low: F64, start: Count, last: Count) -> [F32; 16] {
-  least = 0.999_999 * low / (F64(last).sqrt() * ceiling.share_of_two(start))
-  fixed.map(odd_shares, share => F32(least / share))
+  per_share = bound_per_share(low, F64(last).sqrt(), ceiling.share_of_two(start))
+  fixed.map(odd_shares, share => F32(per_share / share))
+}
+
+fn bound_per_share(low: F64, root: F64, share_of_two: F64) -> F64 {
+  0.999_999 * low / (root * share_of_two)
+}
+
+// A number that's skipped for its bound really has a ceiling below `low`, in spite of rounding.
+pub proof fn skipped_is_below(low: F64, root: F64, share_of_two: F64, share: F64, bound: F32) {
+  require 1e-9 <= low <= 1e15, 1.0 <= root <= 4e9, 0.5 <= share_of_two <= 4.0, 1e-6 <= share <= 1.0
+  require 0.0 <= bound < F32(bound_per_share(low, root, share_of_two) / share)
+  claim root * F64(bound) * share_of_two * share < low
 }
 
 simd fn Sieve.drafts_in_stride(
