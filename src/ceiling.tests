@@ -1,4 +1,5 @@
 import ./estimate { Estimate }
+import ./paper
 import ./squares { Squares }
 
 fn Ceilings.of(self, count: Count) -> F64 { settle(@drafts([count]))[0].ceiling }
@@ -47,5 +48,49 @@ test "nor does a high power of one prime" {
   while count < 1_000_000_000 {
     expect_above_answer(Ceilings.up_to(count), count)
     count *= prime
+  }
+}
+
+fn expect_justified(factors: [Int], last: Count) {
+  var count = 1
+  for factor in factors { count *= factor }
+  if Squares.of(count) is none { return }
+  expect Ceilings.up_to(max(count, last)).of(count) >= paper.ceiling(factors)
+}
+
+test "no ceiling is lower than the paper justifies" {
+  first = each(1, 50_000_000)
+  for count in first..first + 1500 { expect_justified(paper.factors_of(count), 1) }
+}
+
+type Factor = Int where 2 <= it <= 20_000_000
+type Exponent = Int where 1 <= it <= 4
+
+test "nor is that of any product, up to the largest" (
+  parts: List<(Factor, Exponent)>,
+  last: Count,
+) {
+  var factors = List<Int>(), count = 1
+  for (part, exponent) in parts {
+    for _ in 0..exponent {
+      count = count.checked_mul(part) else return
+      factors.append(paper.factors_of(part))
+      expect_justified(factors, 1)
+      expect_justified(factors, last)
+    }
+  }
+}
+
+// The cruelest numbers are primes, so this is where a small slip would matter most.
+test "a prime's ceiling is within a hundredth of the paper's" {
+  prime = each(59_895_949, 100_000_015_021, (1 << 40) - 87, (1 << 61) - 1, Int.max_value() - 24)
+  exact = paper.ceiling([prime])
+  expect exact < Ceilings.up_to(prime).of(prime) < 1.01 * exact
+}
+
+test "no answer reaches even the paper's ceiling" {
+  for count in 2..=5000 {
+    squares = Squares.of(count) else continue
+    expect Estimate.of(squares).magnitude < paper.ceiling(paper.factors_of(count))
   }
 }

@@ -69,17 +69,18 @@ proof fn steps_make_up(units: Int, steps_per_unit: Int, period: Int) {
   prove units * steps_per_unit % period * stride == units + laps * period
 }
 
-// N's share for its odd primes is at most this, by how many of the twelve divide it. If that's
-// fewer than two, N also has a larger prime, unless it's one of the few `exceptions`.
+// N's share for its odd primes is at most this, by how many of the twelve divide it, or in
+// `may_reach`, of the first three. Apart from the few `exceptions`, a number with none of them has
+// a prime beyond the twelve, or two others. One that has just one has another, which may be 11.
 const odd_shares: [F64; 16] = shares_by_count()
 
 fn shares_by_count() -> [F64; 16] {
   var shares = [0.0; 16], share = 1.0
   for count in 0..16 {
-    shares[count] = if count < 2 {
-      share * ceiling.share_of_prime(primes[table_primes])
-    } else {
-      share
+    shares[count] = match count {
+      0 => ceiling.share_of_prime(primes[table_primes])
+      1 => share * ceiling.share_of_prime(primes[3])
+      else => share
     }
 
     share *= ceiling.share_of_prime(primes[count])

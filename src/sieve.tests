@@ -34,3 +34,65 @@ test "a cut loses no number, and repeats none" {
       == candidates.filter(candidate => candidate.ceiling < cut)
   }
 }
+
+type Start = Int where 0 <= it < stride
+
+// The plain version works out every number's ceiling, with no table and no patterns.
+test "a long stride loses no number, in any of its runs" (offset: Start, size: Count) {
+  steps = 2 * run_size + 50
+  last = max(each(size, 60_000_000, 1 << 40, Int.max_value() - size), 50_000_000)
+  start = last - offset - (steps - 1) * stride
+  sieve = Sieve.up_to(last)
+  counts: List<Count> = List.filled_by(steps, step => start + step * stride)
+  apart = exceptions(start, last)
+  plain = ceiling.settle(sieve.ceilings.drafts(counts.filter(count => not apart.has(count))))
+  heights = plain.map(candidate => candidate.ceiling).sorted_by(height => -height)
+  for low in [heights[0], heights[20], heights[steps / 2], heights[plain.size - 1]] {
+    expect sieve.may_reach(low, start, last)
+    drafts = sieve.drafts_in_stride(start, last, low, F64.infinity())
+    found = settled_between(drafts, low, F64.infinity())
+    expect found.filter(candidate => not apart.has(candidate.count))
+      == plain.filter(candidate => candidate.ceiling >= low)
+  }
+}
+
+// Returns every number up to `last` whose odd part has just these two primes, or only one of them.
+fn made_of(p: Int, q: Int, last: Int) -> List<Count> {
+  var counts: List<Count> = [1]
+  for prime in Set.of([2, p, q]) {
+    var at = 0
+    while at < counts.size {
+      if counts[at] <= last / prime { counts.push(counts[at] * prime) }
+      at += 1
+    }
+  }
+
+  counts
+}
+
+// The table only counts a number's small primes, so it's these that come nearest to its ceilings.
+test "a number with few primes, all of them small, is found at its own ceiling" {
+  last = each(3000, 1_000_000, 1_000_000_000)
+  sieve = Sieve.up_to(last)
+  var lost = List<Count>()
+  for index, p in primes[..table_primes + 1] {
+    for q in primes[index..table_primes + 1] {
+      for own in ceiling.settle(sieve.ceilings.drafts(made_of(p, q, last))) {
+        if sieve.find(own.count, own.count, own.ceiling, F64.infinity()) != [own] {
+          lost.push(own.count)
+        }
+      }
+    }
+  }
+
+  expect lost == []
+}
+
+test "a number that the table can't speak for is found at its own ceiling" {
+  count = each(1, 3 * 3 * 3, 5, 37 * 37 * 37) << each(10, 25, 45)
+  sieve = Sieve.up_to(count + 1000)
+  [own] = ceiling.settle(sieve.ceilings.drafts([count])) else panic("it should have one")
+  expect sieve.find(count - 1000, count + 1000, own.ceiling, F64.infinity())
+      .count(found => found == own)
+    == 1
+}

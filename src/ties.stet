@@ -10,7 +10,7 @@ const least_gap_in_field = 0.8
 // Puts the cruelest first. If two have the very same answer, the smaller number comes first.
 pub fn settle(edit close: [Estimate]) {
   close.sort_by(estimate => estimate.squares.count)
-  if close.all(estimate => is_sure_tie(estimate, close[0])) { return }
+  if close[1..].all(estimate => is_sure_tie(estimate, close[0])) { return }
 
   var solved = parallel.map(close, estimate => (estimate, Parade.find(estimate)))
   solved.sort_with((a, b) => a.1.outnumbers(b.1))
