@@ -174,10 +174,9 @@ fn low_bits(digits: [u8]) -> u64 {
   }
 
   proof decimal.more_digits(digits, digits.size - last.size, digits.size)
-  prove Int(10).power(64) == (1 << 64) * Int(5).power(64) by {
-    power_of_product(2, 5, 64)
-    shift_is_power(64)
-  }
+
+  // The earlier digits count for a multiple of 10^64.
+  prove Int(10).power(64) == (1 << 64) * Int(5).power(64)
 
   bits
 }

@@ -214,18 +214,12 @@ pub fn settle(drafts: [Draft]) -> List<Candidate> {
 
   var candidates = List<Candidate>()
   while candidates.size < drafts.size {
-    invariant candidates.size <= drafts.size
-    invariant every at in 0..candidates.size { drafts[at].allows(candidates[at]) }
-
     start = candidates.size
     batch = drafts[start..].first_items(fermat.batch_size)
     var rests = [u64(1); fermat.batch_size]
     for at, draft in batch { rests[at] = u64(draft.rest) }
     has_two = fermat.shows_two_primes(rests)
     for at, draft in batch {
-      invariant candidates.size == start + at
-      invariant every done in 0..candidates.size { drafts[done].allows(candidates[done]) }
-
       ceiling = if has_two[at] { draft.if_two_primes } else { draft.otherwise }
       candidates.push(Candidate { count: draft.count, ceiling })
     }

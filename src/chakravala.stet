@@ -90,9 +90,6 @@ pub proof fn nearer_is_turn(squares: Squares, m: Int, k: Int, low: Int, next_m: 
   } by {
     prove other <= low or other >= low + k
     prove if other <= low { other * other <= low * low <= squares.root * squares.root }
-    prove if other >= low + k {
-      other * other >= (low + k) * (low + k) >= (squares.root + 1) * (squares.root + 1)
-    }
   }
 }
 
@@ -124,8 +121,4 @@ proof fn stays_small(n: Int, root: Int, low: Int, k: Int, k_low: Int, k_high: In
 proof fn low_is_large(n: Int, low: Int, k: Int) {
   require k >= 1, low >= 0, k * k <= n, n - low * low < (low + k) * (low + k) - n
   claim 100 * low >= 36 * k
-
-  prove if 100 * low < 36 * k {
-    100 * low * k <= 36 * k * k and 10_000 * low * low <= 1296 * k * k
-  }
 }

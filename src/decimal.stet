@@ -177,7 +177,6 @@ pub fn reads_as(digits: [u8], number: Integer) -> Bool {
 
   var block = [Limb(0); block_size], comparison = Comparison.with_gap(0), start = 0
   while start < whole_limbs {
-    invariant 0 <= start <= whole_limbs
     invariant every at in digits.size - digits_per_limb * start..digits.size {
       '0' <= digits[at] <= '9'
     }
@@ -203,14 +202,12 @@ pub fn reads_as(digits: [u8], number: Integer) -> Bool {
 
   rest = digits[..digits.size % digits_per_limb]
   top = if rest.is_empty() { 0 } else { rest.parse_digits(10) else return false }
-  proof integer.one_more_place(number, whole_limbs)
   comparison.add_one(Limb(top), number.limb(whole_limbs))
   for at in whole_limbs + 1..number.limbs.size {
     invariant if not comparison.has_differed {
       spelled(digits) - number.value_below(at) == comparison.carry * weight(at)
     }
 
-    proof integer.one_more_place(number, at)
     comparison.add_one(0, number.limb(at))
   }
 
@@ -229,11 +226,6 @@ simd fn read_limbs(digits: [u8], edit limbs: [Limb]) -> Bool {
 
   var at = 0, left = limbs.size
   while at + 64 <= digits.size {
-    invariant 0 <= left <= limbs.size and at + 6 * left == digits.size
-    invariant every place in left..limbs.size {
-      is_limb_at(digits, digits.size - 6 * place - 6, limbs[place])
-    }
-
     values = digit_values(digits[at..at + 64])
     var strays: u32 = 0
     for lane in 0..8 {
@@ -263,7 +255,6 @@ simd fn read_limbs(digits: [u8], edit limbs: [Limb]) -> Bool {
     }
 
     limbs[place] = Limb(digits[at..at + 6].parse_digits(10) else return false)
-    proof last_limb_is_spelled(digits[at..at + 6])
     at += 6
   }
 

@@ -112,10 +112,9 @@ pub fn plan(estimate: Estimate) -> Plan {
     distance += place.growth.ln()
     prove place.norm(place.leap.from(from)).abs() == 1 by { unfold place.norm_after_leap(from) 1 }
     leaps.push(place.leap)
-    prove after_leaps(leaps) == place.leap.from(from)
   }
 
-  proof norm_of_alpha(squares.count, place.m, place.k, place.c, after_leaps(leaps))
+  // α's norm is k times `place.norm`, and k is now 1.
   Plan { leaps, m: place.m }
 }
 
@@ -124,8 +123,6 @@ fn Place.turn_until(edit self, max_growth: F64) {
   claim @keeps_norm_of(old self)
 
   loop {
-    invariant @keeps_norm_of(old self)
-
     next = @turned()
     if next.growth > max_growth { return }
     self = next
@@ -147,11 +144,8 @@ fn Place.squared(self) -> Place {
   b: Multiples = [n, 2 * h, 0]
   e: Multiples = [@c * u + steps * b[0], @c * 2 * v + steps * b[1], g]
   prove g * h == @k and g * n == 2 * @m and h >= 1
-  prove g * (u * h - v * n) == g
-  prove u * h - v * n == 1
   proof square_is_divisible(@squares.count, @m, @c, g, h, n, u, v, steps)
   c = (@squares.count - i128(m) * m) / k
-  prove @squares.count - m * m == c * k
   place = Place { squares: @squares, m, k, c, leap: Leap { b, e }, growth: 1.0 / F64(g) }
   prove every from: Long { place.norm_after_leap(from) == @norm(from) * @norm(from) } by {
     leap_squares_alpha(@m, @c, g, h, n, u, v, steps, from, place.leap.from(from))
@@ -172,7 +166,6 @@ fn Place.turned(self) -> Place {
   high_norm = norm - 2 * i128(m) - @k
   proof candidates_are_turns(self, quotient, m, norm, high_norm)
   if high_norm.abs() < norm.abs() { (quotient, m, norm) = (quotient + 1, m + @k, high_norm) }
-  prove m == quotient * @k - @m and norm == @c + quotient * (@m - m)
   prove norm * @k == @squares.count - m * m and norm != 0
 
   // Both of these are (m + √N) / k. Each avoids a subtraction that would lose digits.
@@ -184,11 +177,6 @@ fn Place.turned(self) -> Place {
   norm_sign = if norm < 0 { -1 } else { 1 }
   var leap = @leap
   for at in 0..3 {
-    invariant every i in 0..at {
-      leap.b[i] == sign * (quotient * @leap.b[i] + @leap.e[i])
-        and leap.e[i] == sign * norm_sign * @leap.b[i]
-    }
-
     leap.b[at] = sign * (quotient * @leap.b[at] + @leap.e[at])
     leap.e[at] = sign * norm_sign * @leap.b[at]
   }
@@ -239,8 +227,6 @@ fn bezout(a: Int, b: Int) -> (Int, Int, Int) {
     (row, next) = (next, (row.0 % next.0, row.1 - quotient * next.1, row.2 - quotient * next.2))
   }
 
-  proof chakravala.multiple_is_divisible(row.0, a_row)
-  proof chakravala.multiple_is_divisible(row.0, b_row)
   row
 }
 

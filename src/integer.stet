@@ -60,8 +60,6 @@ pub fn Integer.is_above(self, other: Integer, gap: Bit) -> Bool {
       @value_below(at) - other.value_below(at) - gap == comparison.carry * weight(at)
     }
 
-    proof one_more_place(self, at)
-    proof one_more_place(other, at)
     comparison.add_one(@limb(at), other.limb(at))
   }
 
@@ -76,12 +74,6 @@ pub spec fn Integer.value_below(self, place: Int) -> Int {
   value_of(@limbs[..max(0, min(place, @limbs.size))])
 }
 
-pub proof fn one_more_place(number: Integer, at: Size) {
-  claim number.value_below(at + 1) == number.value_below(at) + number.limb(at) * weight(at)
-
-  if at < number.limbs.size { value.one_more_limb(number.limbs, at) }
-}
-
 // Returns twice the number, plus `extra`.
 pub simd fn Integer.doubled(take self, extra: Bit) -> Integer {
   claim result.value() == 2 * @value() + extra
@@ -89,10 +81,8 @@ pub simd fn Integer.doubled(take self, extra: Bit) -> Integer {
   var limbs = take @limbs, carries = [Overflow(extra); 16]
   limbs.grow_to(limbs.size.round_down(16) + 16, 0)
   spec padded = limbs
-  proof value.zeros_add_nothing(padded, (old self).limbs.size)
   for at in 0..limbs.size / 16 {
     invariant limbs.size == padded.size and carries[15] == carried_into(padded, 16 * at, extra)
-    invariant every i in 0..16 * at { limbs[i] == doubled_limb(padded, i, extra) }
     invariant every i in 16 * at..limbs.size { limbs[i] == padded[i] }
 
     edit row = limbs.chunk(at, 16)
@@ -129,11 +119,7 @@ proof fn doubling_adds_up(before: [Limb], after: [Limb], extra: Bit, size: Int) 
     == 2 * value_of(before[..size]) + extra
   decreases size
 
-  if size > 0 {
-    doubling_adds_up(before, after, extra, size - 1)
-    value.one_more_limb(before, size - 1)
-    value.one_more_limb(after, size - 1)
-  }
+  if size > 0 { doubling_adds_up(before, after, extra, size - 1) }
 }
 
 type Overflow = i32 where -1 <= it <= 1
@@ -302,7 +288,6 @@ fn trimmed(take limbs: List<Limb>) -> Integer {
   claim result.value() == value_of(limbs)
 
   size = (limbs.find_last_where(limb => limb != 0) else -1) + 1
-  proof value.zeros_add_nothing(limbs, size)
   limbs.truncate(size)
   Integer { limbs }
 }

@@ -25,9 +25,6 @@ pub fn digits_fit(count: Count, marchers: [u8], side: [u8], great_side: [u8]) ->
   claim result == fit(count, spelled(marchers), spelled(side), spelled(great_side))
 
   (total, y, x) = (remainder_of(marchers), remainder_of(side), remainder_of(great_side))
-  proof remainders_multiply(count, spelled(side))
-  proof remainders_multiply(count * spelled(side), spelled(side))
-  proof remainders_multiply(spelled(great_side), spelled(great_side))
   times(times(count % modulus, y), y) == total and (total + 1) % modulus == times(x, x)
 }
 
@@ -43,7 +40,6 @@ simd fn remainder_of(digits: [u8]) -> Remainder {
   for at in 0..extra {
     invariant first == spelled(digits[..at]) % modulus
 
-    proof one_more_place(spelled(digits[..at]), digits[at] - '0')
     first = (10 * first + Int(digits[at] - '0')) % modulus
   }
 
@@ -51,7 +47,6 @@ simd fn remainder_of(digits: [u8]) -> Remainder {
 
   var sums = [u64(0); width]
   spec var multiples = 0
-  proof no_rows(sums, width)
   for done in 0..rows {
     invariant every at in 0..width { '0' * done <= sums[at] <= '9' * done }
     invariant spelled(digits[..extra + width * done])
@@ -60,17 +55,10 @@ simd fn remainder_of(digits: [u8]) -> Remainder {
     start = extra + width * done
     row = digits[start..start + width]
     spec before = sums
-    for at in 0..width {
-      invariant every i in 0..width {
-        sums[i] == before[i] + if i < at { row[i] } else { 0 }
-      }
-
-      sums[at] = sums[at] +% u64(row[at])
-    }
+    for at in 0..width { sums[at] = sums[at] +% u64(row[at]) }
 
     proof one_more_row(before, sums, row, done, width)
     proof decimal.more_digits(digits, start, start + width)
-    proof row_is_a_multiple()
     spec multiples += spelled(digits[..start]) * multiples_in_row()
   }
 
@@ -79,7 +67,6 @@ simd fn remainder_of(digits: [u8]) -> Remainder {
     invariant rest == total_of(sums, rows, at) % modulus and total_of(sums, rows, at) >= 0
 
     column = Int(sums[at]) - Int('0') * rows
-    proof one_more_place(total_of(sums, rows, at), column)
     rest = (10 * rest + column) % modulus
   }
 

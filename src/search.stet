@@ -57,10 +57,6 @@ fn leaders_by_slabs(first: Count, last: Count, contest: Contest, slab: Count) ->
 
   var leaders = List<Estimate>(), top = last
   while top >= first {
-    invariant every count in top + 1..last + 1 {
-      any search_slab(_, lowest, highest, _, _) returned _ { lowest <= count <= highest }
-    }
-
     bottom = max(first, top - slab + 1)
     search_slab(edit leaders, bottom, top, contest, precision_up_to(last))
     top = bottom - 1
@@ -105,12 +101,7 @@ fn search_slab(
 fn least_useful_ceiling(leaders: [Estimate], contest: Contest) -> F64 {
   claim result == 0.0 or leaders.count(leader => result <= leader.least()) >= contest.wanted
 
-  bar = contest.bar(leaders)
-  prove if leaders.size >= contest.wanted {
-    leaders[..contest.wanted].count(leader => bar <= leader.least()) == contest.wanted
-  }
-
-  bar
+  contest.bar(leaders)
 }
 
 // Returns a ceiling that about `quota` of the numbers reach. A poor guess only costs time.

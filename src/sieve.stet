@@ -57,16 +57,7 @@ fn Pattern.from(self, count: Count) -> [Marks] {
 fn Pattern.step_like(self, count: Count) -> Int {
   claim 0 <= result < @period and result * stride % @period == count % @period
 
-  proof steps_make_up(count % @period, @steps_per_unit, @period)
   count % @period * @steps_per_unit % @period
-}
-
-proof fn steps_make_up(units: Int, steps_per_unit: Int, period: Int) {
-  require 0 <= units < period, steps_per_unit >= 1, steps_per_unit * stride % period == 1
-  claim units * steps_per_unit % period * stride % period == units
-
-  laps = units * (steps_per_unit * stride / period) - units * steps_per_unit / period * stride
-  prove units * steps_per_unit % period * stride == units + laps * period
 }
 
 // N's share for its odd primes is at most this, by how many of the twelve divide it, or in
@@ -95,12 +86,7 @@ fn exceptions(first: Count, last: Count) -> List<Count> {
 
   var found = List<Count>()
   add_doubles(edit found, 1, first, last)
-  for index in 0..table_primes {
-    invariant has_doubles(found, 1, first, last)
-    invariant every done in 0..index { has_powers(found, primes[done], first, last) }
-
-    add_powers(edit found, primes[index], first, last)
-  }
+  for prime in primes[..table_primes] { add_powers(edit found, prime, first, last) }
 
   found
 }
@@ -129,7 +115,6 @@ fn add_powers(edit found: List<Count>, prime: Int, first: Count, last: Count) {
   while power <= last / prime {
     invariant exponent >= 0 and power == prime.power(exponent) and power >= 1
     invariant every done in 0..exponent + 1 { has_doubles(found, prime.power(done), first, last) }
-    invariant every count in old found { found.has(count) }
 
     power *= prime
     spec exponent += 1
@@ -143,15 +128,7 @@ fn add_doubles(edit found: List<Count>, odd: Count, first: Count, last: Count) {
   claim has_doubles(found, odd, first, last)
   claim every count in old found { found.has(count) }
 
-  prove every doublings in u64(last / odd).bit_width()..63 { odd << doublings > last } by {
-    prove last / odd < 1 << doublings
-  }
-
   for doublings in reverse 0..u64(last / odd).bit_width() {
-    invariant every done in doublings..63 { odd << done > last or found.has(odd << done) }
-    invariant every count in old found { found.has(count) }
-
-    prove every fewer in 0..doublings + 1 { odd << fewer <= odd << doublings }
     if odd << doublings < first { return }
     found.push(odd << doublings)
   }

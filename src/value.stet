@@ -33,8 +33,6 @@ pub proof fn more_limbs(limbs: [Limb], start: Int, end: Int) {
 
   if end > start {
     more_limbs(limbs, start, end - 1)
-    one_more_limb(limbs, end - 1)
-    one_more_limb(limbs[start..end], end - start - 1)
     weights_multiply(start, end - start - 1)
   }
 }

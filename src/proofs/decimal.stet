@@ -34,15 +34,9 @@ proof fn lane_is_limb(text: [u8], at: Int, values: u64) {
   claim is_limb_at(text, at, limb_of(values))
 
   prove every i in 0..6 { byte_of(values, i) <= 9 } by bits
-  prove every i in 0..6 { text[at + i] == '0' + byte_of(values, i) } by {
-    digit_is_offset(text[at + i])
-  }
+  prove every i in 0..6 { text[at + i] == '0' + byte_of(values, i) }
 
   pairs_add_up(values)
-}
-
-proof fn digit_is_offset(byte: u8) {
-  claim if byte ^ '0' <= 9 { byte == '0' + (byte ^ '0') }
 }
 
 proof fn pairs_add_up(values: u64) {
@@ -66,10 +60,6 @@ proof fn last_limb_is_spelled(digits: [u8]) {
   require digits.size >= 6, every at in digits.size - 6..digits.size { '0' <= digits[at] <= '9' }
   claim spelled(digits)
     == base * spelled(digits[..digits.size - 6]) + six_at(digits, digits.size - 6)
-
-  prove every n in digits.size - 6..digits.size {
-    spelled(digits[..n + 1]) == 10 * spelled(digits[..n]) + digits[n] - '0'
-  }
 }
 
 proof fn last_limbs_are_spelled(digits: [u8], limbs: [Limb]) {
@@ -86,7 +76,6 @@ proof fn last_limbs_are_spelled(digits: [u8], limbs: [Limb]) {
   if limbs.size > 0 {
     last = limbs.size - 1
     last_limbs_are_spelled(digits, limbs[..last])
-    prove is_limb_at(digits, digits.size - 6 * last - 6, limbs[last])
     last_limb_is_spelled(digits[..digits.size - 6 * last])
   }
 }

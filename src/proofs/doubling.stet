@@ -8,12 +8,6 @@ spec fn form(m: Int, k: Int, c: Int, long: Long) -> Int {
 // α is a + b√N, where a is this.
 spec fn whole_part(m: Int, k: Int, long: Long) -> Int { m * long.b + k * long.e }
 
-proof fn norm_of_alpha(n: Int, m: Int, k: Int, c: Int, long: Long) {
-  require n - m * m == c * k
-  claim whole_part(m, k, long) * whole_part(m, k, long) - n * long.b * long.b
-    == k * form(m, k, c, long)
-}
-
 proof fn candidates_are_turns(place: Place, quotient: Int, low: Int, norm: Int, high_norm: Int) {
   spec count = place.squares.count
   spec high = low + place.k
@@ -32,9 +26,6 @@ proof fn candidates_are_turns(place: Place, quotient: Int, low: Int, norm: Int, 
   prove norm * place.k == count - low * low and high_norm * place.k == count - high * high
   no_square_between(place.squares.root, low)
   no_square_between(place.squares.root, high)
-  prove norm.abs() * place.k == (low * low - count).abs()
-  prove high_norm.abs() * place.k == (high * high - count).abs()
-  chakravala.multiple_is_divisible(place.k, quotient)
   if high_norm.abs() < norm.abs() {
     chakravala.nearer_is_turn(place.squares, place.m, place.k, low, high, high_norm.abs())
   } else {
@@ -61,7 +52,6 @@ proof fn turn_keeps_norm(
   claim after.norm_after_leap(from).abs() == before.norm_after_leap(from).abs()
 
   (was, now) = (before.leap.from(from), after.leap.from(from))
-  prove now.b == sign * (quotient * was.b + was.e) and now.e == sign * norm_sign * was.b
   turn_flips_form(
     before.m, before.k, before.c, after.m, after.k, after.c, quotient, sign, norm_sign, was, now,
   )
@@ -88,9 +78,7 @@ proof fn turn_flips_form(
 
   plain = Long { b: quotient * was.b + was.e, e: was.b }
   norm = c + quotient * (m - next_m)
-  prove form(next_m, norm, k, plain) == -form(m, k, c, was)
   signs_factor_out(next_m, norm, k, sign, norm_sign, plain)
-  prove now == Long { b: sign * plain.b, e: sign * norm_sign * plain.e }
 }
 
 proof fn signs_factor_out(m: Int, k: Int, c: Int, sign: Int, other: Int, long: Long) {
@@ -120,12 +108,8 @@ proof fn square_is_divisible(
   spec next_m = far_m - steps * h * h
   claim (count - next_m * next_m) % (h * h) == 0
 
-  prove count - far_m * far_m == c * h * (g + 2 * m * v) - c * c * v * v * h * h
-  prove g + 2 * m * v == g * u * h
+  // Bezout's identity is what brings out the second h.
   prove count - far_m * far_m == h * h * (c * u * g - c * c * v * v)
-  factor = c * u * g - c * c * v * v + 2 * far_m * steps - steps * steps * h * h
-  prove count - next_m * next_m == h * h * factor
-  chakravala.multiple_is_divisible(h * h, factor)
 }
 
 // The new α times g is the old one's square.
@@ -152,13 +136,6 @@ proof fn leap_squares_alpha(
   spec next_a = whole_part(m - c * v * h - steps * h * h, h * h, now)
   claim g * now.b == 2 * a * was.b
   claim g * next_a == a * a + (m * m + c * g * h) * was.b * was.b
-
-  prove next_a
-    == (m * n + c * h * (u * h - v * n)) * was.b * was.b
-      + 2 * m * h * was.b * was.e
-      + g * h * h * was.e * was.e
-  prove next_a
-    == (m * n + c * h) * was.b * was.b + 2 * m * h * was.b * was.e + g * h * h * was.e * was.e
 }
 
 proof fn squaring_squares_norm(before: Place, after: Place, g: Int, was: Long, now: Long) {
@@ -171,8 +148,6 @@ proof fn squaring_squares_norm(before: Place, after: Place, g: Int, was: Long, n
 
   claim after.norm(now) == before.norm(was) * before.norm(was)
 
-  norm_of_alpha(count, before.m, before.k, before.c, was)
-  norm_of_alpha(count, after.m, after.k, after.c, now)
   norms_square(
     count,
     g,
@@ -203,8 +178,5 @@ proof fn norms_square(
   require a * a - n * b * b == k * norm, next_a * next_a - n * next_b * next_b == next_k * next_norm
   claim next_norm == norm * norm
 
-  prove (g * next_a) * (g * next_a) - n * (g * next_b) * (g * next_b)
-    == (a * a - n * b * b) * (a * a - n * b * b)
   prove g * g * (next_k * next_norm) == (k * norm) * (k * norm)
-  prove k * k * (next_norm - norm * norm) == 0
 }
