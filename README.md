@@ -21,9 +21,9 @@ as long.
 
 | Command | Output | Time | Memory |
 |-|-|-|-|
-| `hunt 40000000 60000000` | 1 MB | 19 ms | 5 MB |
-| `hunt 90000000 91000000 --top 1000` | 86 MB | 66 ms | 9 MB |
-| `hunt 100000000000 100000050000` | 39 MB | 53 ms | 40 MB |
+| `hunt 40000000 60000000` | 1 MB | 21 ms | 5 MB |
+| `hunt 90000000 91000000 --top 1000` | 86 MB | 80 ms | 9 MB |
+| `hunt 100000000000 100000050000` | 39 MB | 59 ms | 40 MB |
 
 ## How it works
 A search runs the chakravala on its small quantities to estimate each answer. In a wide range, it
@@ -40,37 +40,83 @@ leader is solved by a chain of squarings, which its estimate aims at the least s
 | integer.stet, carry.stet, comparison.stet, decimal.stet | Long integers in base 10^6, and their digits |
 | convolution.stet, fft.stet, roots.stet, pairs.stet | Their multiplication, by a fast Fourier transform |
 | doubling.stet, solver.stet | The chain of squarings, and the full solution |
-| answer.stet, fraction.stet | The audit of the digits, and its continued fractions |
+| answer.stet, remainder.stet, fraction.stet | The audit of the digits, by their remainders and by continued fractions |
 | verse.stet, report.stet, main.stet | The poetry, the layout and the command line |
+| value.stet, proofs/ | What limbs stand for, and the longer lemmas |
 
 ## How sure it is
-**Proved**
-- The test for a perfect square refuses every perfect square and no other positive number, and a
-  perfect square really has no parade. That the commands report the refusal is only tested.
-- A turn of the chakravala in chakravala.stet never overflows, and keeps its small quantities small
-  and its divisions exact. That it picks the best turn and stops in the middle is only tested. So
-  are the turns that the vector code and the solver take, which are nearly all of them.
+The rules are those in NOTES.md. The prover can bound a float's error, but can't show that a float
+holds a whole number exactly, and that's where several of these proofs stop.
 
+### Rules 1 and 2: each answer fits its verse, and is the smallest
 **Checked on every answer, before it's printed.** If any check fails, the program panics.
-- x and y are multiplied out, and have to satisfy the equation exactly.
+- x and y are multiplied out, and have to satisfy the equation exactly. This uses the solver's own
+  transform.
 - Every digit is read back from the text, and has to give the very numbers that were multiplied.
-- x and y have to agree with the continued-fraction method modulo 2^64.
+- The digits have to satisfy the equation modulo a 16-digit number. This uses no long arithmetic.
+- x and y have to agree with the continued-fraction method modulo 2^64, and the answer's size with
+  its estimate.
 
-Long products are worked out in floats. Each one checks that its columns are near whole numbers, and
-is done again with limbs of half the size if they aren't. That's a check, and not a proved bound on
-the rounding.
-
-**Argued on paper, and tested**
-- No answer reaches its ceiling, so a search skips no leader. [docs/ceiling.md](docs/ceiling.md)
-  derives that from the class number formula, with no unproved hypothesis. The tests try it on
-  every N up to 5,000, on prime powers and on numbers with square factors, and compare searches
-  with turning every wheel. Nothing checks it as the program runs.
+**Proved**
+- No answer is made unless its digits spell the numbers that were multiplied out, satisfy the
+  equation modulo that 16-digit number, and end in the 64 bits that the continued fraction gave.
+  That a right answer passes these checks is only tested, and so are the words around the digits.
+- Two long numbers that compare as equal, or as one apart, really are. Making one from a machine
+  integer gives the right value, and so does doubling one.
+- A long number's limbs are within 502,000 of zero, and its last isn't zero.
+- The solver's leaps, if they're carried out exactly, end at an a and b with a² - N·b² = ±1. That
+  these are the least with b above 0 isn't proved. It rests on the checks above.
 
 **Only tested**
-- Answers agree in full with continued fractions, and so are the smallest: for every N up to
-  30,000, a hunt's worst dozen near 90 million, and a few with short cycles near 2^63.
-- The long arithmetic agrees with another library's. Python multiplies out the answers of the three
-  hunts above, and one of 13 million digits.
-- Estimates agree with exact answers, the vector code with the integer code, and a search with
-  solving its whole range.
-- A hunt through 90,000 numbers near 90 million takes less than 10 seconds.
+- Long sums and products agree with another library's. They're worked out in floats. A product
+  checks that its columns are near whole numbers, and is done again with limbs of half the size if
+  they aren't, but no bound on its rounding is proved. Python multiplies out the answers of the
+  three hunts above, and one of 13 million digits.
+- The audit's continued fraction agrees with a plain one.
+- Answers agree in full with continued fractions: for every N up to 30,000, a hunt's worst dozen
+  near 90 million, and a few with short cycles near 2^63.
+
+### Rule 3: perfect squares are refused
+**Proved.** The test for a perfect square refuses every perfect square and no other positive number,
+and a perfect square really has no parade. That the commands report the refusal is only tested.
+
+### Rule 4: no crueler number is passed over
+The rule as a whole isn't proved. These parts of it are.
+
+**Proved**
+- A turn of the wheel, or of the solver, picks the m whose square is nearest to N, and divides
+  exactly. The wheel's never overflows, and keeps its small quantities small. That it stops in the
+  middle of its cycle is only tested.
+- The two divisions in a double-precision lane's turn are exact, given whole numbers.
+- A turn multiplies α by at least 1.36, and a rough turn's multiplication is off by at most 3 parts
+  in ten million. That these add up to a rough estimate's error is argued in rough.stet.
+- A search's slabs cover its range, and its rounds ask the sieve for every ceiling that reaches the
+  bar. Unless the bar is 0, as many leaders as are wanted reach it, even allowing for their errors.
+- When a list of leaders is thinned, an estimate is only dropped if enough others are above it, by
+  more than both their errors.
+- The sieve lists all the numbers that its table can't speak for, and its margin outweighs the
+  rounding of its thresholds. That it finds every number whose ceiling is high is only tested.
+
+**Checked as it runs.** Each estimate has to be below its number's ceiling, if that was worked out.
+A rough estimate has to be within its error of any fine one that replaces it. Neither can check a
+number that was skipped.
+
+**Argued on paper, and tested**
+- No answer reaches its ceiling. [docs/ceiling.md](docs/ceiling.md) derives that from the class
+  number formula, with no unproved hypothesis. The tests try it on every N up to 5,000, on prime
+  powers and on numbers with square factors. They also check that the code's ceilings are no lower
+  than the paper's, for numbers of all sizes.
+- Two numbers whose product is a square, and whose estimates are close, have the very same answer.
+  Any other near tie is settled by solving both.
+
+**Only tested**
+- A lane's whole turn, in either precision, is the wheel's, from generated states up to its limit.
+  Every division that a rough lane can meet is tried, on both sides of each multiple.
+- Estimates agree with exact answers, and a search's order with solving its whole range, down to
+  ties and near ties.
+- A search that skips numbers lists the same leaders as one that turns every wheel, in the tens of
+  millions, near 10^10, on both sides of 2^40 and at 2^46. slow/searches.sh does the same across two
+  slabs and at 2^52. Above that, only the ceilings and the sieve are tested, each by itself.
+
+### Rule 5: it takes seconds
+**Only tested.** A hunt through 90,000 numbers near 90 million takes less than 10 seconds.
