@@ -88,14 +88,15 @@ The rule as a whole isn't proved. These parts of it are.
   exactly. The wheel's never overflows, and keeps its small quantities small. That it stops in the
   middle of its cycle is only tested.
 - The two divisions in a double-precision lane's turn are exact, given whole numbers.
-- A turn multiplies α by at least 1.36, and a rough turn's multiplication is off by at most 3 parts
-  in ten million. That these add up to a rough estimate's error is argued in rough.stet.
+- The wheel's turn multiplies α by at least 1.36, and a rough multiplication is off by at most 3
+  parts in ten million. That these add up to a rough estimate's error is argued in rough.stet.
 - A search's slabs cover its range, and its rounds ask the sieve for every ceiling that reaches the
   bar. Unless the bar is 0, as many leaders as are wanted reach it, even allowing for their errors.
 - When a list of leaders is thinned, an estimate is only dropped if enough others are above it, by
   more than both their errors.
-- The sieve lists all the numbers that its table can't speak for, and its margin outweighs the
-  rounding of its thresholds. That it finds every number whose ceiling is high is only tested.
+- The sieve sets apart every number whose odd part is a power of one of its twelve primes, and its
+  margin outweighs the rounding of its thresholds. That it finds every number whose ceiling is high
+  is only tested.
 
 **Checked as it runs.** Each estimate has to be below its number's ceiling, if that was worked out.
 A rough estimate has to be within its error of any fine one that replaces it. Neither can check a

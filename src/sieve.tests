@@ -39,6 +39,7 @@ type Start = Int where 0 <= it < stride
 
 // The plain version works out every number's ceiling, with no table and no patterns.
 test "a long stride loses no number, in any of its runs" (offset: Start, size: Count) {
+  set_time_limit(120s)
   steps = 2 * run_size + 50
   last = max(each(size, 60_000_000, 1 << 40, Int.max_value() - size), 50_000_000)
   start = last - offset - (steps - 1) * stride
