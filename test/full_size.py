@@ -103,6 +103,8 @@ def lost_output_is_reported():
     with open("/dev/full", "w") as full:
         command = [os.environ["PROGRAM"], "hunt", "1000000", "1010000", "--top", "100"]
         assert subprocess.run(command, stdout=full, stderr=subprocess.DEVNULL).returncode == 3
+        command = [os.environ["PROGRAM"], "--help"]
+        assert subprocess.run(command, stdout=full, stderr=subprocess.DEVNULL).returncode == 3
 
 
 hunt_takes_seconds()
