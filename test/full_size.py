@@ -99,12 +99,28 @@ def an_answer_too_long_for_whole_limbs_fits():
     assert "12,882,839 digits" in output and count_that_fit(output) == 1
 
 
+def ending(line, output):
+    """Returns the exit code, and whether the program said that its output was lost."""
+    command = [os.environ["PROGRAM"], *line.split()]
+    result = subprocess.run(command, stdout=output, stderr=subprocess.PIPE, text=True)
+    return result.returncode, result.stderr.startswith("penguins: output was lost: ")
+
+
 def lost_output_is_reported():
-    with open("/dev/full", "w") as full:
-        command = [os.environ["PROGRAM"], "hunt", "1000000", "1010000", "--top", "100"]
-        assert subprocess.run(command, stdout=full, stderr=subprocess.DEVNULL).returncode == 3
-        command = [os.environ["PROGRAM"], "--help"]
-        assert subprocess.run(command, stdout=full, stderr=subprocess.DEVNULL).returncode == 3
+    """Tries each command that the help lists, and each way to ask for help."""
+    operands = {"hunt": "1000000 1010000 --top 100", "rank": "1 100", "solve": "61"}
+    commands = re.findall(r"^  (\w+)", run("--help"), re.MULTILINE)
+    assert commands == list(operands)
+    lines = ["--help", "-h", "help"]
+    for command in commands:
+        lines += [f"{command} {operands[command]}", f"{command} --help", f"help {command}"]
+
+    reader, writer = os.pipe()
+    os.close(reader)
+    with open("/dev/full", "w") as full, open(writer, "w") as closed_pipe:
+        endings = {line: (ending(line, full), ending(line, closed_pipe)) for line in lines}
+    wrong = {line: both for line, both in endings.items() if both != ((3, True), (141, False))}
+    assert not wrong, wrong
 
 
 hunt_takes_seconds()
