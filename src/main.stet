@@ -29,9 +29,9 @@ type Counts = List<Count> where it.size > 0
 type Refusal = perfect_square(Count) | backward_range
 
 fn main() -> u8 {
-  command = cli.read<Command>("penguins") catch e { return cli.report(e) }
-  run(command) catch e {
+  run() catch e {
     return match e {
+      cli.Error(mistake) => cli.report(mistake)
       Refusal(:perfect_square(count)) =>
         io.report(1, "penguins: {count} is a perfect square, so it allows no parade")
       Refusal(:backward_range) => cli.report(cli.invalid("penguins", "FROM is above TO"))
@@ -43,7 +43,13 @@ fn main() -> u8 {
   0
 }
 
-fn run(command: Command) {
+fn run() {
+  // The help is written like any other output, so that losing it is reported in the same way.
+  command = cli.read<Command>("penguins", prints_help: false) catch e {
+    if e.reason is not :help { fail e }
+    return io.write_stdout(e.help.map(line => "{line}\n").join(""))
+  }
+
   match command {
     :hunt(from, to, choice) => print_riddles(screen(from, to, choice, search.cruelest))
     :rank(from, to, choice) =>
