@@ -25,6 +25,16 @@ test "a close call is settled by fine estimates, even at the last place" {
   expect contest.winners(leaders).map(winner => winner.squares.count) == [661]
 }
 
+// From one r to the next, the answer for r² + 1 grows by a small part of a rough estimate's error.
+test "a part keeps every close call that arrives after its bar is set" {
+  candidates = List.filled_by(100, at => Candidate { count: (1_000_000 - at).pow(2) + 1 })
+  contest = Contest { wanted: each(1, 5), cores: 1 }
+  var expected = Contest { wanted: 100, cores: 1 }.leaders_among(100, at => candidates[at], :rough)
+  contest.keep_leaders(edit expected)
+  expect 20 < expected.size < 100
+  expect contest.leaders_among(100, at => candidates[at], :rough) == expected
+}
+
 // The first and last are next to squares, and so hardly need the lanes.
 test "an answer that reaches its ceiling stops the search, even if it isn't a leader's" {
   (precision, wrong) = (each(Precision.all), 10_001 + each(0, 77, 199))

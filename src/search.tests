@@ -52,6 +52,13 @@ test "near ties are in their exact order, wherever the list is cut" {
   }
 }
 
+test "a ranking's digit counts are sure, where a rough estimate's error is over a digit" {
+  leaders = ranking(100_000_015_001, 100_000_015_048, Contest { wanted: 1, cores: 4 })
+  [leader] = leaders else panic("one was wanted")
+  expect leader.digits() == Estimate.of(leader.squares).digits()
+  expect leader.magnitude > 1e6 and leader.least().floor() == leader.most().floor()
+}
+
 // The plain version turns every wheel, in double precision.
 fn expect_nothing_passed_over(first: Count, size: Count, wanted: Count, slab: Count) {
   contest = Contest { wanted, cores: 3 }

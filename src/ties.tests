@@ -22,3 +22,9 @@ test "estimates with wide errors are ordered by their answers, even in one field
   settle(edit close[3..])
   expect close.map(estimate => estimate.squares.count) == [32, 2, 8, 61, 13, 3]
 }
+
+test "a sure tie between two numbers doesn't settle a third" {
+  var close = [2, 3, 8].map(count => estimate_of(count))
+  settle(edit close)
+  expect close.map(estimate => estimate.squares.count) == [2, 8, 3]
+}
