@@ -10,6 +10,10 @@ joins it: N·y² + 1 = x².
 - Does the chakravala have to be run on every number in a range? We take it that it has to give
   every estimate, but that a number may be skipped if a theorem shows that it can't be among the
   cruelest. That's most of a wide range, and the output is the same.
+- Should an answer that's too large for memory be refused? The spec sets no limit, so we try it, and
+  the program ends when memory runs out. 9223372036854775804 has 6.3 billion digits, for one.
+- Does `rank` have to count digits exactly? We take it that "about" will do. For 9999999999999999 it
+  says 17, and the answer has 16. To be exact, it would solve any answer so near a power of ten.
 
 ## Rules that must always hold
 1. Every printed answer fits its verse exactly, when I read its digits back and multiply them out.

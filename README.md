@@ -11,10 +11,12 @@ This command finds those N, and prints each as a gentle verse with its solution.
 A range includes both ends, and its perfect squares are passed over. The cruelest number is the one
 with the most penguins marching, not counting the king. The program exits with 1 if it's given a
 perfect square to solve or nothing else to search, 2 for a wrong command line, and 3 if its output
-can't be written.
+can't be written. If memory runs out, it exits with 102, unless the system kills it first.
 
 N can be as large as 2^63 - 1, but answers grow like √N: a cruel one near 10^13 has 13 million
-digits, and takes 0.2 s and 80 MB. Far above that, ask `rank` for the size before you solve.
+digits, and takes 0.2 s and 80 MB. Far above that, ask `rank` for the size before you solve. An
+answer needs 6 to 9 bytes for each digit, and each core may be working on one. Near 2^63, `rank`
+itself can take most of a minute for a handful of numbers.
 
 These were timed on four cores with AVX-512, writing to a file. With AVX2 they take about 1.6 times
 as long.
@@ -64,8 +66,8 @@ holds a whole number exactly, and that's where several of these proofs stop.
 - Two long numbers that compare as equal, or as one apart, really are. Making one from a machine
   integer gives the right value, and so does doubling one.
 - A long number's limbs are within 502,000 of zero, and its last isn't zero.
-- The solver's leaps, if they're carried out exactly, end at an a and b with a² - N·b² = ±1. That
-  these are the least with b above 0 isn't proved. It rests on the checks above.
+- The solver's leaps, if they're carried out exactly, end at an a and b with a² - N·b² = ±1. That b
+  is above 0, and that no smaller b would do, rest on the checks above.
 
 **Only tested**
 - Long sums and products agree with another library's. They're worked out in floats. A product
@@ -81,7 +83,8 @@ holds a whole number exactly, and that's where several of these proofs stop.
 and a perfect square really has no parade. That the commands report the refusal is only tested.
 
 ### Rule 4: no crueler number is passed over
-The rule as a whole isn't proved. These parts of it are.
+The rule as a whole isn't proved. These parts of it are, each by itself, and the code that joins
+them is only tested. Those that speak of an estimate's error take it that the error is right.
 
 **Proved**
 - A turn of the wheel, or of the solver, picks the m whose square is nearest to N, and divides
@@ -93,10 +96,11 @@ The rule as a whole isn't proved. These parts of it are.
 - A search's slabs cover its range, and its rounds ask the sieve for every ceiling that reaches the
   bar. Unless the bar is 0, as many leaders as are wanted reach it, even allowing for their errors.
 - When a list of leaders is thinned, an estimate is only dropped if enough others are above it, by
-  more than both their errors.
-- The sieve sets apart every number whose odd part is a power of one of its twelve primes, and its
-  margin outweighs the rounding of its thresholds. That it finds every number whose ceiling is high
-  is only tested.
+  more than both their errors. Most estimates are turned away before they join such a list. That's
+  only tested, and so are the final order and the cut to `--top`.
+- The sieve's list of special cases has every number whose odd part is a power of one of its twelve
+  primes, and its margin outweighs the rounding of its thresholds. That it finds every number whose
+  ceiling is high is only tested.
 
 **Checked as it runs.** Each estimate has to be below its number's ceiling, if that was worked out.
 A rough estimate has to be within its error of any fine one that replaces it. Neither can check a
