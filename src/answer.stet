@@ -83,6 +83,9 @@ pub fn Parade.confirm(take self, least: LowBits) -> Answer {
   Answer { text: take @draft.text }
 }
 
+// Returns the length of the number marching.
+pub fn Parade.digits(self) -> Int { @draft.digits(0).size }
+
 // Says whether more penguins march in this parade than in the other.
 pub fn Parade.outnumbers(self, other: Parade) -> Bool {
   (mine, theirs) = (@draft.digits(0), other.draft.digits(0))

@@ -65,8 +65,14 @@ pub fn rescale(edit alpha: F64, edit dropped_digits: F64) {
 }
 
 // This can be off by one for an answer that's very close to a power of ten.
-pub fn Estimate.digits(self) -> Int {
-  (@magnitude.floor().to_int() else panic("a magnitude should be finite")) + 1
+pub fn Estimate.digits(self) -> Int { digits_at(@magnitude) }
+
+pub fn Estimate.fewest_digits(self) -> Int { digits_at(@least()) }
+
+pub fn Estimate.most_digits(self) -> Int { digits_at(@most()) }
+
+fn digits_at(magnitude: F64) -> Int {
+  (magnitude.floor().to_int() else panic("a magnitude should be finite")) + 1
 }
 
 pub fn Estimate.is_rough(self) -> Bool { @error > fine_error * (@magnitude + 1.0) }

@@ -29,6 +29,8 @@ pub fn marchers(n: Int) -> Nat {
   y.mul(y).mul(nat(n))
 }
 
+pub fn digits(n: Int) -> Int { marchers(n).decimal().size }
+
 // Returns a range's numbers with the cruelest first, and the smaller first if they tie.
 pub fn ranking(first: Int, last: Int) -> List<Int> {
   var answers = List<(Int, Nat)>()

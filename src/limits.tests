@@ -1,0 +1,38 @@
+import ./model
+import ./squares { Squares }
+
+fn estimate_of(count: Count) -> Estimate {
+  Estimate.of(Squares.of(count) else panic("a perfect square"))
+}
+
+fn expect_true_length_decides(estimate: Estimate) {
+  digits = model.digits(estimate.squares.count)
+  for min_digits in max(1, digits - 2)..=digits + 2 {
+    for max_digits in min_digits..=digits + 2 {
+      expect Limits { min_digits, max_digits }.admit(estimate)
+        == (min_digits <= digits <= max_digits)
+    }
+  }
+
+  expect Limits { min_digits: digits, max_digits: digits }.digits_of(estimate) == digits
+}
+
+test "an answer's true length decides, however rough its estimate" {
+  estimate = estimate_of(each(2, 3, 5, 61, 661, 56_149))
+  expect_true_length_decides(estimate)
+  magnitude = estimate.magnitude + each(-1.0, 0.0, 1.0)
+  expect_true_length_decides(Estimate { ..estimate, magnitude, error: 1.5 })
+}
+
+// For r² - 1 the answer is r² - 1, and for r² ± 2 it's r⁴ ± 2r².
+test "and however near it is to a power of ten, on either side" {
+  expect_true_length_decides(estimate_of(Int(100).pow(each(1..=9)) + each(-2, -1, 2)))
+}
+
+// Solving from either of these estimates would fail the answer's audit.
+test "an answer that's clearly inside or outside isn't solved" {
+  wrong = Estimate { ..estimate_of(61), magnitude: each(500.0, 500.5) }
+  expect not Limits { max_digits: 499 }.admit(wrong)
+  expect not Limits { min_digits: 502 }.admit(wrong)
+  expect Limits { min_digits: 500, max_digits: 501 }.admit(wrong)
+}
