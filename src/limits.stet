@@ -24,6 +24,8 @@ fn Limits.verdict(self, estimate: Estimate) -> Bool? {
 
 fn Limits.allow(self, digits: Int) -> Bool { @min_digits <= digits <= @max_digits }
 
+pub fn Limits.has_max(self) -> Bool { @max_digits < Int.max_value() }
+
 // Returns the magnitude of the least number that has enough digits.
 pub fn Limits.least_magnitude(self) -> F64 { F64(@min_digits - 1) }
 

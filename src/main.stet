@@ -6,6 +6,7 @@ import parallel
 import ./answer { Parade }
 import ./estimate { Estimate }
 import ./fraction { LowBits }
+import ./limits { Limits }
 import ./report
 import ./screening { Contest }
 import ./search
@@ -18,15 +19,20 @@ type Command =
   | solve(squares: Counts)  // print the riddle and its answer for each number of squares
 
 data Choice {
-  top: Count = 12,  // how many of the cruelest to print
+  top: Count = 12,     // how many of the cruelest to print
+  min_digits: Count?,  // keep only the numbers whose answers have at least A digits
+  max_digits: Count?,  // keep only the numbers whose answers have at most B digits
 }
 
 Command is cli.Cli
-Choice is cli.Cli { top as "-n --top" }
+
+Choice is cli.Cli {
+  top as "-n --top", min_digits as "--min-digits A", max_digits as "--max-digits B"
+}
 
 type Counts = List<Count> where it.size > 0
 
-type Refusal = perfect_square(Count) | backward_range
+type Refusal = perfect_square(Count) | no_riddle(Count, Count) | backward_range | backward_limits
 
 fn main() -> u8 {
   run() catch e {
@@ -34,7 +40,11 @@ fn main() -> u8 {
       cli.Error(mistake) => cli.report(mistake)
       Refusal(:perfect_square(count)) =>
         io.report(1, "penguins: {count} is a perfect square, so it allows no parade")
+      Refusal(:no_riddle(from, to)) =>
+        io.report(1, "penguins: no riddle from {from} to {to} has an answer within the limits")
       Refusal(:backward_range) => cli.report(cli.invalid("penguins", "FROM is above TO"))
+      Refusal(:backward_limits) =>
+        cli.report(cli.invalid("penguins", "--min-digits is above --max-digits"))
       io.Error(failure) if failure.reason is :closed => 141  // As after `| head`, it ends quietly.
       io.Error(failure) => io.report(3, "penguins: output was lost: {failure}")
     }
@@ -53,7 +63,7 @@ fn run() {
   match command {
     :hunt(from, to, choice) => print_riddles(screen(from, to, choice, search.cruelest))
     :rank(from, to, choice) =>
-      io.write_stdout(report.ranking(screen(from, to, choice, search.ranking)))
+      io.write_stdout(report.ranking(screen(from, to, choice, search.ranking), choice.limits()))
     :solve(counts) => {
       chosen = counts.map(count => Squares.of(count) else fail Refusal.perfect_square(count))
       print_riddles(parallel.map(chosen, squares => Estimate.of(squares)))
@@ -68,11 +78,18 @@ fn screen(
   find: fn(Count, Count, Contest) -> List<Estimate>,
 ) -> List<Estimate> {
   if from > to { fail Refusal.backward_range }
-  leaders = find(from, to, Contest { wanted: choice.top, cores: cores.count() })
+  limits = choice.limits()
+  if from == to and Squares.of(from) is none { fail Refusal.perfect_square(from) }
 
-  // No two perfect squares are neighbors, so a range without a leader is a single square.
-  if leaders.is_empty() { fail Refusal.perfect_square(from) }
+  leaders = find(from, to, Contest { wanted: choice.top, cores: cores.count(), limits })
+  if leaders.is_empty() { fail Refusal.no_riddle(from, to) }
   leaders
+}
+
+fn Choice.limits(self) -> Limits {
+  (min_digits, max_digits) = (@min_digits else 1, @max_digits else Int.max_value())
+  if min_digits > max_digits { fail Refusal.backward_limits }
+  Limits { min_digits, max_digits }
 }
 
 // Each batch of riddles is led by a job that runs their continued fractions, side by side.

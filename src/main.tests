@@ -71,11 +71,50 @@ test "hunt solves the dozen that rank lists" with scenarios {
   })
 }
 
+// Checks rank's whole output, and that hunt solves the same numbers in the same order.
+fn expect_listed(arguments: Str, expected: [(Int, Int)]) {
+  lines =
+    expected.map(((count, digits)) => "{count} squares: about {digits.with_commas()} digits\n")
+  counts = expected.map(((count, _)) => "{count}")
+  with_tool(() => {
+    expect run_command("rank {arguments}") == CommandResult { stdout: lines.join("") }
+    expect run_command("hunt {arguments}") == run_command("solve {counts.join(" ")}")
+  })
+}
+
+test "--top cuts what the digit limits keep" with scenarios {
+  expect_listed("1 1000 --min-digits 20 --max-digits 30 --top 4", [
+    (709, 30),
+    (989, 30),
+    (913, 30),
+    (974, 30),
+  ])
+}
+
+test "the widest limits leave nothing out" with scenarios {
+  expect_listed("1 100 -n 2 --min-digits 1 --max-digits 9223372036854775807", [(61, 19), (97, 16)])
+}
+
+test "next to a power of ten, the true length decides and is shown" with scenarios {
+  expect_listed("999999999999999998 1000000000000000002 --min-digits 36 --max-digits 36", [
+    (999_999_999_999_999_998, 36),
+  ])
+}
+
+test "if nothing is kept, there's no riddle" with scenarios {
+  (command, (from, to)) = (each("hunt", "rank"), each((1, 1000), (49, 50), (61, 61)))
+  with_tool(() => {
+    stderr = "penguins: no riddle from {from} to {to} has an answer within the limits\n"
+    expect run_command("{command} {from} {to} --min-digits 76")
+      == CommandResult { exit_code: 1, stderr }
+  })
+}
+
 test "a range that is only a perfect square is refused" with scenarios {
-  command = each("hunt", "rank")
+  (command, options) = (each("hunt", "rank"), each("", " --min-digits 5", " --max-digits 1"))
   with_tool(() => {
     stderr = "penguins: 49 is a perfect square, so it allows no parade\n"
-    expect run_command("{command} 49 49") == CommandResult { exit_code: 1, stderr }
+    expect run_command("{command} 49 49{options}") == CommandResult { exit_code: 1, stderr }
   })
 }
 
@@ -92,6 +131,16 @@ test "a wrong command line exits with 2" with scenarios {
     "rank 9 5",
     "hunt 0 5",
     "hunt 2 5 -n 0",
+    "rank 1 1000 --min-digits 31 --max-digits 30",
+    "hunt 49 49 --min-digits 2 --max-digits 1",
+    "hunt 2 5 --min-digits 0",
+    "rank 2 5 --max-digits 0",
+    "rank 2 5 --max-digits -1",
+    "rank 2 5 --min-digits 1.5",
+    "rank 2 5 --min-digits",
+    "hunt 2 5 --max-digits 9223372036854775808",
+    "solve 61 --min-digits 1",
+    "solve 61 --max-digits 100",
   )
   with_tool(() => {
     result = run_command(arguments)

@@ -1,5 +1,6 @@
 // The text that the commands print.
 import ./estimate { Estimate }
+import ./limits { Limits }
 import ./squares { Count }
 import ./verse
 
@@ -23,10 +24,10 @@ pub fn frame(count: Count, marchers_digits: Int) -> [Text; 4] {
 }
 
 // A line for each number of squares, which comes first so that a script can pass it on.
-pub fn ranking(leaders: [Estimate]) -> Text {
+pub fn ranking(leaders: [Estimate], limits: Limits) -> Text {
   var text = ""
   for leader in leaders {
-    text.add("{leader.squares.count} squares: about {digits(leader.digits())}\n")
+    text.add("{leader.squares.count} squares: about {digits(limits.digits_of(leader))}\n")
   }
 
   text

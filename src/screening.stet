@@ -3,6 +3,7 @@ import parallel
 import ./ceiling { Candidate }
 import ./estimate { Entry, Estimate }
 import ./lanes
+import ./limits { Limits }
 import ./rough
 import ./squares { Count, Squares }
 import ./ties
@@ -19,8 +20,9 @@ const max_parts_per_core = 16
 const hand = 8
 
 // How many of the cruelest numbers to keep, and how many cores there are to find them. All of one
-// contest's estimates have the same precision, so a close call is always between neighbors.
-pub data Contest { wanted: Count, cores: Count }
+// contest's estimates have the same precision, so a close call is always between neighbors. Only
+// the numbers within the limits take part.
+pub data Contest { wanted: Count, cores: Count, limits: Limits = Limits {} }
 
 // Turns the wheel of each of the `size` numbers that `candidate_at` gives, apart from perfect
 // squares. Returns all that may be among the wanted, with the worst first.
@@ -69,7 +71,7 @@ fn Contest.leaders_in_part(
       none
     },
     found => {
-      if found.most() < bar { return }
+      if found.most() < bar or not @limits.admit(found) { return }
       leaders.push(found)
       if leaders.size / 2 > @wanted {
         @keep_leaders(edit leaders)

@@ -12,6 +12,9 @@ import ./squares { Count }
 // A range is sieved this much at a time, so that its candidates needn't all be held in memory.
 const slab_size = 1 << 25
 
+// An upper limit on digits holds the bar down, and then most of a slab may be candidates.
+const crowded_slab_size = 1 << 20
+
 // The first round turns this many wheels for each number that's wanted. Any fewer would set a low
 // bar. If that's a large part of the range, it's quicker to turn them all.
 const first_round_factor = 12
@@ -21,7 +24,8 @@ const least_first_round = 512
 const sample_ratio = 16
 
 // Returns the wanted number of the cruelest from `first` to `last` inclusive, with the worst first,
-// or all of them if there are fewer. Perfect squares are left out. Their estimates may be rough.
+// or all of them if there are fewer. Perfect squares are left out, and so are the numbers outside
+// the limits. Their estimates may be rough.
 pub fn cruelest(first: Count, last: Count, contest: Contest) -> List<Estimate> {
   require first <= last
 
@@ -29,7 +33,7 @@ pub fn cruelest(first: Count, last: Count, contest: Contest) -> List<Estimate> {
   is_selective = size / 4 / first_round_factor >= contest.wanted
   contest.winners(
     if is_selective and size / 4 >= least_first_round {
-      leaders_by_slabs(first, last, contest, slab_size)
+      leaders_by_slabs(first, last, contest, slab_for(contest))
     } else {
       // If most of the range is wanted, most of it would be too close to call.
       precision = if is_selective { precision_up_to(last) } else { :fine }
@@ -43,6 +47,10 @@ pub fn ranking(first: Count, last: Count, contest: Contest) -> List<Estimate> {
   var leaders = cruelest(first, last, contest)
   contest.refine(edit leaders, (all, at) => all[at].least().floor() != all[at].most().floor())
   leaders
+}
+
+fn slab_for(contest: Contest) -> Count {
+  if contest.limits.has_max() { crowded_slab_size } else { slab_size }
 }
 
 fn precision_up_to(last: Count) -> Precision {
@@ -87,7 +95,7 @@ fn search_slab(
   var high = F64.infinity()
   if leaders.size < contest.wanted {
     quota = max(max(least_first_round, first_round_factor * contest.wanted), (last - first) / 8192)
-    high = ceiling_of_top(sieve, first, last, quota)
+    high = max(ceiling_of_top(sieve, first, last, quota), contest.limits.least_magnitude())
     compete(edit leaders, sieve.find(first, last, high, F64.infinity()), contest, precision)
   }
 
@@ -97,11 +105,12 @@ fn search_slab(
   }
 }
 
-// A number whose ceiling is below this is milder than as many leaders as are wanted.
+// A number whose ceiling is below this is too short, or milder than as many leaders as are wanted.
 fn least_useful_ceiling(leaders: [Estimate], contest: Contest) -> F64 {
-  claim result == 0.0 or leaders.count(leader => result <= leader.least()) >= contest.wanted
+  claim result == F64(contest.limits.min_digits - 1)
+    or leaders.count(leader => result <= leader.least()) >= contest.wanted
 
-  contest.bar(leaders)
+  max(contest.bar(leaders), contest.limits.least_magnitude())
 }
 
 // Returns a ceiling that about `quota` of the numbers reach. A poor guess only costs time.

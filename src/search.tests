@@ -1,3 +1,4 @@
+import ./limits { Limits }
 import ./model
 
 fn counts(first: Count, last: Count, wanted: Count) -> List<Int> {
@@ -83,4 +84,21 @@ type Thousands = Int where 1 <= it <= 3000
 
 test "nor does it in any range" (first: First, size: Thousands, wanted: Few, slab: Thousands) {
   expect_nothing_passed_over(first, size, wanted, slab + 500)
+}
+
+type Digits = Int where 1 <= it <= 60
+
+test "numbers outside the limits neither appear nor set the bar" (
+  first: Small,
+  wanted: Few,
+  a: Digits,
+  b: Digits,
+) {
+  (last, limits) = (first + 600, Limits { min_digits: min(a, b), max_digits: max(a, b) })
+  contest = Contest { wanted, cores: 3, limits }
+  kept = model.ranking(first, last).filter(n => min(a, b) <= model.digits(n) <= max(a, b))
+  sieved = contest.winners(leaders_by_slabs(first, last, contest, 250))
+  for leaders in [cruelest(first, last, contest), sieved] {
+    expect leaders.map(leader => leader.squares.count) == kept.first_items(wanted)
+  }
 }
