@@ -9,7 +9,7 @@ import ./fraction { LowBits }
 import ./limits { Limits }
 import ./report
 import ./screening { Contest }
-import ./search
+import ./search { Listing }
 import ./squares { Count, Squares }
 
 // Finds Pell equations with enormous smallest solutions, and tells them as penguin riddles.
@@ -19,9 +19,10 @@ type Command =
   | solve(squares: Counts)  // print the riddle and its answer for each number of squares
 
 data Choice {
-  top: Count = 12,     // how many of the cruelest to print
-  min_digits: Count?,  // keep only the numbers whose answers have at least A digits
-  max_digits: Count?,  // keep only the numbers whose answers have at most B digits
+  top: Count = 12,       // how many to print, of those that are kept
+  min_digits: Count?,    // keep only the numbers whose answers have at least A digits
+  max_digits: Count?,    // keep only the numbers whose answers have at most B digits
+  fewest_squares: Bool,  // list the numbers in rising order, in place of cruelest first
 }
 
 Command is cli.Cli
@@ -61,7 +62,7 @@ fn run() {
   }
 
   match command {
-    :hunt(from, to, choice) => print_riddles(screen(from, to, choice, search.cruelest))
+    :hunt(from, to, choice) => print_riddles(screen(from, to, choice, search.chosen))
     :rank(from, to, choice) =>
       io.write_stdout(report.ranking(screen(from, to, choice, search.ranking), choice.limits()))
     :solve(counts) => {
@@ -75,13 +76,14 @@ fn screen(
   from: Count,
   to: Count,
   choice: Choice,
-  find: fn(Count, Count, Contest) -> List<Estimate>,
+  find: fn(Count, Count, Contest, Listing) -> List<Estimate>,
 ) -> List<Estimate> {
   if from > to { fail Refusal.backward_range }
   limits = choice.limits()
   if from == to and Squares.of(from) is none { fail Refusal.perfect_square(from) }
 
-  leaders = find(from, to, Contest { wanted: choice.top, cores: cores.count(), limits })
+  contest = Contest { wanted: choice.top, cores: cores.count(), limits }
+  leaders = find(from, to, contest, Listing { is_rising: choice.fewest_squares })
   if leaders.is_empty() { fail Refusal.no_riddle(from, to) }
   leaders
 }

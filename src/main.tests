@@ -101,6 +101,18 @@ test "next to a power of ten, the true length decides and is shown" with scenari
   ])
 }
 
+test "--fewest-squares stops once it has enough" with scenarios {
+  expect_listed("1 9223372036854775807 --min-digits 1000 --fewest-squares --top 3", [
+    (56_149, 1020),
+    (58_909, 1050),
+    (60_589, 1107),
+  ])
+}
+
+test "61 is the first number with more than ten digits" with scenarios {
+  expect_listed("1 1000 --min-digits 11 --fewest-squares --top 1", [(61, 19)])
+}
+
 test "if nothing is kept, there's no riddle" with scenarios {
   (command, (from, to)) = (each("hunt", "rank"), each((1, 1000), (49, 50), (61, 61)))
   with_tool(() => {
@@ -111,7 +123,8 @@ test "if nothing is kept, there's no riddle" with scenarios {
 }
 
 test "a range that is only a perfect square is refused" with scenarios {
-  (command, options) = (each("hunt", "rank"), each("", " --min-digits 5", " --max-digits 1"))
+  (command, options) =
+    (each("hunt", "rank"), each("", " --min-digits 5", " --max-digits 1 --fewest-squares"))
   with_tool(() => {
     stderr = "penguins: 49 is a perfect square, so it allows no parade\n"
     expect run_command("{command} 49 49{options}") == CommandResult { exit_code: 1, stderr }
@@ -141,6 +154,7 @@ test "a wrong command line exits with 2" with scenarios {
     "hunt 2 5 --max-digits 9223372036854775808",
     "solve 61 --min-digits 1",
     "solve 61 --max-digits 100",
+    "solve 61 --fewest-squares",
   )
   with_tool(() => {
     result = run_command(arguments)

@@ -10,6 +10,10 @@ import ./ties
 
 pub type Precision = rough | fine
 
+pub fn precision_up_to(last: Count) -> Precision {
+  if last < rough.count_limit { :rough } else { :fine }
+}
+
 // A part's last few wheels leave most of its lanes idle, so each core gets only one part, unless
 // the parts would be larger than this. Then it gets several, in case one core is slower than
 // another.
@@ -38,6 +42,14 @@ pub fn Contest.leaders_among(
     .flatten()
   @keep_leaders(edit leaders)
   leaders
+}
+
+// Returns an estimate for every candidate that's within the limits, in rising order.
+pub fn Contest.all_among(self, candidates: [Candidate], precision: Precision) -> List<Estimate> {
+  everyone = Contest { ..self, wanted: Int.max_value() }
+  var found = everyone.leaders_among(candidates.size, at => candidates[at], precision)
+  found.sort_by_int(estimate => estimate.squares.count)
+  found
 }
 
 // Each part holds leaders of its own, so if those are many, a part has to be many times larger.

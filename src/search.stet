@@ -1,11 +1,11 @@
-// Finds the cruelest numbers of squares in a range, on all cores.
+// Finds the numbers of squares to list from a range, on all cores.
 //
-// The numbers with the highest ceilings go first, and the last of the leaders among them sets a
-// bar. After that, a wheel is only turned if its ceiling reaches the bar.
+// To find the cruelest, the numbers with the highest ceilings go first, and the last of the leaders
+// among them sets a bar. After that, a wheel is only turned if its ceiling reaches the bar.
 import ./ceiling { Candidate }
 import ./estimate { Estimate }
-import ./rough
-import ./screening { Contest, Precision }
+import ./rising
+import ./screening { Contest, Precision, precision_up_to }
 import ./sieve { Sieve }
 import ./squares { Count }
 
@@ -23,10 +23,34 @@ const least_first_round = 512
 // The first round's lowest ceiling is chosen by sieving one number in this many.
 const sample_ratio = 16
 
+// Which numbers a search lists, of those within the limits, and in what order.
+pub data Listing { is_rising: Bool = false }
+
+// Returns the numbers to list, in order. Their estimates may be rough.
+pub fn chosen(first: Count, last: Count, contest: Contest, listing: Listing) -> List<Estimate> {
+  if listing.is_rising {
+    rising.smallest(first, last, contest, slab_for(contest))
+  } else {
+    cruelest(first, last, contest)
+  }
+}
+
+// The same, with estimates that are good enough to count digits by.
+pub fn ranking(
+  first: Count,
+  last: Count,
+  contest: Contest,
+  listing: Listing = Listing {},
+) -> List<Estimate> {
+  var leaders = chosen(first, last, contest, listing)
+  contest.refine(edit leaders, (all, at) => all[at].least().floor() != all[at].most().floor())
+  leaders
+}
+
 // Returns the wanted number of the cruelest from `first` to `last` inclusive, with the worst first,
 // or all of them if there are fewer. Perfect squares are left out, and so are the numbers outside
 // the limits. Their estimates may be rough.
-pub fn cruelest(first: Count, last: Count, contest: Contest) -> List<Estimate> {
+fn cruelest(first: Count, last: Count, contest: Contest) -> List<Estimate> {
   require first <= last
 
   size = last - first + 1
@@ -42,19 +66,8 @@ pub fn cruelest(first: Count, last: Count, contest: Contest) -> List<Estimate> {
   )
 }
 
-// The same, with estimates that are good enough to count digits by.
-pub fn ranking(first: Count, last: Count, contest: Contest) -> List<Estimate> {
-  var leaders = cruelest(first, last, contest)
-  contest.refine(edit leaders, (all, at) => all[at].least().floor() != all[at].most().floor())
-  leaders
-}
-
 fn slab_for(contest: Contest) -> Count {
   if contest.limits.has_max() { crowded_slab_size } else { slab_size }
-}
-
-fn precision_up_to(last: Count) -> Precision {
-  if last < rough.count_limit { :rough } else { :fine }
 }
 
 fn leaders_by_slabs(first: Count, last: Count, contest: Contest, slab: Count) -> List<Estimate> {
