@@ -19,9 +19,10 @@ type Command =
   | solve(squares: Counts)  // print the riddle and its answer for each number of squares
 
 data Choice {
-  top: Count = 12,       // how many to print, of those that are kept
-  min_digits: Count?,    // keep only the numbers whose answers have at least A digits
-  max_digits: Count?,    // keep only the numbers whose answers have at most B digits
+  top: Count = 12,  // how many to print, of those that are kept
+  min_digits: Count?,  // keep only the numbers whose answers have at least A digits
+  max_digits: Count?,  // keep only the numbers whose answers have at most B digits
+  records: Bool,  // keep only the numbers whose answers beat every smaller number's, from FROM on
   fewest_squares: Bool,  // list the numbers in rising order, in place of cruelest first
 }
 
@@ -83,7 +84,8 @@ fn screen(
   if from == to and Squares.of(from) is none { fail Refusal.perfect_square(from) }
 
   contest = Contest { wanted: choice.top, cores: cores.count(), limits }
-  leaders = find(from, to, contest, Listing { is_rising: choice.fewest_squares })
+  listing = Listing { is_records_only: choice.records, is_rising: choice.fewest_squares }
+  leaders = find(from, to, contest, listing)
   if leaders.is_empty() { fail Refusal.no_riddle(from, to) }
   leaders
 }

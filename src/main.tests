@@ -113,6 +113,18 @@ test "61 is the first number with more than ten digits" with scenarios {
   expect_listed("1 1000 --min-digits 11 --fewest-squares --top 1", [(61, 19)])
 }
 
+test "records start at FROM" with scenarios {
+  expect_listed("5 30 --records --fewest-squares", [(5, 2), (10, 3), (13, 6), (29, 8)])
+}
+
+test "records are judged before the digit limits" with scenarios {
+  expect_listed("1 1000 --records --min-digits 10 --max-digits 30", [(109, 29), (61, 19), (53, 10)])
+}
+
+test "a record that's too long ends the search" with scenarios {
+  expect_listed("1 9223372036854775807 --records --max-digits 30 -n 2", [(109, 29), (61, 19)])
+}
+
 test "if nothing is kept, there's no riddle" with scenarios {
   (command, (from, to)) = (each("hunt", "rank"), each((1, 1000), (49, 50), (61, 61)))
   with_tool(() => {
@@ -123,8 +135,10 @@ test "if nothing is kept, there's no riddle" with scenarios {
 }
 
 test "a range that is only a perfect square is refused" with scenarios {
-  (command, options) =
-    (each("hunt", "rank"), each("", " --min-digits 5", " --max-digits 1 --fewest-squares"))
+  (command, options) = (
+    each("hunt", "rank"),
+    each("", " --min-digits 5 --records", " --max-digits 1 --fewest-squares"),
+  )
   with_tool(() => {
     stderr = "penguins: 49 is a perfect square, so it allows no parade\n"
     expect run_command("{command} 49 49{options}") == CommandResult { exit_code: 1, stderr }
@@ -154,6 +168,7 @@ test "a wrong command line exits with 2" with scenarios {
     "hunt 2 5 --max-digits 9223372036854775808",
     "solve 61 --min-digits 1",
     "solve 61 --max-digits 100",
+    "solve 61 --records",
     "solve 61 --fewest-squares",
   )
   with_tool(() => {

@@ -42,6 +42,19 @@ pub fn ranking(first: Int, last: Int) -> List<Int> {
   answers.map(((n, _)) => n)
 }
 
+// Returns the numbers whose answers are larger than all before them in the range, in rising order.
+pub fn record_holders(first: Int, last: Int) -> List<Int> {
+  var holders = List<Int>(), record = nat(0)
+  for n in first..=last {
+    if n.isqrt() * n.isqrt() != n and marchers(n).compare(record) > 0 {
+      holders.push(n)
+      record = marchers(n)
+    }
+  }
+
+  holders
+}
+
 // Returns the base-10 logarithm of the number marching, from its exact digits.
 pub fn magnitude(n: Int) -> F64 {
   digits = marchers(n).decimal()

@@ -29,4 +29,22 @@ test "with no limits, the first numbers that aren't squares are found" {
 test "a range can end at the largest number" {
   contest = Contest { wanted: 12, cores: 4, limits: Limits { min_digits: 1 << 40 } }
   expect smallest(Int.max_value() - 9, Int.max_value(), contest, 1000).is_empty()
+  expect record_holders(Int.max_value() - 9, Int.max_value(), contest, 1000).is_empty()
+}
+
+test "the record holders are found, wherever the slabs end" (first: Small, slab: Small) {
+  found = record_holders(first, first + 600, Contest { wanted: 600, cores: 3 }, slab + 20)
+  expect counts(found) == model.record_holders(first, first + 600)
+}
+
+test "a number that only equals the record doesn't beat it" {
+  (holder, challenger) = each((2, 8), (5, 20), (61, 244))
+  expect model.marchers(holder) == model.marchers(challenger)
+  expect not beats(Estimate.of(try Squares.of(challenger)), Estimate.of(try Squares.of(holder)))
+}
+
+// The answers for r² - 2 and r² + 2 agree in more digits than a float has.
+test "a number that's only just above the record beats it" {
+  square = each(840, 30_000_000, 3_037_000_440).pow(2)
+  expect beats(Estimate.of(try Squares.of(square + 2)), Estimate.of(try Squares.of(square - 2)))
 }

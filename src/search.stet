@@ -24,14 +24,23 @@ const least_first_round = 512
 const sample_ratio = 16
 
 // Which numbers a search lists, of those within the limits, and in what order.
-pub data Listing { is_rising: Bool = false }
+pub data Listing { is_records_only: Bool = false, is_rising: Bool = false }
 
 // Returns the numbers to list, in order. Their estimates may be rough.
 pub fn chosen(first: Count, last: Count, contest: Contest, listing: Listing) -> List<Estimate> {
-  if listing.is_rising {
-    rising.smallest(first, last, contest, slab_for(contest))
-  } else {
-    cruelest(first, last, contest)
+  slab = slab_for(contest)
+  match (listing.is_records_only, listing.is_rising) {
+    (false, false) => cruelest(first, last, contest)
+    (false, true) => rising.smallest(first, last, contest, slab)
+    (true, true) => rising.record_holders(first, last, contest, slab)
+    (true, false) => {
+      // Each record holder is crueler than those before it.
+      everyone = Contest { ..contest, wanted: Int.max_value() }
+      var holders = rising.record_holders(first, last, everyone, slab)
+      holders.reverse()
+      holders.truncate(contest.wanted)
+      holders
+    }
   }
 }
 

@@ -102,3 +102,43 @@ test "numbers outside the limits neither appear nor set the bar" (
     expect leaders.map(leader => leader.squares.count) == kept.first_items(wanted)
   }
 }
+
+// The plain version solves every number, and then keeps, orders and cuts.
+fn expect_as_if_all_were_solved(first: Count, last: Count, wanted: Count, limits: Limits) {
+  holders = model.record_holders(first, last)
+  within = model.ranking(first, last)
+    .filter(n => limits.min_digits <= model.digits(n) <= limits.max_digits)
+  for is_records_only in [false, true] {
+    for is_rising in [false, true] {
+      var expected = within.filter(n => holders.has(n) or not is_records_only)
+      if is_rising { expected.sort() }
+      listing = Listing { is_records_only, is_rising }
+      found = chosen(first, last, Contest { wanted, cores: 3, limits }, listing)
+      expect found.map(estimate => estimate.squares.count) == expected.first_items(wanted)
+    }
+  }
+}
+
+test "every listing is what solving the whole range would give" (
+  first: Thousands,
+  size: Small,
+  wanted: Few,
+  a: Digits,
+  b: Digits,
+) {
+  for limits in [
+    Limits {},
+    Limits { min_digits: a },
+    Limits { max_digits: b },
+    Limits { min_digits: min(a, b), max_digits: max(a, b) },
+  ] {
+    expect_as_if_all_were_solved(first, first + size - 1, wanted, limits)
+  }
+}
+
+test "even where the answers are next to powers of ten" {
+  power = each(2, 6, 12, 16, 18)
+  (square, digits) = (Int(10).pow(power), each(power, 2 * power) + each(0, 1))
+  limits = each(Limits { min_digits: digits }, Limits { max_digits: digits })
+  expect_as_if_all_were_solved(square - each(1, 2), square + 2, each(1, 12), limits)
+}
