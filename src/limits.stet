@@ -24,10 +24,17 @@ fn Limits.verdict(self, estimate: Estimate) -> Bool? {
 
 fn Limits.allow(self, digits: Int) -> Bool { @min_digits <= digits <= @max_digits }
 
+pub fn Limits.has_min(self) -> Bool { @min_digits > 1 }
+
 pub fn Limits.has_max(self) -> Bool { @max_digits < Int.max_value() }
 
 // Returns the magnitude of the least number that has enough digits.
 pub fn Limits.least_magnitude(self) -> F64 { F64(@min_digits - 1) }
+
+// N·y² is at least N, so any number of squares above this has too long an answer.
+pub fn Limits.largest_count(self) -> Count {
+  if @max_digits <= 18 { Int(10).pow(@max_digits) - 1 } else { Int.max_value() }
+}
 
 // Returns the length to show for an answer that was admitted. Next to a power of ten, its estimate
 // may be just past a limit, and then the limit is its true length.

@@ -4,6 +4,7 @@
 // among them sets a bar. After that, a wheel is only turned if its ceiling reaches the bar.
 import ./ceiling { Candidate }
 import ./estimate { Estimate }
+import ./limits { Limits }
 import ./rising
 import ./screening { Contest, Precision, precision_up_to }
 import ./sieve { Sieve }
@@ -27,7 +28,11 @@ const sample_ratio = 16
 pub data Listing { is_records_only: Bool = false, is_rising: Bool = false }
 
 // Returns the numbers to list, in order. Their estimates may be rough.
-pub fn chosen(first: Count, last: Count, contest: Contest, listing: Listing) -> List<Estimate> {
+pub fn chosen(first: Count, to: Count, contest: Contest, listing: Listing) -> List<Estimate> {
+  // A search that can never have enough would otherwise go on to the end of a huge range.
+  last = min(to, contest.limits.largest_count())
+  if first > last or is_all_too_short(first, last, contest.limits) { return [] }
+
   slab = slab_for(contest)
   match (listing.is_records_only, listing.is_rising) {
     (false, false) => cruelest(first, last, contest)
@@ -56,6 +61,10 @@ pub fn ranking(
   leaders
 }
 
+fn is_all_too_short(first: Count, last: Count, limits: Limits) -> Bool {
+  limits.has_min() and Sieve.up_to(last).rules_out(first, last, limits.least_magnitude())
+}
+
 // Returns the wanted number of the cruelest from `first` to `last` inclusive, with the worst first,
 // or all of them if there are fewer. Perfect squares are left out, and so are the numbers outside
 // the limits. Their estimates may be rough.
@@ -65,7 +74,7 @@ fn cruelest(first: Count, last: Count, contest: Contest) -> List<Estimate> {
   size = last - first + 1
   is_selective = size / 4 / first_round_factor >= contest.wanted
   contest.winners(
-    if is_selective and size / 4 >= least_first_round {
+    if (is_selective or contest.limits.has_min()) and size / 4 >= least_first_round {
       leaders_by_slabs(first, last, contest, slab_for(contest))
     } else {
       // If most of the range is wanted, most of it would be too close to call.
@@ -116,7 +125,8 @@ fn search_slab(
   sieve = Sieve.up_to(last)
   var high = F64.infinity()
   if leaders.size < contest.wanted {
-    quota = max(max(least_first_round, first_round_factor * contest.wanted), (last - first) / 8192)
+    wanted = min(contest.wanted, last - first + 1)
+    quota = max(max(least_first_round, first_round_factor * wanted), (last - first) / 8192)
     high = max(ceiling_of_top(sieve, first, last, quota), contest.limits.least_magnitude())
     compete(edit leaders, sieve.find(first, last, high, F64.infinity()), contest, precision)
   }

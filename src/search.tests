@@ -142,3 +142,19 @@ test "even where the answers are next to powers of ten" {
   limits = each(Limits { min_digits: digits }, Limits { max_digits: digits })
   expect_as_if_all_were_solved(square - each(1, 2), square + 2, each(1, 12), limits)
 }
+
+test "a search of the widest range ends, if its limits leave too few" {
+  listing = Listing { is_records_only: each(false, true), is_rising: each(false, true) }
+  short = Contest { wanted: 1000, cores: 3, limits: Limits { max_digits: each(1, 2, 3) } }
+  found = chosen(1, Int.max_value(), short, listing).map(estimate => estimate.squares.count)
+  all = if listing.is_records_only { model.record_holders(1, 1100) } else { model.ranking(1, 1100) }
+  expect found.sorted() == all.filter(n => model.digits(n) <= short.limits.max_digits).sorted()
+  expect chosen(1000, Int.max_value(), short, listing).is_empty()
+
+  long = Contest { ..short, limits: Limits { min_digits: each(1 << 40, Int.max_value()) } }
+  expect chosen(1, Int.max_value(), long, listing).is_empty()
+}
+
+test "a lower limit lets a search skip numbers, however many are wanted" {
+  expect_as_if_all_were_solved(1, 2500, each(100, Int.max_value()), Limits { min_digits: 50 })
+}

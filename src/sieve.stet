@@ -157,12 +157,7 @@ pub fn Sieve.up_to(last: Count) -> Sieve {
 pub fn Sieve.find(self, first: Count, last: Count, low: F64, high: F64) -> List<Candidate> {
   claim every candidate in result { low <= candidate.ceiling < high }
 
-  var starts = List<Count>()
-  for offset in 0..=min(stride - 1, last - first) {
-    start = first + offset
-    if @may_reach(low, start, last) { starts.push(start) }
-  }
-
+  starts = @starts(first, last, low)
   apart = exceptions(first, last)
   var found = parallel
     .map(starts, start => {
@@ -174,6 +169,22 @@ pub fn Sieve.find(self, first: Count, last: Count, low: F64, high: F64) -> List<
 
   found.append(settled_between(@ceilings.drafts(apart), low, high))
   found
+}
+
+// Says whether it's plain, without visiting the range, that none of its ceilings reach `low`.
+pub fn Sieve.rules_out(self, first: Count, last: Count, low: F64) -> Bool {
+  @starts(first, last, low).is_empty() and @find(first, last, low, F64.infinity()).is_empty()
+}
+
+// Returns the first number of each stride that has to be visited.
+fn Sieve.starts(self, first: Count, last: Count, low: F64) -> List<Count> {
+  var starts = List<Count>()
+  for offset in 0..=min(stride - 1, last - first) {
+    start = first + offset
+    if @may_reach(low, start, last) { starts.push(start) }
+  }
+
+  starts
 }
 
 fn settled_between(drafts: [Draft], low: F64, high: F64) -> List<Candidate> {

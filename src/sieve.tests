@@ -97,3 +97,11 @@ test "a number that the table can't speak for is found at its own ceiling" {
       .count(found => found == own)
     == 1
 }
+
+test "a range isn't ruled out if even one ceiling is high enough" {
+  last = each(2, 128, 2187, 9949, 60_000_000, Int.max_value())
+  first = max(1, last - each(0, 1999))
+  sieve = Sieve.up_to(last)
+  highest = try all_of(sieve, first, last).max_by(candidate => candidate.ceiling)
+  expect not sieve.rules_out(first, last, highest.ceiling)
+}
