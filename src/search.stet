@@ -127,7 +127,7 @@ fn search_slab(
   if leaders.size < contest.wanted {
     wanted = min(contest.wanted, last - first + 1)
     quota = max(max(least_first_round, first_round_factor * wanted), (last - first) / 8192)
-    high = max(ceiling_of_top(sieve, first, last, quota), contest.limits.least_magnitude())
+    high = ceiling_of_top(sieve, first, last, quota, contest.limits.least_magnitude())
     compete(edit leaders, sieve.find(first, last, high, F64.infinity()), contest, precision)
   }
 
@@ -145,13 +145,15 @@ fn least_useful_ceiling(leaders: [Estimate], contest: Contest) -> F64 {
   max(contest.bar(leaders), contest.limits.least_magnitude())
 }
 
-// Returns a ceiling that about `quota` of the numbers reach. A poor guess only costs time.
-fn ceiling_of_top(sieve: Sieve, first: Count, last: Count, quota: Count) -> F64 {
+// Returns a ceiling that about `quota` of the numbers reach, or `lowest` if that's higher. A poor
+// guess only costs time.
+fn ceiling_of_top(sieve: Sieve, first: Count, last: Count, quota: Count, lowest: F64) -> F64 {
+  require lowest >= 0.0
   claim not result.is_nan()
 
   sample_first = last - (last - first) / sample_ratio
   var low = F64(last).sqrt() * F64(last).ln() / 2.0
-  while low > 1.0 {
+  while low > max(lowest, 1.0) {
     var sample = sieve.find(sample_first, last, low, F64.infinity())
     if sample.size > quota / sample_ratio {
       sample.sort_by(candidate => -candidate.ceiling)
@@ -161,7 +163,7 @@ fn ceiling_of_top(sieve: Sieve, first: Count, last: Count, quota: Count) -> F64 
     low *= 0.85
   }
 
-  0.0
+  lowest
 }
 
 fn compete(
