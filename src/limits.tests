@@ -1,5 +1,4 @@
 import ./model
-import ./squares { Squares }
 
 fn estimate_of(count: Count) -> Estimate {
   Estimate.of(Squares.of(count) else panic("a perfect square"))
@@ -35,4 +34,18 @@ test "an answer that's clearly inside or outside isn't solved" {
   expect not Limits { max_digits: 499 }.admit(wrong)
   expect not Limits { min_digits: 502 }.admit(wrong)
   expect Limits { min_digits: 500, max_digits: 501 }.admit(wrong)
+}
+
+test "an answer is never plainly longer than it is" {
+  for count in 2..=3000 {
+    squares = Squares.of(count) else continue
+    expect not is_plainly_longer(squares, model.digits(count))
+  }
+}
+
+test "a long cycle is ruled out early, and a short one beside it isn't" {
+  square = Int(10).pow(18)
+  expect Limits { max_digits: 1000 }.rule_out(try Squares.of(square + 3))
+  expect not Limits { max_digits: 37 }.rule_out(try Squares.of(square + 2))
+  expect not Limits {}.rule_out(try Squares.of(square + 3))
 }

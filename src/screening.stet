@@ -75,7 +75,7 @@ fn Contest.leaders_in_part(
       while at < size {
         candidate = candidate_at(Int(at))
         at += if Int(at) % hand == hand - 1 { (parts - 1) * hand + 1 } else { 1 }
-        if Squares.of(candidate.count) is some(squares) {
+        if Squares.of(candidate.count) is some(squares) and not @limits.rule_out(squares) {
           return Entry { squares, ceiling: candidate.ceiling }
         }
       }
