@@ -72,6 +72,8 @@ pub fn Estimate.fewest_digits(self) -> Int { digits_at(@least()) }
 pub fn Estimate.most_digits(self) -> Int { digits_at(@most()) }
 
 fn digits_at(magnitude: F64) -> Int {
+  claim if 0.0 <= magnitude <= 1e15 { F64(result - 1) <= magnitude < F64(result - 1) + 1.0 }
+
   (magnitude.floor().to_int() else panic("a magnitude should be finite")) + 1
 }
 

@@ -12,9 +12,34 @@ const least_root_per_digit = 1000
 pub data Limits { min_digits: Count = 1, max_digits: Count = Int.max_value() }
   where min_digits <= max_digits
 
+spec fn Limits.include(self, digits: Int) -> Bool { @min_digits <= digits <= @max_digits }
+
+// The decision is right for every length that the estimate allows.
+spec fn Limits.agree(self, estimate: Estimate, is_within: Bool) -> Bool {
+  every digits in estimate.fewest_digits()..estimate.most_digits() + 1 {
+    is_within == @include(digits)
+  }
+}
+
+// The estimate allows lengths on both sides of a limit.
+spec fn Limits.are_near(self, estimate: Estimate) -> Bool {
+  (fewest, most) = (estimate.fewest_digits(), estimate.most_digits())
+  fewest < @min_digits <= most or fewest <= @max_digits < most
+}
+
 // Says whether the answer's true length is within the limits. It's only solved if even a fine
 // estimate has a limit within its error.
 pub fn Limits.admit(self, estimate: Estimate) -> Bool {
+  claim @agree(estimate, result)
+    or (any Estimate.of(_) returned fine {
+      fine.squares == estimate.squares and @agree(fine, result)
+    })
+    or any Parade.find(solved) returned parade {
+      solved.squares == estimate.squares and result == @include(parade.digits())
+    }
+
+  claim before Parade.find(fine) { @are_near(estimate) and @are_near(fine) }
+
   if @verdict(estimate) is some(is_within) { return is_within }
   fine = if estimate.is_rough() { Estimate.of(estimate.squares) } else { estimate }
   @verdict(fine) else @allow(Parade.find(fine).digits())
@@ -22,6 +47,8 @@ pub fn Limits.admit(self, estimate: Estimate) -> Bool {
 
 // Returns none if the estimate is too close to call.
 fn Limits.verdict(self, estimate: Estimate) -> Bool? {
+  claim if result is some(is_within) { @agree(estimate, is_within) }
+
   (fewest, most) = (estimate.fewest_digits(), estimate.most_digits())
   if most < @min_digits or fewest > @max_digits { return false }
   if @allow(fewest) and @allow(most) { true } else { none }
@@ -55,11 +82,15 @@ pub fn Limits.least_magnitude(self) -> F64 { F64(@min_digits - 1) }
 
 // N·y² is at least N, so any number of squares above this has too long an answer.
 pub fn Limits.largest_count(self) -> Count {
+  claim result == Int.max_value() or result + 1 == Int(10).power(@max_digits)
+
   if @max_digits <= 18 { Int(10).pow(@max_digits) - 1 } else { Int.max_value() }
 }
 
 // Returns the length to show for an answer that was admitted. Next to a power of ten, its estimate
 // may be just past a limit, and then the limit is its true length.
 pub fn Limits.digits_of(self, admitted: Estimate) -> Int {
+  claim @include(result) and if @include(admitted.digits()) { result == admitted.digits() }
+
   admitted.digits().clamp(@min_digits, @max_digits)
 }
