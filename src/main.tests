@@ -145,6 +145,16 @@ test "a range that is only a perfect square is refused" with scenarios {
   })
 }
 
+test "the help describes each way to choose" with scenarios {
+  command = each("hunt", "rank")
+  with_tool(() => {
+    help = run_command("{command} --help").stdout
+    for option in ["--min-digits A ", "--max-digits B ", "--records ", "--fewest-squares "] {
+      expect values(help, "  {option}").count(description => not description.is_blank()) == 1
+    }
+  })
+}
+
 test "a wrong command line exits with 2" with scenarios {
   arguments = each(
     "",

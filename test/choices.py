@@ -1,5 +1,6 @@
 #!/usr/bin/env python3
 """Runs the built program with digit limits, --records and --fewest-squares, at full size."""
+import itertools
 import math
 import os
 import re
@@ -22,6 +23,11 @@ def rank(arguments):
     return [(int(words[0]), int(words[3].replace(",", ""))) for words in map(str.split, lines)]
 
 
+def hunt(arguments):
+    """Returns the digits of each answer."""
+    return re.findall(r"marching: (\d+)", run(f"hunt {arguments}"))
+
+
 def answer(n, max_digits):
     """By continued fractions. Returns infinity as soon as the answer has to be too long."""
     root, too_long = math.isqrt(n), 10**max_digits
@@ -42,6 +48,62 @@ def answers(first, last, max_digits):
     return {n: answer(n, max_digits) for n in range(first, last + 1) if math.isqrt(n) ** 2 != n}
 
 
+def record_holders(sizes):
+    """Takes each number's size, in rising order of the numbers."""
+    holders = []
+    for n, size in sizes.items():
+        if not holders or size > sizes[holders[-1]]:
+            holders.append(n)
+    return holders
+
+
+def every_choice_matches_solving_the_range(first, last, limits):
+    sizes = answers(first, last, 4000)
+    assert math.inf not in sizes.values()
+    digits = {n: len(str(size)) for n, size in sizes.items()}
+    holders = record_holders(sizes)
+    for (low, high), records, rising, top in itertools.product(
+        limits, ["", "--records"], ["", "--fewest-squares"], [1, 12, LARGEST]
+    ):
+        kept = [n for n in (holders if records else sizes) if low <= digits[n] <= high]
+        if not rising:
+            kept.sort(key=sizes.get, reverse=True)
+        arguments = f"{first} {last} --min-digits {low} --max-digits {high} {records} {rising}"
+        listed = rank(f"{arguments} --top {top}")
+        assert [n for n, _ in listed] == kept[:top], arguments
+        assert all(low <= shown <= high and abs(shown - digits[n]) <= 1 for n, shown in listed)
+        if top == 12:
+            assert hunt(arguments) == [str(sizes[n]) for n in kept[:top]], arguments
+
+
+def large_searches_match_turning_every_wheel():
+    """To list a whole range with no options, the program skips nothing."""
+    everyone = rank("1 4000000 --top 4000000")
+    first_dozen = sorted(line for line in everyone if line[1] >= 10_000)[:12]
+    expect_both(f"1 {LARGEST} --min-digits 10000 --fewest-squares", first_dozen)
+
+    # A record holder comes before every smaller number in that list.
+    holders = []
+    for line in everyone:
+        if not holders or line[0] < holders[-1][0]:
+            holders.append(line)
+    records = rank("1 100000000 --records --top 1000")
+    assert records[-len(holders) :] == holders
+    for (n, _), (earlier, _) in zip(records, records[1 : -len(holders) + 1]):
+        assert rank(f"1 {n - 1} --top 1")[0][0] == earlier
+    assert records[:1] == rank("1 100000000 --top 1")
+
+    everyone = rank("50000000 50050000 --top 50001")
+    within = [line for line in everyone if 5000 <= line[1] <= 6000]
+    expect_both("50000000 50050000 --min-digits 5000 --max-digits 6000", within[:12])
+
+
+def expect_both(arguments, expected):
+    assert len(expected) == 12 and rank(arguments) == expected
+    assert run(f"hunt {arguments}") == run("solve " + " ".join(str(n) for n, _ in expected))
+    assert list(map(len, hunt(arguments))) == [digits for _, digits in expected]
+
+
 def huge_answers_are_passed_over():
     """Most of these would have millions or billions of digits."""
     for middle in [10**12, 10**18, math.isqrt(LARGEST) ** 2, LARGEST - 1500]:
@@ -50,8 +112,7 @@ def huge_answers_are_passed_over():
         arguments = f"{first} {last} --max-digits 100 --top 3001"
         expected = sorted(short, key=short.get, reverse=True)
         assert [n for n, _ in rank(arguments)] == expected, arguments
-        marchers = re.findall(r"marching: (\d+)", run(f"hunt {arguments}"))
-        assert marchers == [str(short[n]) for n in expected], arguments
+        assert hunt(arguments) == [str(short[n]) for n in expected], arguments
 
 
 def a_high_lower_limit_is_quick_however_many_are_wanted():
@@ -60,5 +121,12 @@ def a_high_lower_limit_is_quick_however_many_are_wanted():
     assert rank(f"1 100000000 --min-digits 55000 --top {LARGEST}") == expected
 
 
+every_choice_matches_solving_the_range(
+    1, 20_000, [(1, LARGEST), (300, LARGEST), (1, 4), (1, 200), (100, 100), (900, 1000)]
+)
+every_choice_matches_solving_the_range(
+    199_000, 204_000, [(2, LARGEST), (1500, LARGEST), (1, 6), (1, 1200), (500, 600)]
+)
+large_searches_match_turning_every_wheel()
 huge_answers_are_passed_over()
 a_high_lower_limit_is_quick_however_many_are_wanted()
