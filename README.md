@@ -10,13 +10,13 @@ This command finds those N, and prints each as a gentle verse with its solution.
 
 A range includes both ends, and its perfect squares are passed over. The cruelest number is the one
 with the most penguins marching, not counting the king. The program exits with 1 if it's given a
-perfect square to solve or nothing else to search, 2 for a wrong command line, and 3 if its output
+perfect square to solve or a search keeps nothing, 2 for a wrong command line, and 3 if its output
 can't be written. If memory runs out, it exits with 102, unless the system kills it first.
 
 N can be as large as 2^63 - 1, but answers grow like √N: a cruel one near 10^13 has 13 million
-digits, and takes 0.2 s and 80 MB. Far above that, ask `rank` for the size before you solve. An
-answer needs 6 to 9 bytes for each digit, and each core may be working on one. Near 2^63, `rank`
-itself can take most of a minute for a handful of numbers.
+digits, and takes 0.2 s and 80 MB. Far above that, set `--max-digits`, or ask `rank` for the size
+before you solve. An answer needs 6 to 9 bytes for each digit, and each core may be working on one.
+Near 2^63, `rank` itself can take most of a minute for a handful of numbers.
 
 These were timed on four cores with AVX-512, writing to a file. With AVX2 they take about 1.6 times
 as long.
@@ -26,6 +26,32 @@ as long.
 | `hunt 40000000 60000000` | 1 MB | 21 ms | 5 MB |
 | `hunt 90000000 91000000 --top 1000` | 86 MB | 80 ms | 9 MB |
 | `hunt 100000000000 100000050000` | 39 MB | 59 ms | 40 MB |
+| `hunt 1 9223372036854775807 --min-digits 10000 --fewest-squares` | 0.3 MB | 8 ms | 3 MB |
+| `hunt 50000000 50050000 --min-digits 5000 --max-digits 6000` | 0.2 MB | 12 ms | 4 MB |
+| `rank 1 100000000 --records --top 1000` | 9 KB | 0.5 s | 40 MB |
+
+## Choosing riddles by their answers
+`hunt` and `rank` take these options in any combination, and list the same numbers in the same
+order. `solve` takes none of them.
+
+| Option | What it does |
+|-|-|
+| `--min-digits A` | Keeps only the numbers whose answers have at least A digits |
+| `--max-digits B` | Keeps only those whose answers have at most B. One that's clearly longer isn't solved |
+| `--records` | Keeps only those whose answers are strictly larger than every smaller number's, from FROM on |
+| `--fewest-squares` | Lists them in rising order, in place of cruelest first, and stops once it has enough |
+| `--top N` | Applies last, and prints the first N that are kept, or all if there are fewer. It's 12 by default |
+
+    tmp/penguins hunt 1 9223372036854775807 --min-digits 1000 --fewest-squares --top 1    # 56149
+
+A limit is from 1 to 2^63 - 1, and A can't be above B. An answer's true length decides, however
+near it is to a power of ten. There the count that `rank` prints may be one off, but it's never
+outside the limits. Records are judged before the limits, so a number that they leave out still
+sets its record. If nothing is kept, the program says "no riddle" and the range on standard error.
+
+Short answers turn up anywhere, so an upper limit can make a wide search much slower:
+`rank 1 100000000 --max-digits 5000` takes 12 s, where it takes 0.03 s with no limit. Reaching the
+first numbers with a million digits, near 2·10^10, takes a minute.
 
 ## How it works
 A search runs the chakravala on its small quantities to estimate each answer. In a wide range, it
@@ -39,6 +65,7 @@ leader is solved by a chain of squarings, which its estimate aims at the least s
 | estimate.stet, lanes.stet, rough.stet | The estimates: one at a time, 32 side by side, and 64 in single precision |
 | ceiling.stet, fermat.stet, sieve.stet | The ceilings, and finding the numbers whose ceilings are high |
 | screening.stet, ties.stet, search.stet | Keeping the leaders on all cores, settling near ties, and the rounds of a search |
+| limits.stet, rising.stet | The digit limits, and going up through a range for its first numbers or its records |
 | integer.stet, carry.stet, comparison.stet, decimal.stet | Long integers in base 10^6, and their digits |
 | convolution.stet, fft.stet, roots.stet, pairs.stet | Their multiplication, by a fast Fourier transform |
 | doubling.stet, solver.stet | The chain of squarings, and the full solution |
@@ -82,7 +109,7 @@ holds a whole number exactly, and that's where several of these proofs stop.
 **Proved.** The test for a perfect square refuses every perfect square and no other positive number,
 and a perfect square really has no parade. That the commands report the refusal is only tested.
 
-### Rule 4: no crueler number is passed over
+### Rule 4: a search lists what solving every number would
 The rule as a whole isn't proved. These parts of it are, each by itself, and the code that joins
 them is only tested. Those that speak of an estimate's error take it that the error is right.
 
@@ -93,8 +120,9 @@ them is only tested. Those that speak of an estimate's error take it that the er
 - The two divisions in a double-precision lane's turn are exact, given whole numbers.
 - The wheel's turn multiplies α by at least 1.36, and a rough multiplication is off by at most 3
   parts in ten million. That these add up to a rough estimate's error is argued in rough.stet.
-- A search's slabs cover its range, and its rounds ask the sieve for every ceiling that reaches the
-  bar. Unless the bar is 0, as many leaders as are wanted reach it, even allowing for their errors.
+- In a search for the cruelest, the slabs cover its range, and the rounds ask the sieve for every
+  ceiling that reaches the bar. Unless the bar is just the lower digit limit, or 0 without one, as
+  many leaders as are wanted reach it, even allowing for their errors.
 - When a list of leaders is thinned, an estimate is only dropped if enough others are above it, by
   more than both their errors. Most estimates are turned away before they join such a list. That's
   only tested, and so are the final order and the cut to `--top`.
@@ -113,6 +141,8 @@ number that was skipped.
   than the paper's, for numbers of all sizes.
 - Two numbers whose product is a square, and whose estimates are close, have the very same answer.
   Any other near tie is settled by solving both.
+- An answer has more than B digits if its number of squares does, or if its wheel is still turning
+  after 4·(B + 1) turns. Such numbers may be skipped for `--max-digits B`.
 
 **Only tested**
 - A lane's whole turn, in either precision, is the wheel's, from generated states up to its limit.
@@ -121,7 +151,25 @@ number that was skipped.
   ties and near ties.
 - A search that skips numbers lists the same leaders as one that turns every wheel, in the tens of
   millions, near 10^10, on both sides of 2^40 and at 2^46. slow/searches.sh does the same across two
-  slabs and at 2^52. Above that, only the ceilings and the sieve are tested, each by itself.
+  slabs and at 2^52. Above that, the ceilings and the sieve are tested each by itself, and whole
+  searches only where the answers that they keep are short.
+- `--records`, `--fewest-squares` and the limits, in every combination, list what solving the whole
+  range does: in generated ranges, next to powers of ten, and in thousands of numbers up to 204,000.
+  The three such searches that are timed above agree with searches that have none of those options.
 
 ### Rule 5: it takes seconds
-**Only tested.** A hunt through 90,000 numbers near 90 million takes less than 10 seconds.
+**Only tested.** A hunt through 90,000 numbers near 90 million takes less than 10 seconds, and so
+does each of the last three commands that are timed above.
+
+### Rules 6 and 7: the digit limits hold, and what's clearly outside them isn't solved
+**Proved,** taking it that an estimate's error is right
+- The check of a number against the limits passes it just when its answer is within them. It goes
+  by an estimate only if every length that the estimate allows gives the same verdict, and
+  otherwise counts the solved answer's digits.
+- That check only solves an answer whose estimate allows lengths on both sides of a limit.
+- The count that's worked out for a line of `rank` is within the limits.
+
+**Only tested**
+- The limits on the command line reach that check, and every number that's listed has passed it.
+- The rest of a search solves nothing that's clearly too long. Hunts with `--max-digits 100` pass
+  over thousands of huge answers, as far up as 2^63 - 1, in seconds at most.
