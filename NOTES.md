@@ -1,9 +1,14 @@
 # Notes
 A parade of N squares, each y penguins on a side, becomes one great square of side x when the king
-joins it: N·y² + 1 = x².
+joins it: N·y² + 1 = x². A riddle's answer is the number marching, N·y², or with `--count-king` the
+number in the great square, x².
 
 ## Open questions about the spec
-None.
+- Should the digit limits count the king? `--count-king` was asked to pick the same numbers as a
+  search without it, but the king can add a digit: 11 squares have 99 marchers, and 100 penguins in
+  the great square. Listing 11 under `--max-digits 2` would break rule 6, and leaving it out under
+  `--min-digits 3` would break rule 4. So the limits judge the answer that's printed. The two
+  searches only differ where x is a power of ten, and a limit falls between the two lengths.
 
 ## Rules that must always hold
 1. Every printed answer fits its verse exactly, when I read its digits back and multiply them out.
@@ -18,9 +23,13 @@ None.
 6. No number is listed whose answer is outside my limits, even by one digit, and `rank` never shows
    a count outside them.
 7. A number whose answer is clearly outside my limits is passed over without being solved.
+8. With `--count-king`, the printed answer is exactly the square of the great square's side, and
+   exactly one more than the number marching.
+9. A verse always asks for the very number that its solution gives, and that's the smallest that
+   fits.
 
 ## Other rules
-- A parade has at least one penguin in each square, so y = 0 is never the answer.
+- A parade has at least one penguin in each square, so y = 0, the king alone, is never the answer.
 - A number of squares below 1 is a wrong command line.
 - A search may skip a number that can't be listed, without running the chakravala on it.
 - No answer is refused for its size unless I set a limit. One that's too large for memory is tried.
@@ -32,5 +41,6 @@ None.
   about twelve digits, both are solved. That goes for `rank` too, with the time and memory it takes.
 - So is an answer that's too close to a digit limit for its estimate, even if it's then left out.
 - The digit count that `rank` prints can be off by one next to a power of ten, within any limits.
-- The same number always gets the same verse.
+- The same number always gets the same verse. `--count-king` replaces its third stanza, with one
+  that's the same for every number.
 - A closed output pipe ends the program quietly, with 141.
