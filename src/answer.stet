@@ -5,6 +5,7 @@ import ./estimate { Estimate }
 import ./fixed
 import ./fraction { LowBits }
 import ./integer { Integer, Term }
+import ./question { Question }
 import ./remainder
 import ./report
 import ./solver
@@ -14,7 +15,7 @@ import ./squares { Squares }
 type Span { start: Size, end: Size }
 
 // A riddle's text, before its digits have been read back.
-type Draft { squares: Squares, text: List<u8>, spans: [Span; 3] }
+type Draft { squares: Squares, question: Question, text: List<u8>, spans: [Span; 3] }
 
 // Only this module can make these two, and it audits each, so no unchecked digits are printed. A
 // Parade fits its verse, and an Answer is also the smallest that does.
@@ -23,7 +24,7 @@ pub type Parade { draft: Draft }
 
 pub type Answer { pub readonly text: List<u8> }
 
-// N·y², y and x, in the order that they're printed.
+// The answer, y and x, in the order that they're printed. The answer is N·y², or x² with the king.
 type Numbers = [Integer; 3]
 
 spec fn Draft.has_digits_in(self, at: Int) -> Bool {
@@ -43,7 +44,7 @@ spec fn Draft.spells(self, numbers: Numbers) -> Bool {
 
 spec fn Draft.fits_its_verse(self) -> Bool {
   (every at in 0..3 { @has_digits_in(at) })
-    and remainder.fit(@squares.count, @number(0), @number(1), @number(2))
+    and remainder.fit(@squares.count, @question, @number(0), @number(1), @number(2))
 }
 
 spec fn Draft.ends_as(self, least: LowBits) -> Bool {
@@ -52,14 +53,14 @@ spec fn Draft.ends_as(self, least: LowBits) -> Bool {
     and @number(2) % (1 << 64) == least.x
 }
 
-pub fn Parade.find(estimate: Estimate) -> Parade {
-  claim result.draft.squares == estimate.squares
-  claim any multiply_out(squares, _, _, _) returned some(numbers) {
-    squares == estimate.squares and result.draft.spells(numbers)
+pub fn Parade.find(estimate: Estimate, question: Question) -> Parade {
+  claim result.draft.squares == estimate.squares and result.draft.question == question
+  claim any multiply_out(squares, asked, _, _, _) returned some(numbers) {
+    squares == estimate.squares and asked == question and result.draft.spells(numbers)
   }
 
-  numbers = audited_numbers(estimate)
-  Draft.write(estimate.squares, numbers).audit(numbers, estimate)
+  numbers = audited_numbers(estimate, question)
+  Draft.write(estimate.squares, question, numbers).audit(numbers, estimate)
 }
 
 // A failed audit can only be a bug, so it panics.
@@ -67,7 +68,7 @@ fn Draft.audit(take self, numbers: Numbers, estimate: Estimate) -> Parade {
   claim result.draft == self and @spells(numbers)
 
   if not @reads_as(numbers) { panic("the digits aren't those of the answer") }
-  if not remainder.digits_fit(@squares.count, @digits(0), @digits(1), @digits(2)) {
+  if not remainder.digits_fit(@squares.count, @question, @digits(0), @digits(1), @digits(2)) {
     panic("the digits don't satisfy their equation")
   }
 
@@ -83,26 +84,28 @@ pub fn Parade.confirm(take self, least: LowBits) -> Answer {
   Answer { text: take @draft.text }
 }
 
-// Returns the length of the number marching.
+// Returns the length of the answer.
 pub fn Parade.digits(self) -> Int { @draft.digits(0).size }
 
-// Says whether more penguins march in this parade than in the other.
+// Says whether more penguins march in this parade than in the other. It goes by the great squares'
+// sides, which don't depend on the question.
 pub fn Parade.outnumbers(self, other: Parade) -> Bool {
-  (mine, theirs) = (@draft.digits(0), other.draft.digits(0))
+  (mine, theirs) = (@draft.digits(2), other.draft.digits(2))
   (mine.size, mine) > (theirs.size, theirs)
 }
 
 // The workspace is gone before the text is made, so they can use the same memory.
-fn audited_numbers(estimate: Estimate) -> Numbers {
+fn audited_numbers(estimate: Estimate, question: Question) -> Numbers {
   var room = Workspace(estimate.digits() / 2 / decimal.digits_per_limb + 1)
   solution = solver.solve(estimate, edit room)
-  multiply_out(estimate.squares, take solution.y, take solution.x, edit room)
+  multiply_out(estimate.squares, question, take solution.y, take solution.x, edit room)
     else panic("the answer doesn't satisfy its equation")
 }
 
 // Returns none unless N·y² + 1 = x².
 fn multiply_out(
   squares: Squares,
+  question: Question,
   take side: Integer,
   take great_side: Integer,
   edit room: Workspace,
@@ -110,24 +113,26 @@ fn multiply_out(
   claim if result is some(numbers) { numbers[1] == side and numbers[2] == great_side }
   claim if result is some(numbers) {
     any Integer.squared(number, _) returned square {
-      number == great_side and square.value() == numbers[0].value() + 1
+      number == great_side
+        and square.value() == numbers[0].value() + if question is :marchers { 1 } else { 0 }
     }
   }
 
   marchers = times(side.squared(edit room), squares.count)
-  if great_side.squared(edit room).is_above(marchers, 1) {
-    [marchers, side, great_side]
-  } else {
-    none
+  great_square = great_side.squared(edit room)
+  if not great_square.is_above(marchers, 1) { return none }
+  match question {
+    :marchers => [marchers, side, great_side]
+    :great_square => [great_square, side, great_side]
   }
 }
 
 fn times(take number: Integer, factor: Int) -> Integer { integer.sum([Term { factor, number }]) }
 
 // The digits go straight into their places, since they're nearly all of the text.
-fn Draft.write(squares: Squares, numbers: Numbers) -> Draft {
+fn Draft.write(squares: Squares, question: Question, numbers: Numbers) -> Draft {
   sizes = fixed.map(numbers, number => decimal.digit_count(number))
-  frame = report.frame(squares.count, sizes[0])
+  frame = report.frame(squares.count, question, sizes[0])
   var text = List<u8>(), spans = [Span { start: 0, end: 0 }; 3]
   text.reserve_exact(sizes.sum() + frame.sum(piece => piece.size))
   for at, number in numbers {
@@ -138,7 +143,7 @@ fn Draft.write(squares: Squares, numbers: Numbers) -> Draft {
   }
 
   text.extend(frame[3])
-  Draft { squares, text, spans }
+  Draft { squares, question, text, spans }
 }
 
 fn Draft.digits(self, at: Int) -> [u8] { @text[@spans[at].start..@spans[at].end] }
@@ -152,10 +157,12 @@ fn Draft.reads_as(self, numbers: Numbers) -> Bool {
     and decimal.reads_as(@digits(2), numbers[2])
 }
 
-// Returns the base-10 logarithm of the number marching.
+// Returns the base-10 logarithm of the number marching. If the answer is longer than its leading
+// digits, taking the king from those changes it by far less than any estimate's error.
 fn Draft.magnitude(self) -> F64 {
   leading = @digits(0).first_items(17)
-  F64(@digits(0).size - leading.size) + (leading.to_float() else panic("not a number")).log10()
+  marchers = (leading.to_float() else panic("not a number")) - F64(@question.kings)
+  F64(@digits(0).size - leading.size) + marchers.log10()
 }
 
 fn Draft.agrees_with(self, least: LowBits) -> Bool {

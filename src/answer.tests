@@ -2,13 +2,22 @@ import ./panics
 
 fn squares_of(count: Int) -> Squares { Squares.of(count) else panic("a perfect square") }
 
-fn parade_for(count: Int) -> Draft { Parade.find(Estimate.of(squares_of(count))).draft }
+fn parade_for(count: Int, question: Question = :marchers) -> Draft {
+  Parade.find(Estimate.of(squares_of(count)), question).draft
+}
 
-fn numbers_for(count: Int) -> Numbers { audited_numbers(Estimate.of(squares_of(count))) }
+fn numbers_for(count: Int, question: Question = :marchers) -> Numbers {
+  audited_numbers(Estimate.of(squares_of(count)), question)
+}
 
-fn checked(count: Int, side: Integer, great_side: Integer) -> Numbers? {
+fn checked(
+  count: Int,
+  side: Integer,
+  great_side: Integer,
+  question: Question = :marchers,
+) -> Numbers? {
   var room = Workspace(0)
-  multiply_out(squares_of(count), side, great_side, edit room)
+  multiply_out(squares_of(count), question, side, great_side, edit room)
 }
 
 fn is_smallest(parade: Draft) -> Bool { parade.agrees_with(fraction.low_bits([parade.squares])[0]) }
@@ -17,15 +26,16 @@ test "two squares of four, and the king, make a square of nine" {
   parade = parade_for(2)
   expect parade.digits(0) == "8".bytes and parade.digits(1) == "2".bytes
   expect parade.digits(2) == "3".bytes
+  expect parade_for(2, :great_square).digits(0) == "9".bytes
 }
 
 test "the audit notices any wrong digit" {
-  count = each(991, 9949)
-  var parade = parade_for(count)
+  (count, question) = (each(991, 9949), each(Question.all))
+  var parade = parade_for(count, question)
   span = parade.spans[each(0..3)]
   edit digit = parade.text[each(span.start..span.end)]
   digit = '0' + (digit - '0' + 1) % 10
-  expect not parade.reads_as(numbers_for(count))
+  expect not parade.reads_as(numbers_for(count, question))
 }
 
 test "the audit notices a side that's wrong in any limb" {
@@ -34,24 +44,27 @@ test "the audit notices a side that's wrong in any limb" {
   var error = Integer(1)
   for _ in 0..each(0..wrong.limbs.size) { error = times(error, 1_000_000) }
   wrong = integer.sum([Term { factor: 1, number: wrong }, Term { factor: 1, number: error }])
-  expect checked(9949, numbers[1], numbers[2]) is none
+  expect checked(9949, numbers[1], numbers[2], each(Question.all)) is none
 }
 
 test "the audit notices a parade that fits but isn't the smallest" {
-  numbers = try checked(2, Integer(12), Integer(17))
-  parade = Draft.write(squares_of(2), numbers)
+  question = each(Question.all)
+  numbers = try checked(2, Integer(12), Integer(17), question)
+  parade = Draft.write(squares_of(2), question, numbers)
   expect parade.reads_as(numbers) and not is_smallest(parade)
 }
 
 test "and one that fits but is empty" {
   spans = [Span { start: 0, end: 1 }, Span { start: 1, end: 2 }, Span { start: 2, end: 3 }]
-  expect checked(2, Integer(0), Integer(1)) is not none
-  expect not is_smallest(Draft { squares: squares_of(2), text: copy "001".bytes, spans })
+  (question, text) = each((Question.marchers, "001"), (Question.great_square, "101"))
+  expect checked(2, Integer(0), Integer(1), question) is not none
+  expect not is_smallest(Draft { squares: squares_of(2), question, text: copy text.bytes, spans })
 }
 
 // The rest of these make a fault, and expect the program's own steps to stop at it.
 fn finding_panics_with(estimate: Estimate) -> Text? {
-  panics.message_of(() => { _ = Parade.find(estimate) })
+  question = each(Question.all)
+  panics.message_of(() => { _ = Parade.find(estimate, question) })
 }
 
 // This allows an answer of any size.
@@ -78,17 +91,30 @@ test "nor from one that's outside its estimate's error" {
 
 test "nor from digits that aren't those of the numbers, even if they fit" {
   numbers = numbers_for(2)
-  expect audit_panics_with(Draft.write(squares_of(2), numbers), numbers) is none
-  larger = Draft.write(squares_of(2), try checked(2, Integer(12), Integer(17)))
+  expect audit_panics_with(Draft.write(squares_of(2), :marchers, numbers), numbers) is none
+  larger = Draft.write(squares_of(2), :marchers, try checked(2, Integer(12), Integer(17)))
   expect audit_panics_with(larger, numbers) == "the digits aren't those of the answer"
 }
 
 test "nor from numbers that a faulty multiplication has let by" {
-  var numbers = numbers_for(9949)
+  question = each(Question.all)
+  var numbers = numbers_for(9949, question)
   edit wrong = numbers[each(0..3)]
   wrong = times(wrong, 3)
-  expect audit_panics_with(Draft.write(squares_of(9949), numbers), numbers)
+  expect audit_panics_with(Draft.write(squares_of(9949), question, numbers), numbers)
     == "the digits don't satisfy their equation"
+}
+
+test "nor from the answer to the other question" {
+  count = each(2, 11, 9949)
+  for asked in Question.all {
+    for answered in Question.all {
+      numbers = numbers_for(count, answered)
+      message = audit_panics_with(Draft.write(squares_of(count), asked, numbers), numbers)
+      expect message
+        == if asked == answered { none } else { "the digits don't satisfy their equation" }
+    }
+  }
 }
 
 fn confirming_panics_with(parade: Parade, count: Int) -> Text? {
@@ -99,12 +125,12 @@ fn confirming_panics_with(parade: Parade, count: Int) -> Text? {
 
 test "a parade that isn't the smallest never becomes an answer" {
   numbers = try checked(2, Integer(12), Integer(17))
-  larger = Draft.write(squares_of(2), numbers).audit(numbers, vague_estimate(2))
+  larger = Draft.write(squares_of(2), :marchers, numbers).audit(numbers, vague_estimate(2))
   expect confirming_panics_with(larger, 2) == "the answer isn't the smallest"
 }
 
 test "nor does one that's compared with another number's continued fraction" {
-  parade = Parade.find(Estimate.of(squares_of(2)))
+  parade = Parade.find(Estimate.of(squares_of(2)), each(Question.all))
   expect confirming_panics_with(parade, 2) is none
   expect confirming_panics_with(parade, 8) == "the answer isn't the smallest"
 }
@@ -113,6 +139,8 @@ type ModestCount = Int where 1 <= it <= 50_000_000
 
 test "the solver's answers pass the audit" (count: ModestCount) {
   if Squares.of(count) is none { return }
-  parade = parade_for(count)
-  expect parade.reads_as(numbers_for(count)) and is_smallest(parade)
+  for question in Question.all {
+    parade = parade_for(count, question)
+    expect parade.reads_as(numbers_for(count, question)) and is_smallest(parade)
+  }
 }

@@ -34,15 +34,15 @@ pub fn Limits.admit(self, estimate: Estimate) -> Bool {
     or (any Estimate.of(_) returned fine {
       fine.squares == estimate.squares and @agree(fine, result)
     })
-    or any Parade.find(solved) returned parade {
+    or any Parade.find(solved, _) returned parade {
       solved.squares == estimate.squares and result == @include(parade.digits())
     }
 
-  claim before Parade.find(fine) { @are_near(estimate) and @are_near(fine) }
+  claim before Parade.find(fine, _) { @are_near(estimate) and @are_near(fine) }
 
   if @verdict(estimate) is some(is_within) { return is_within }
   fine = if estimate.is_rough() { Estimate.of(estimate.squares) } else { estimate }
-  @verdict(fine) else @allow(Parade.find(fine).digits())
+  @verdict(fine) else @allow(Parade.find(fine, :marchers).digits())
 }
 
 // Returns none if the estimate is too close to call.

@@ -7,6 +7,7 @@ import ./answer { Parade }
 import ./estimate { Estimate }
 import ./fraction { LowBits }
 import ./limits { Limits }
+import ./question { Question }
 import ./report
 import ./screening { Contest }
 import ./search { Listing }
@@ -16,7 +17,7 @@ import ./squares { Count, Squares }
 type Command =
   | hunt(from: Count, to: Count, Choice)  // print the cruelest riddles in a range, with answers
   | rank(from: Count, to: Count, Choice)  // list the cruelest numbers in a range, without solving
-  | solve(squares: Counts)  // print the riddle and its answer for each number of squares
+  | solve(squares: Counts, Asking)  // print the riddle and its answer for each number of squares
 
 data Choice {
   top: Count = 12,  // how many to print, of those that are kept
@@ -26,7 +27,12 @@ data Choice {
   fewest_squares: Bool,  // list the numbers in rising order, in place of cruelest first
 }
 
+data Asking {
+  count_king: Bool,  // ask how many stand in the great square: the marchers and their king
+}
+
 Command is cli.Cli
+Asking is cli.Cli
 
 Choice is cli.Cli {
   top as "-n --top", min_digits as "--min-digits A", max_digits as "--max-digits B"
@@ -63,12 +69,12 @@ fn run() {
   }
 
   match command {
-    :hunt(from, to, choice) => print_riddles(screen(from, to, choice, search.chosen))
+    :hunt(from, to, choice) => print_riddles(screen(from, to, choice, search.chosen), :marchers)
     :rank(from, to, choice) =>
       io.write_stdout(report.ranking(screen(from, to, choice, search.ranking), choice.limits()))
-    :solve(counts) => {
+    :solve(counts, asking) => {
       chosen = counts.map(count => Squares.of(count) else fail Refusal.perfect_square(count))
-      print_riddles(parallel.map(chosen, squares => Estimate.of(squares)))
+      print_riddles(parallel.map(chosen, squares => Estimate.of(squares)), asking.question())
     }
   }
 }
@@ -96,12 +102,16 @@ fn Choice.limits(self) -> Limits {
   Limits { min_digits, max_digits }
 }
 
+fn Asking.question(self) -> Question {
+  if @count_king { :great_square } else { :marchers }
+}
+
 // Each batch of riddles is led by a job that runs their continued fractions, side by side.
 type Job = fractions([Estimate]) | parade(Estimate)
 type Outcome = fractions(List<LowBits>) | parade(Parade)
 
 // One core writes an answer while the others work on the next few.
-fn print_riddles(chosen: [Estimate]) {
+fn print_riddles(chosen: [Estimate], question: Question) {
   // From this size, an answer's buffers fill whole huge pages, which are quicker to get.
   if chosen.any(estimate => estimate.digits() >= 1_000_000) { cores.use_huge_pages() }
 
@@ -115,7 +125,7 @@ fn print_riddles(chosen: [Estimate]) {
     jobs,
     :in_order,
     List<LowBits>(),
-    job => work(job),
+    job => work(job, question),
     (edit waiting, take outcome) => {
       match take outcome {
         :fractions(batch) => waiting = batch
@@ -125,9 +135,9 @@ fn print_riddles(chosen: [Estimate]) {
   )
 }
 
-fn work(job: Job) -> Outcome {
+fn work(job: Job, question: Question) -> Outcome {
   match job {
     :fractions(batch) => :fractions(fraction.low_bits(batch.map(estimate => estimate.squares)))
-    :parade(estimate) => :parade(Parade.find(estimate))
+    :parade(estimate) => :parade(Parade.find(estimate, question))
   }
 }

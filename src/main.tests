@@ -15,7 +15,7 @@ test "solve prints a verse and its solution" with scenarios {
     expected = """
       ~ The Parade of 61 Squares ~
 
-      {verse.riddle(61)}
+      {verse.riddle(61, :marchers)}
 
       Solution of 61 * y^2 + 1 = x^2. The answer has 19 digits.
       Penguins marching: 3119882982860264400
@@ -25,6 +25,71 @@ test "solve prints a verse and its solution" with scenarios {
 
       """
     expect run_command("solve 61") == CommandResult { stdout: expected }
+  })
+}
+
+test "--count-king asks for the whole great square" with scenarios {
+  with_tool(() => {
+    expected = """
+      ~ The Parade of 61 Squares ~
+
+      Hush now, little chick, and I'll tell of the floe
+      Where penguins once went on parade in the snow,
+      In 61 squares, solid and tight,
+      All matching in number, all black and all white.
+
+      Their king, who had breakfasted late on some krill,
+      Came sliding to join them, face down, from the hill.
+      They shuffled about, and with him standing there
+      They made, all together, one great solid square.
+
+      Now here is my question, and then you may play:
+      How many stood there in the great square that day?
+      Count every last marcher, and count the king too,
+      And give me the least that could possibly do.
+
+      Solution of 61 * y^2 + 1 = x^2. The answer has 19 digits.
+      Penguins in the great square: 3119882982860264401
+      Side of each square (y): 226153980
+      Side of the great square (x): 1766319049
+
+
+      """
+    expect run_command("solve 61 --count-king") == CommandResult { stdout: expected }
+  })
+}
+
+fn great_square_riddle(count: Int, length: Str) -> Text {
+  (x, y) = model.least_solution(count) else panic("a perfect square")
+  """
+    ~ The Parade of {count.with_commas()} Squares ~
+
+    {verse.riddle(count, :great_square)}
+
+    Solution of {count} * y^2 + 1 = x^2. The answer has {length}.
+    Penguins in the great square: {model.answer(count, :great_square).decimal()}
+    Side of each square (y): {y.decimal()}
+    Side of the great square (x): {x.decimal()}
+
+
+    """
+}
+
+test "and does so for each number, wherever it's given" with scenarios {
+  with_tool(() => {
+    stdout = great_square_riddle(2, "1 digit") + great_square_riddle(19, "5 digits")
+    expect run_command("solve --count-king 2 19") == CommandResult { stdout }
+  })
+}
+
+// In each of these, the number marching is all nines. The last has y = 33.
+test "the answer's length counts the king, who may add a digit" with scenarios {
+  (count, digits) =
+    each((11, 3), (99, 3), (111_111, 7), (999_999_999_999, 13), (9_182_736_455_463_728_191, 23))
+  with_tool(() => {
+    stdout = great_square_riddle(count, "{digits} digits")
+    expect stdout.contains(": 1{"0".repeat(digits - 1)}\n")
+    expect run_command("solve {count} --count-king") == CommandResult { stdout }
   })
 }
 
@@ -40,10 +105,10 @@ test "solve prints the continued fraction's answers, in the order asked" with sc
 }
 
 test "a perfect square is refused before anything is printed" with scenarios {
-  square = each(1, 49, 9_223_372_030_926_249_001)
+  (square, option) = (each(1, 49, 9_223_372_030_926_249_001), each("", " --count-king"))
   with_tool(() => {
     stderr = "penguins: {square} is a perfect square, so it allows no parade\n"
-    expect run_command("solve 61 {square}") == CommandResult { exit_code: 1, stderr }
+    expect run_command("solve 61 {square}{option}") == CommandResult { exit_code: 1, stderr }
   })
 }
 
@@ -180,6 +245,7 @@ test "a wrong command line exits with 2" with scenarios {
     "solve 61 --max-digits 100",
     "solve 61 --records",
     "solve 61 --fewest-squares",
+    "solve --count-king",
   )
   with_tool(() => {
     result = run_command(arguments)

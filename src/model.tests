@@ -1,6 +1,7 @@
 // The textbook continued-fraction method, on the library's big integers. It uses none of the
 // program's code, and says what's right in the tests.
 import big { Nat }
+import ./question { Question }
 
 fn nat(number: Int) -> Nat { Nat.from_u64(u64(number)) }
 
@@ -27,6 +28,13 @@ pub fn least_solution(n: Int) -> (Nat, Nat)? {
 pub fn marchers(n: Int) -> Nat {
   (_, y) = least_solution(n) else panic("a perfect square")
   y.mul(y).mul(nat(n))
+}
+
+pub fn answer(n: Int, question: Question) -> Nat {
+  match question {
+    :marchers => marchers(n)
+    :great_square => marchers(n).add(nat(1))
+  }
 }
 
 pub fn digits(n: Int) -> Int { marchers(n).decimal().size }

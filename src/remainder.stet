@@ -5,6 +5,7 @@
 part proofs/remainder
 
 import ./decimal { are_digits, spelled }
+import ./question { Question }
 import ./squares { Count }
 
 // This divides 10^40 - 1, so digits that are 40 places apart count for the same. The transform's
@@ -14,18 +15,30 @@ const width = 40
 
 type Remainder = Int where 0 <= it < modulus
 
-// N·y² is the number marching, and that plus the king is x², both modulo `modulus`.
-pub spec fn fit(count: Int, marchers: Int, side: Int, great_side: Int) -> Bool {
-  (count * side * side) % modulus == marchers % modulus
-    and (marchers + 1) % modulus == (great_side * great_side) % modulus
+// N·y² plus the king is x², and the answer is the one that was asked for, all modulo `modulus`.
+pub spec fn fit(count: Int, question: Question, answer: Int, side: Int, great_side: Int) -> Bool {
+  (marchers, great_square) = (count * side * side, great_side * great_side)
+  match question {
+    :marchers => are_alike(marchers, answer) and are_alike(answer + 1, great_square)
+    :great_square => are_alike(marchers + 1, answer) and are_alike(answer, great_square)
+  }
 }
 
-pub fn digits_fit(count: Count, marchers: [u8], side: [u8], great_side: [u8]) -> Bool {
-  proved require are_digits(marchers), are_digits(side), are_digits(great_side)
-  claim result == fit(count, spelled(marchers), spelled(side), spelled(great_side))
+spec fn are_alike(a: Int, b: Int) -> Bool { a % modulus == b % modulus }
 
-  (total, y, x) = (remainder_of(marchers), remainder_of(side), remainder_of(great_side))
-  times(times(count % modulus, y), y) == total and (total + 1) % modulus == times(x, x)
+pub fn digits_fit(
+  count: Count,
+  question: Question,
+  answer: [u8],
+  side: [u8],
+  great_side: [u8],
+) -> Bool {
+  proved require are_digits(answer), are_digits(side), are_digits(great_side)
+  claim result == fit(count, question, spelled(answer), spelled(side), spelled(great_side))
+
+  (total, y, x) = (remainder_of(answer), remainder_of(side), remainder_of(great_side))
+  marchers = times(times(count % modulus, y), y)
+  (marchers + question.kings) % modulus == total and (marchers + 1) % modulus == times(x, x)
 }
 
 fn times(a: Remainder, b: Remainder) -> Remainder { Remainder(i128(a) * b % modulus) }

@@ -12,7 +12,7 @@ pub fn settle(edit close: [Estimate]) {
   close.sort_by(estimate => estimate.squares.count)
   if close[1..].all(estimate => is_sure_tie(estimate, close[0])) { return }
 
-  var solved = parallel.map(close, estimate => (estimate, Parade.find(estimate)))
+  var solved = parallel.map(close, estimate => (estimate, Parade.find(estimate, :marchers)))
   solved.sort_with((a, b) => a.1.outnumbers(b.1))
   for at, (estimate, _) in solved { close[at] = estimate }
 }

@@ -1,4 +1,5 @@
-// The riddles. Each has three stanzas, and any choice of the three asks the same question.
+// The riddles. Each has two stanzas that tell the story, and a third that asks its question.
+import ./question { Question }
 import ./squares { Count }
 
 // Each says that there are so many equal squares. The # stands for their number.
@@ -58,7 +59,7 @@ const kings: List<Text> = [
 ]
 
 // Each asks for the least number of marchers, without the king.
-const questions: List<Text> = [
+const marchers_questions: List<Text> = [
   """
     Now tell me, my dear, it's a small thing to ask,
     And a child with a slate could be set to the task:
@@ -85,12 +86,24 @@ const questions: List<Text> = [
     """,
 ]
 
-// The same number always gets the same verse.
-pub fn riddle(count: Count) -> Text {
+const great_square_question = """
+  Now here is my question, and then you may play:
+  How many stood there in the great square that day?
+  Count every last marcher, and count the king too,
+  And give me the least that could possibly do.
+  """
+
+// The same number always gets the same verse for the same question.
+pub fn riddle(count: Count, question: Question) -> Text {
   // Cruel numbers favor certain remainders, so the choice comes from a hash's top bits.
   hash = u64(count) *% 0x9e37_79b9_7f4a_7c15
   parade = pick(parades, hash >> 56).replace("#", count.with_commas())
-  "{parade}\n\n{pick(kings, hash >> 48)}\n\n{pick(questions, hash >> 40)}"
+  asking = match question {
+    :marchers => pick(marchers_questions, hash >> 40)
+    :great_square => great_square_question
+  }
+
+  "{parade}\n\n{pick(kings, hash >> 48)}\n\n{asking}"
 }
 
 fn pick(stanzas: [Text], choice: u64) -> Str { stanzas[Int(choice) % stanzas.size] }
