@@ -1,7 +1,8 @@
 # Why no answer reaches its ceiling
 This is the argument behind src/ceiling.stet. It's on paper, and Stet's prover hasn't checked it.
 
-Let u = x + y√N be the least solution, so that N·y² < u². Dirichlet's class number formula is
+Let u = x + y√N be the least solution, so that N·y² < x² < u², and a ceiling on u² holds whether or
+not the answer counts the king. Dirichlet's class number formula is
 
     ln u = 2√N · L / h
 

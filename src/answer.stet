@@ -96,7 +96,7 @@ pub fn Parade.outnumbers(self, other: Parade) -> Bool {
 
 // The workspace is gone before the text is made, so they can use the same memory.
 fn audited_numbers(estimate: Estimate, question: Question) -> Numbers {
-  var room = Workspace(estimate.digits() / 2 / decimal.digits_per_limb + 1)
+  var room = Workspace(estimate.digits(question) / 2 / decimal.digits_per_limb + 1)
   solution = solver.solve(estimate, edit room)
   multiply_out(estimate.squares, question, take solution.y, take solution.x, edit room)
     else panic("the answer doesn't satisfy its equation")

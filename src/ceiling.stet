@@ -195,8 +195,8 @@ pub fn share_of_two(count: Int) -> F64 {
 // Each odd prime in N doubles the genera, which divide h. If its square divides N, it may raise L.
 pub fn share_of_prime(prime: Int) -> F64 { 0.5 + 0.5 / F64(prime) }
 
-// A ceiling is above the base-10 logarithm of the number of penguins marching. It's infinite if it
-// hasn't been worked out.
+// A ceiling is above the base-10 logarithm of the number of penguins, even with their king. It's
+// infinite if it hasn't been worked out.
 pub data Candidate { count: Count, ceiling: F64 = F64.infinity() }
 
 // A ceiling that waits for Fermat's test of `rest`, which is N without its small primes. The test

@@ -15,7 +15,8 @@ test "the vector code finds each prime's remainder" (count: Count) {
 
 fn expect_above_answer(ceilings: Ceilings, count: Count) {
   squares = Squares.of(count) else return
-  expect ceilings.of(count) > Estimate.of(squares).magnitude
+  magnitude = Estimate.of(squares).magnitude
+  expect ceilings.of(count) > magnitude + (1.0 + F64(10).pow(-magnitude)).log10()  // With the king.
 }
 
 test "no small number's answer reaches its ceiling" {

@@ -1,5 +1,6 @@
 // Estimates how large an answer is, by following the chakravala with α as a float.
 import ./chakravala { Wheel }
+import ./question { Question }
 import ./squares { Squares }
 
 // α soon outgrows a float, so this power of ten is divided out whenever α passes it.
@@ -65,11 +66,24 @@ pub fn rescale(edit alpha: F64, edit dropped_digits: F64) {
 }
 
 // This can be off by one for an answer that's very close to a power of ten.
-pub fn Estimate.digits(self) -> Int { digits_at(@magnitude) }
+pub fn Estimate.digits(self, question: Question) -> Int { answer_digits(@magnitude, question) }
 
-pub fn Estimate.fewest_digits(self) -> Int { digits_at(@least()) }
+pub fn Estimate.fewest_digits(self, question: Question) -> Int { answer_digits(@least(), question) }
 
-pub fn Estimate.most_digits(self) -> Int { digits_at(@most()) }
+pub fn Estimate.most_digits(self, question: Question) -> Int { answer_digits(@most(), question) }
+
+fn answer_digits(marchers_magnitude: F64, question: Question) -> Int {
+  match question {
+    :marchers => digits_at(marchers_magnitude)
+    :great_square => digits_at(with_king(marchers_magnitude))
+  }
+}
+
+// The king can make a power of ten, as he does with 99 marchers, and then the least error would
+// lose a digit. So this adds one and a half, which has the same length as adding one.
+fn with_king(magnitude: F64) -> F64 {
+  if magnitude > 20.0 { magnitude } else { (F64(10).pow(magnitude) + 1.5).log10() }
+}
 
 fn digits_at(magnitude: F64) -> Int {
   claim if 0.0 <= magnitude <= 1e15 { F64(result - 1) <= magnitude < F64(result - 1) + 1.0 }

@@ -21,6 +21,24 @@ test "and for the largest numbers" {
 }
 
 test "the number of digits" {
-  expect Estimate.of(try Squares.of(2)).digits() == 1
-  expect Estimate.of(try Squares.of(61)).digits() == 19
+  expect Estimate.of(try Squares.of(2)).digits(each(Question.all)) == 1
+  expect Estimate.of(try Squares.of(61)).digits(each(Question.all)) == 19
+}
+
+test "a small answer's length is right, with the king or without" {
+  question = each(Question.all)
+  for count in 1..=2000 {
+    squares = Squares.of(count) else continue
+    expect Estimate.of(squares).digits(question) == model.digits(count, question)
+  }
+}
+
+test "an estimate allows the true length, wherever the king adds a digit" {
+  question = each(Question.all)
+  for count in model.all_nines() {
+    (estimate, digits) = (Estimate.of(try Squares.of(count)), model.digits(count, question))
+    expect model.digits(count, :great_square) == model.digits(count, :marchers) + 1
+    expect estimate.fewest_digits(question) <= digits <= estimate.most_digits(question)
+    expect digits > 12 or estimate.digits(question) == digits
+  }
 }

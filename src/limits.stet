@@ -2,28 +2,33 @@
 import ./answer { Parade }
 import ./chakravala { Wheel }
 import ./estimate { Estimate }
+import ./question { Question }
 import ./squares { Count, Squares }
 
 // Trying a lone wheel against a limit is quicker than finishing it in a lane, if √N is this many
 // times the limit.
 const least_root_per_digit = 1000
 
-// Both ends are allowed. The defaults leave out no answer.
-pub data Limits { min_digits: Count = 1, max_digits: Count = Int.max_value() }
-  where min_digits <= max_digits
+// Both ends are allowed. The defaults leave out no answer. What's judged is the answer to
+// `question`, since the king can add a digit.
+pub data Limits {
+  min_digits: Count = 1,
+  max_digits: Count = Int.max_value(),
+  question: Question = :marchers,
+} where min_digits <= max_digits
 
 spec fn Limits.include(self, digits: Int) -> Bool { @min_digits <= digits <= @max_digits }
 
 // The decision is right for every length that the estimate allows.
 spec fn Limits.agree(self, estimate: Estimate, is_within: Bool) -> Bool {
-  every digits in estimate.fewest_digits()..estimate.most_digits() + 1 {
+  every digits in estimate.fewest_digits(@question)..estimate.most_digits(@question) + 1 {
     is_within == @include(digits)
   }
 }
 
 // The estimate allows lengths on both sides of a limit.
 spec fn Limits.are_near(self, estimate: Estimate) -> Bool {
-  (fewest, most) = (estimate.fewest_digits(), estimate.most_digits())
+  (fewest, most) = (estimate.fewest_digits(@question), estimate.most_digits(@question))
   fewest < @min_digits <= most or fewest <= @max_digits < most
 }
 
@@ -34,22 +39,24 @@ pub fn Limits.admit(self, estimate: Estimate) -> Bool {
     or (any Estimate.of(_) returned fine {
       fine.squares == estimate.squares and @agree(fine, result)
     })
-    or any Parade.find(solved, _) returned parade {
-      solved.squares == estimate.squares and result == @include(parade.digits())
+    or any Parade.find(solved, asked) returned parade {
+      solved.squares == estimate.squares
+        and asked == @question
+        and result == @include(parade.digits())
     }
 
   claim before Parade.find(fine, _) { @are_near(estimate) and @are_near(fine) }
 
   if @verdict(estimate) is some(is_within) { return is_within }
   fine = if estimate.is_rough() { Estimate.of(estimate.squares) } else { estimate }
-  @verdict(fine) else @allow(Parade.find(fine, :marchers).digits())
+  @verdict(fine) else @allow(Parade.find(fine, @question).digits())
 }
 
 // Returns none if the estimate is too close to call.
 fn Limits.verdict(self, estimate: Estimate) -> Bool? {
   claim if result is some(is_within) { @agree(estimate, is_within) }
 
-  (fewest, most) = (estimate.fewest_digits(), estimate.most_digits())
+  (fewest, most) = (estimate.fewest_digits(@question), estimate.most_digits(@question))
   if most < @min_digits or fewest > @max_digits { return false }
   if @allow(fewest) and @allow(most) { true } else { none }
 }
@@ -77,7 +84,8 @@ pub fn Limits.has_min(self) -> Bool { @min_digits > 1 }
 
 pub fn Limits.has_max(self) -> Bool { @max_digits < Int.max_value() }
 
-// Returns the magnitude of the least number that has enough digits.
+// Returns the magnitude of the least number that has enough digits. It's only for comparing with
+// ceilings, which allow for the king, and not with estimates, which don't.
 pub fn Limits.least_magnitude(self) -> F64 { F64(@min_digits - 1) }
 
 // N·y² is at least N, so any number of squares above this has too long an answer.
@@ -90,7 +98,8 @@ pub fn Limits.largest_count(self) -> Count {
 // Returns the length to show for an answer that was admitted. Next to a power of ten, its estimate
 // may be just past a limit, and then the limit is its true length.
 pub fn Limits.digits_of(self, admitted: Estimate) -> Int {
-  claim @include(result) and if @include(admitted.digits()) { result == admitted.digits() }
+  claim @include(result)
+    and if @include(admitted.digits(@question)) { result == admitted.digits(@question) }
 
-  admitted.digits().clamp(@min_digits, @max_digits)
+  admitted.digits(@question).clamp(@min_digits, @max_digits)
 }

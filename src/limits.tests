@@ -5,15 +5,16 @@ fn estimate_of(count: Count) -> Estimate {
 }
 
 fn expect_true_length_decides(estimate: Estimate) {
-  digits = model.digits(estimate.squares.count)
+  question = each(Question.all)
+  digits = model.digits(estimate.squares.count, question)
   for min_digits in max(1, digits - 2)..=digits + 2 {
     for max_digits in min_digits..=digits + 2 {
-      expect Limits { min_digits, max_digits }.admit(estimate)
+      expect Limits { min_digits, max_digits, question }.admit(estimate)
         == (min_digits <= digits <= max_digits)
     }
   }
 
-  expect Limits { min_digits: digits, max_digits: digits }.digits_of(estimate) == digits
+  expect Limits { min_digits: digits, max_digits: digits, question }.digits_of(estimate) == digits
 }
 
 test "an answer's true length decides, however rough its estimate" {
@@ -28,12 +29,18 @@ test "and however near it is to a power of ten, on either side" {
   expect_true_length_decides(estimate_of(Int(100).pow(each(1..=9)) + each(-2, -1, 2)))
 }
 
+test "and where the king adds a digit" {
+  estimate = estimate_of(each(model.all_nines()))
+  expect_true_length_decides(Estimate { ..estimate, error: each(estimate.error, 1.5) })
+}
+
 // Solving from either of these estimates would fail the answer's audit.
 test "an answer that's clearly inside or outside isn't solved" {
   wrong = Estimate { ..estimate_of(61), magnitude: each(500.0, 500.5) }
-  expect not Limits { max_digits: 499 }.admit(wrong)
-  expect not Limits { min_digits: 502 }.admit(wrong)
-  expect Limits { min_digits: 500, max_digits: 501 }.admit(wrong)
+  question = each(Question.all)
+  expect not Limits { max_digits: 499, question }.admit(wrong)
+  expect not Limits { min_digits: 502, question }.admit(wrong)
+  expect Limits { min_digits: 500, max_digits: 501, question }.admit(wrong)
 }
 
 test "an answer is never plainly longer than it is" {

@@ -113,7 +113,7 @@ type Outcome = fractions(List<LowBits>) | parade(Parade)
 // One core writes an answer while the others work on the next few.
 fn print_riddles(chosen: [Estimate], question: Question) {
   // From this size, an answer's buffers fill whole huge pages, which are quicker to get.
-  if chosen.any(estimate => estimate.digits() >= 1_000_000) { cores.use_huge_pages() }
+  if chosen.any(estimate => estimate.digits(question) >= 1_000_000) { cores.use_huge_pages() }
 
   var jobs = List<Job>()
   for batch in chosen.chunks(fraction.lane_count) {

@@ -37,7 +37,17 @@ pub fn answer(n: Int, question: Question) -> Nat {
   }
 }
 
-pub fn digits(n: Int) -> Int { marchers(n).decimal().size }
+pub fn digits(n: Int, question: Question = :marchers) -> Int { answer(n, question).decimal().size }
+
+// Returns numbers whose marchers are 99, 9,999 and so on, up to 22 nines.
+pub fn all_nines() -> List<Int> {
+  var counts: List<Int> = [9_182_736_455_463_728_191]
+  for power in 1..=9 {
+    counts.extend([Int(100).pow(power) - 1, (Int(100).pow(power) - 1) / 9])
+  }
+
+  counts
+}
 
 // Returns a range's numbers with the cruelest first, and the smaller first if they tie.
 pub fn ranking(first: Int, last: Int) -> List<Int> {

@@ -30,7 +30,7 @@ pub fn smallest(first: Count, last: Count, contest: Contest, slab: Count) -> Lis
 // An answer that's too short can't beat one that's long enough, so its record can be ignored. One
 // that's too long ends the search, since only longer ones could beat it.
 pub fn record_holders(first: Count, last: Count, contest: Contest, slab: Count) -> List<Estimate> {
-  capped = Contest { ..contest, limits: Limits { max_digits: contest.limits.max_digits } }
+  capped = Contest { ..contest, limits: Limits { ..contest.limits, min_digits: 1 } }
   var holders = List<Estimate>(), done = first - 1
   while done < last {
     // A slab is no larger than the stretch that set the record, so few of its ceilings reach that.

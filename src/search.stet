@@ -57,7 +57,11 @@ pub fn ranking(
   listing: Listing = Listing {},
 ) -> List<Estimate> {
   var leaders = chosen(first, last, contest, listing)
-  contest.refine(edit leaders, (all, at) => all[at].least().floor() != all[at].most().floor())
+  question = contest.limits.question
+  contest.refine(
+    edit leaders,
+    (all, at) => all[at].fewest_digits(question) != all[at].most_digits(question),
+  )
   leaders
 }
 

@@ -1,5 +1,6 @@
 import ./limits { Limits }
 import ./model
+import ./question { Question }
 
 fn counts(first: Count, last: Count, wanted: Count) -> List<Int> {
   cruelest(first, last, Contest { wanted, cores: 4 }).map(leader => leader.squares.count)
@@ -56,7 +57,7 @@ test "near ties are in their exact order, wherever the list is cut" {
 test "a ranking's digit counts are sure, where a rough estimate's error is over a digit" {
   leaders = ranking(100_000_015_001, 100_000_015_048, Contest { wanted: 1, cores: 4 })
   [leader] = leaders else panic("one was wanted")
-  expect leader.digits() == Estimate.of(leader.squares).digits()
+  expect leader.digits(:marchers) == Estimate.of(leader.squares).digits(:marchers)
   expect leader.magnitude > 1e6 and leader.least().floor() == leader.most().floor()
 }
 
@@ -107,7 +108,7 @@ test "numbers outside the limits neither appear nor set the bar" (
 fn expect_as_if_all_were_solved(first: Count, last: Count, wanted: Count, limits: Limits) {
   holders = model.record_holders(first, last)
   within = model.ranking(first, last)
-    .filter(n => limits.min_digits <= model.digits(n) <= limits.max_digits)
+    .filter(n => limits.min_digits <= model.digits(n, limits.question) <= limits.max_digits)
   for is_records_only in [false, true] {
     for is_rising in [false, true] {
       var expected = within.filter(n => holders.has(n) or not is_records_only)
@@ -125,6 +126,7 @@ test "every listing is what solving the whole range would give" (
   wanted: Few,
   a: Digits,
   b: Digits,
+  question: Question,
 ) {
   for limits in [
     Limits {},
@@ -132,7 +134,7 @@ test "every listing is what solving the whole range would give" (
     Limits { max_digits: b },
     Limits { min_digits: min(a, b), max_digits: max(a, b) },
   ] {
-    expect_as_if_all_were_solved(first, first + size - 1, wanted, limits)
+    expect_as_if_all_were_solved(first, first + size - 1, wanted, Limits { ..limits, question })
   }
 }
 
@@ -141,6 +143,21 @@ test "even where the answers are next to powers of ten" {
   (square, digits) = (Int(10).pow(power), each(power, 2 * power) + each(0, 1))
   limits = each(Limits { min_digits: digits }, Limits { max_digits: digits })
   expect_as_if_all_were_solved(square - each(1, 2), square + 2, each(1, 12), limits)
+}
+
+test "and where the king takes an answer past a limit" {
+  question = Question.great_square
+  count = each(11, 99, 1111, 9999, 999_999, 999_999_999_999, 999_999_999_999_999_999)
+  digits = model.digits(count)
+  limits =
+    each(Limits { max_digits: digits, question }, Limits { min_digits: digits + 1, question })
+  expect_as_if_all_were_solved(count - each(0, 1), count + 3, 12, limits)
+}
+
+// A range of this size is sieved by the lower limit.
+test "no ceiling hides an answer that's only long enough with the king" {
+  limits = Limits { min_digits: each(3, 5), max_digits: 5, question: :great_square }
+  expect_as_if_all_were_solved(1, 2500, Int.max_value(), limits)
 }
 
 test "a search of the widest range ends, if its limits leave too few" {
