@@ -25,6 +25,7 @@ data Choice {
   max_digits: Count?,  // keep only the numbers whose answers have at most B digits
   records: Bool,  // keep only the numbers whose answers beat every smaller number's, from FROM on
   fewest_squares: Bool,  // list the numbers in rising order, in place of cruelest first
+  count_king: Bool,  // ask how many stand in the great square: the marchers and their king
 }
 
 data Asking {
@@ -69,12 +70,16 @@ fn run() {
   }
 
   match command {
-    :hunt(from, to, choice) => print_riddles(screen(from, to, choice, search.chosen), :marchers)
+    :hunt(from, to, choice) =>
+      print_riddles(screen(from, to, choice, search.chosen), question_for(choice.count_king))
     :rank(from, to, choice) =>
       io.write_stdout(report.ranking(screen(from, to, choice, search.ranking), choice.limits()))
     :solve(counts, asking) => {
       chosen = counts.map(count => Squares.of(count) else fail Refusal.perfect_square(count))
-      print_riddles(parallel.map(chosen, squares => Estimate.of(squares)), asking.question())
+      print_riddles(
+        parallel.map(chosen, squares => Estimate.of(squares)),
+        question_for(asking.count_king),
+      )
     }
   }
 }
@@ -99,11 +104,11 @@ fn screen(
 fn Choice.limits(self) -> Limits {
   (min_digits, max_digits) = (@min_digits else 1, @max_digits else Int.max_value())
   if min_digits > max_digits { fail Refusal.backward_limits }
-  Limits { min_digits, max_digits }
+  Limits { min_digits, max_digits, question: question_for(@count_king) }
 }
 
-fn Asking.question(self) -> Question {
-  if @count_king { :great_square } else { :marchers }
+fn question_for(count_king: Bool) -> Question {
+  if count_king { :great_square } else { :marchers }
 }
 
 // Each batch of riddles is led by a job that runs their continued fractions, side by side.

@@ -137,13 +137,50 @@ test "hunt solves the dozen that rank lists" with scenarios {
 }
 
 // Checks rank's whole output, and that hunt solves the same numbers in the same order.
-fn expect_listed(arguments: Str, expected: [(Int, Int)]) {
+fn expect_listed_with(option: Str, arguments: Str, expected: [(Int, Int)]) {
   lines =
     expected.map(((count, digits)) => "{count} squares: about {digits.with_commas()} digits\n")
   counts = expected.map(((count, _)) => "{count}")
   with_tool(() => {
-    expect run_command("rank {arguments}") == CommandResult { stdout: lines.join("") }
-    expect run_command("hunt {arguments}") == run_command("solve {counts.join(" ")}")
+    expect run_command("rank {arguments}{option}") == CommandResult { stdout: lines.join("") }
+    expect run_command("hunt {arguments}{option}")
+      == run_command("solve {counts.join(" ")}{option}")
+  })
+}
+
+// The king adds a digit to none of these answers, so counting him changes nothing in the list.
+fn expect_listed(arguments: Str, expected: [(Int, Int)]) {
+  expect_listed_with(each("", " --count-king"), arguments, expected)
+}
+
+test "a search picks the same numbers with --count-king" with scenarios {
+  (arguments, expected) = each(
+    ("1 100 --top 2", [(61, 19), (97, 16)].list()),
+    ("1 1000 --top 3", [(661, 75), (541, 74), (421, 68)].list()),
+    ("5 30 --records --fewest-squares --top 3", [(5, 2), (10, 3), (13, 6)].list()),
+  )
+  expect_listed(arguments, expected)
+}
+
+// 11 squares have 99 marchers, and 100 penguins in the great square.
+test "the limits and rank's count go by the answer that's printed" with scenarios {
+  (option, arguments, expected) = each(
+    ("", "10 12", [(10, 3), (11, 2), (12, 2)].list()),
+    (" --count-king", "10 12", [(10, 3), (11, 3), (12, 2)].list()),
+    ("", "10 12 --max-digits 2", [(11, 2), (12, 2)].list()),
+    (" --count-king", "10 12 --max-digits 2", [(12, 2)].list()),
+    ("", "10 12 --min-digits 3", [(10, 3)].list()),
+    (" --count-king", "10 12 --min-digits 3", [(10, 3), (11, 3)].list()),
+  )
+  expect_listed_with(option, arguments, expected)
+}
+
+test "a record that the king makes too long is left out, and still stands" with scenarios {
+  command = each("hunt", "rank")
+  with_tool(() => {
+    stderr = "penguins: no riddle from 11 to 12 has an answer within the limits\n"
+    expect run_command("{command} 11 12 --records --max-digits 2 --count-king")
+      == CommandResult { exit_code: 1, stderr }
   })
 }
 
@@ -202,7 +239,7 @@ test "if nothing is kept, there's no riddle" with scenarios {
 test "a range that is only a perfect square is refused" with scenarios {
   (command, options) = (
     each("hunt", "rank"),
-    each("", " --min-digits 5 --records", " --max-digits 1 --fewest-squares"),
+    each("", " --min-digits 5 --records", " --max-digits 1 --fewest-squares", " --count-king"),
   )
   with_tool(() => {
     stderr = "penguins: 49 is a perfect square, so it allows no parade\n"
@@ -217,6 +254,14 @@ test "the help describes each way to choose" with scenarios {
     for option in ["--min-digits A ", "--max-digits B ", "--records ", "--fewest-squares "] {
       expect values(help, "  {option}").count(description => not description.is_blank()) == 1
     }
+  })
+}
+
+test "and --count-king, for every command" with scenarios {
+  command = each("hunt", "rank", "solve")
+  with_tool(() => {
+    descriptions = values(run_command("{command} --help").stdout, "  --count-king ")
+    expect descriptions.count(description => description.contains("great square")) == 1
   })
 }
 
@@ -246,6 +291,7 @@ test "a wrong command line exits with 2" with scenarios {
     "solve 61 --records",
     "solve 61 --fewest-squares",
     "solve --count-king",
+    "hunt 9 5 --count-king",
   )
   with_tool(() => {
     result = run_command(arguments)
