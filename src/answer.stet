@@ -118,6 +118,17 @@ fn multiply_out(
     }
   }
 
+  // The answer is what N·y² was multiplied out to, and one more if it counts the king.
+  claim if result is some(numbers) {
+    any times(side_squared, factor) returned marchers {
+      factor == squares.count
+        and (any Integer.squared(number, _) returned square {
+          number == side and square == side_squared
+        })
+        and numbers[0].value() == marchers.value() + if question is :great_square { 1 } else { 0 }
+    }
+  }
+
   marchers = times(side.squared(edit room), squares.count)
   great_square = great_side.squared(edit room)
   if not great_square.is_above(marchers, 1) { return none }
@@ -131,6 +142,10 @@ fn times(take number: Integer, factor: Int) -> Integer { integer.sum([Term { fac
 
 // The digits go straight into their places, since they're nearly all of the text.
 fn Draft.write(squares: Squares, question: Question, numbers: Numbers) -> Draft {
+  // The words are chosen for the same question that the digits are audited against.
+  claim before report.frame(count, asked, _) { count == squares.count and asked == question }
+  claim result.squares == squares and result.question == question
+
   sizes = fixed.map(numbers, number => decimal.digit_count(number))
   frame = report.frame(squares.count, question, sizes[0])
   var text = List<u8>(), spans = [Span { start: 0, end: 0 }; 3]

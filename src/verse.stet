@@ -95,6 +95,11 @@ const great_square_question = """
 
 // The same number always gets the same verse for the same question.
 pub fn riddle(count: Count, question: Question) -> Text {
+  claim match question {
+    :marchers => any stanza in marchers_questions { result.ends_with(stanza) }
+    :great_square => result.ends_with(great_square_question)
+  }
+
   // Cruel numbers favor certain remainders, so the choice comes from a hash's top bits.
   hash = u64(count) *% 0x9e37_79b9_7f4a_7c15
   parade = pick(parades, hash >> 56).replace("#", count.with_commas())
