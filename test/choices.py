@@ -1,5 +1,5 @@
 #!/usr/bin/env python3
-"""Runs the built program with digit limits, --records and --fewest-squares, at full size."""
+"""Runs the built program with every option of a search, at full size."""
 import itertools
 import math
 import os
@@ -25,7 +25,8 @@ def rank(arguments):
 
 def hunt(arguments):
     """Returns the digits of each answer."""
-    return re.findall(r"marching: (\d+)", run(f"hunt {arguments}"))
+    label = "in the great square" if "--count-king" in arguments else "marching"
+    return re.findall(rf"Penguins {label}: (\d+)", run(f"hunt {arguments}"))
 
 
 def answer(n, max_digits):
@@ -57,9 +58,11 @@ def record_holders(sizes):
     return holders
 
 
-def every_choice_matches_solving_the_range(first, last, limits):
+def every_choice_matches_solving_the_range(first, last, limits, count_king=False):
     sizes = answers(first, last, 4000)
     assert math.inf not in sizes.values()
+    if count_king:
+        sizes = {n: marchers + 1 for n, marchers in sizes.items()}
     digits = {n: len(str(size)) for n, size in sizes.items()}
     holders = record_holders(sizes)
     for (low, high), records, rising, top in itertools.product(
@@ -69,6 +72,8 @@ def every_choice_matches_solving_the_range(first, last, limits):
         if not rising:
             kept.sort(key=sizes.get, reverse=True)
         arguments = f"{first} {last} --min-digits {low} --max-digits {high} {records} {rising}"
+        if count_king:
+            arguments += " --count-king"
         listed = rank(f"{arguments} --top {top}")
         assert [n for n, _ in listed] == kept[:top], arguments
         assert all(low <= shown <= high and abs(shown - digits[n]) <= 1 for n, shown in listed)
@@ -104,6 +109,35 @@ def expect_both(arguments, expected):
     assert list(map(len, hunt(arguments))) == [digits for _, digits in expected]
 
 
+def the_king_changes_no_large_search():
+    """He adds a digit to none of these answers."""
+    for arguments in [
+        f"1 {LARGEST} --min-digits 10000 --fewest-squares",
+        "50000000 50050000 --min-digits 5000 --max-digits 6000",
+        "1 100000000 --records --top 1000",
+        "90000000 91000000 --top 1000",
+        f"{10**18} {10**18 + 3000} --max-digits 100",
+    ]:
+        assert rank(f"{arguments} --count-king") == rank(arguments) != [], arguments
+
+
+def limits_count_the_king_wherever_he_adds_a_digit():
+    """Finds each number whose great square has a side of 10, 100 and so on, with y below 1,000."""
+    for power in range(1, 13):
+        great_square, digits = 100**power, 2 * power + 1
+        for y in range(1, 1000):
+            n, rest = divmod(great_square - 1, y * y)
+            if rest != 0 or n > LARGEST:
+                continue
+            assert answer(n, digits) == great_square - 1
+            short = f"{n} {n} --max-digits {digits - 1}"
+            long = f"{n} {n} --min-digits {digits}"
+            assert rank(short) == [(n, digits - 1)] and rank(f"{short} --count-king") == []
+            assert rank(long) == [] and rank(f"{long} --count-king") == [(n, digits)]
+            assert hunt(f"{short} --count-king") == []
+            assert hunt(f"{long} --count-king") == [str(great_square)]
+
+
 def huge_answers_are_passed_over():
     """Most of these would have millions or billions of digits."""
     for middle in [10**12, 10**18, math.isqrt(LARGEST) ** 2, LARGEST - 1500]:
@@ -127,6 +161,11 @@ every_choice_matches_solving_the_range(
 every_choice_matches_solving_the_range(
     199_000, 204_000, [(2, LARGEST), (1500, LARGEST), (1, 6), (1, 1200), (500, 600)]
 )
+every_choice_matches_solving_the_range(
+    1, 20_000, [(1, LARGEST), (3, LARGEST), (1, 2), (1, 4), (5, 5), (100, 100)], count_king=True
+)
 large_searches_match_turning_every_wheel()
+the_king_changes_no_large_search()
+limits_count_the_king_wherever_he_adds_a_digit()
 huge_answers_are_passed_over()
 a_high_lower_limit_is_quick_however_many_are_wanted()

@@ -71,9 +71,13 @@ def every_small_number_is_solved():
     assert sorted(n for n, _ in riddles) == non_squares(1, 30_000)
 
 
+def use_exact_decimals():
+    decimal.setcontext(decimal.Context(decimal.MAX_PREC, Emax=decimal.MAX_EMAX))
+
+
 def count_that_fit(output):
     """Multiplies out each answer in decimal arithmetic, which is quick for millions of digits."""
-    decimal.setcontext(decimal.Context(decimal.MAX_PREC, Emax=decimal.MAX_EMAX))
+    use_exact_decimals()
     riddles = output.split("~ The Parade")[1:]
     for riddle in riddles:
         n = int(re.search(r"Solution of (\d+)", riddle)[1])
@@ -97,6 +101,44 @@ def wide_searches_match_turning_every_wheel():
 def an_answer_too_long_for_whole_limbs_fits():
     output = run("solve", 10_000_000_000_729)
     assert "12,882,839 digits" in output and count_that_fit(output) == 1
+
+
+GREAT_SQUARE_QUESTION = """\
+Now here is my question, and then you may play:
+How many stood there in the great square that day?
+Count every last marcher, and count the king too,
+And give me the least that could possibly do."""
+
+
+def with_king(riddle):
+    """Rewrites a riddle as a setter would by hand, with a new last stanza and one more penguin."""
+    title, parade, king, _, solution, end = riddle.split("\n\n")
+    sentence, marching, side, great_side = solution.split("\n")
+    answer = decimal.Decimal(marching.removeprefix("Penguins marching: ")) + 1
+    x = decimal.Decimal(great_side.split()[-1])
+    assert answer == x * x, title
+    size = len(str(answer))
+    length = "1 digit" if size == 1 else f"{size:,} digits"
+    lines = [
+        re.sub(r"has .*", f"has {length}.", sentence),
+        f"Penguins in the great square: {answer}",
+        side,
+        great_side,
+    ]
+    return "\n\n".join([title, parade, king, GREAT_SQUARE_QUESTION, "\n".join(lines), end])
+
+
+def counting_the_king_adds_one_penguin():
+    """The other tests check these very riddles without the king."""
+    use_exact_decimals()
+    for arguments in [
+        ("hunt", 1, 30_000, "--top", 30_000),
+        ("hunt", 90_000_000, 90_090_000),
+        ("hunt", 100_000_000_000, 100_000_050_000),
+        ("solve", 10_000_000_000_729),
+    ]:
+        riddles = re.split(r"(?=~ The Parade)", run(*arguments))[1:]
+        assert run(*arguments, "--count-king") == "".join(map(with_king, riddles)), arguments
 
 
 def ending(line, output):
@@ -128,5 +170,6 @@ hunt_misses_nothing()
 every_small_number_is_solved()
 wide_searches_match_turning_every_wheel()
 an_answer_too_long_for_whole_limbs_fits()
+counting_the_king_adds_one_penguin()
 if os.path.exists("/dev/full"):
     lost_output_is_reported()
