@@ -7,6 +7,7 @@ This command finds those N, and prints each as a gentle verse with its solution.
     tmp/penguins solve 61                  # one riddle, with a 19-digit answer
     tmp/penguins hunt 50000000 50050000    # the cruelest dozen; the worst has 39,538 digits
     tmp/penguins rank 1 1000000 --top 5    # only the numbers, and their answers' sizes
+    tmp/penguins solve 61 --count-king     # asks for the whole great square, king and all
 
 A range includes both ends, and its perfect squares are passed over. The cruelest number is the one
 with the most penguins marching, not counting the king. The program exits with 1 if it's given a
@@ -53,6 +54,17 @@ Short answers turn up anywhere, so an upper limit can make a wide search much sl
 `rank 1 100000000 --max-digits 5000` takes 12 s, where it takes 0.03 s with no limit. Reaching the
 first numbers with a million digits, near 2·10^10, takes a minute.
 
+## Counting the king
+With `--count-king`, a riddle asks how many penguins stand in the great square: the marchers and
+their king, which is x². The verse's third stanza asks for that, and the solution gives it as
+`Penguins in the great square: `, in place of `Penguins marching: `. The king alone is never the
+answer. `hunt`, `rank` and `solve` all take the option, along with any of their others.
+
+A search lists the same numbers in the same order as it does without the option, with one exception.
+Where x is a power of ten, the king adds a digit, and the digit limits go by the answer that's
+printed. So does `rank`'s count. 11 squares have 99 marchers, and 100 penguins in the great square,
+so with `--count-king`, `--max-digits 2` leaves 11 out and `--min-digits 3` keeps it.
+
 ## How it works
 A search runs the chakravala on its small quantities to estimate each answer. In a wide range, it
 first puts a ceiling on each number's answer, and skips those that can't reach the leaders. A
@@ -70,26 +82,32 @@ leader is solved by a chain of squarings, which its estimate aims at the least s
 | convolution.stet, fft.stet, roots.stet, pairs.stet | Their multiplication, by a fast Fourier transform |
 | doubling.stet, solver.stet | The chain of squarings, and the full solution |
 | answer.stet, remainder.stet, fraction.stet | The audit of the digits, by their remainders and by continued fractions |
-| verse.stet, report.stet, main.stet | The poetry, the layout and the command line |
+| question.stet, verse.stet, report.stet, main.stet | What's asked, the poetry, the layout and the command line |
 | value.stet, proofs/ | What limbs stand for, and the longer lemmas |
 
 ## How sure it is
 The rules are those in NOTES.md. The prover can bound a float's error, but can't show that a float
 holds a whole number exactly, and that's where several of these proofs stop.
 
-### Rules 1 and 2: each answer fits its verse, and is the smallest
+### Rules 1, 2, 8 and 9: each answer fits its verse, is the one it asks for, and is the smallest
 **Checked on every answer, before it's printed.** If any check fails, the program panics.
 - x and y are multiplied out, and have to satisfy the equation exactly. This uses the solver's own
   transform.
 - Every digit is read back from the text, and has to give the very numbers that were multiplied.
-- The digits have to satisfy the equation modulo a 16-digit number. This uses no long arithmetic.
+- The digits have to satisfy the equation modulo a 16-digit number, and be the answer to the
+  question that was asked. This uses no long arithmetic.
 - x and y have to agree with the continued-fraction method modulo 2^64, and the answer's size with
   its estimate.
 
 **Proved**
 - No answer is made unless its digits spell the numbers that were multiplied out, satisfy the
   equation modulo that 16-digit number, and end in the 64 bits that the continued fraction gave.
-  That a right answer passes these checks is only tested, and so are the words around the digits.
+  That a right answer passes these checks is only tested.
+- When the king is counted, the answer is what x² was multiplied out to, and exactly one more than
+  what N·y² was. When he isn't, it's the latter. The multiplications themselves are only tested.
+- A verse ends with a stanza for the same question that its answer is checked against. That the
+  option chooses that question is only tested, and so are the wording and the layout, with the
+  answer's label and length.
 - Two long numbers that compare as equal, or as one apart, really are. Making one from a machine
   integer gives the right value, and so does doubling one.
 - A long number's limbs are within 502,000 of zero, and its last isn't zero.
@@ -101,6 +119,8 @@ holds a whole number exactly, and that's where several of these proofs stop.
   checks that its columns are near whole numbers, and is done again with limbs of half the size if
   they aren't, but no bound on its rounding is proved. Python multiplies out the answers of the
   three hunts above, and one of 13 million digits.
+- With `--count-king`, the whole output is what Python gets by changing the last stanza and adding
+  one: for every N up to 30,000, two hunts, and the answer of 13 million digits.
 - The audit's continued fraction agrees with a plain one.
 - Answers agree in full with continued fractions: for every N up to 30,000, a hunt's worst dozen
   near 90 million, and a few with short cycles near 2^63.
@@ -135,10 +155,10 @@ A rough estimate has to be within its error of any fine one that replaces it. Ne
 number that was skipped.
 
 **Argued on paper, and tested**
-- No answer reaches its ceiling. [docs/ceiling.md](docs/ceiling.md) derives that from the class
-  number formula, with no unproved hypothesis. The tests try it on every N up to 5,000, on prime
-  powers and on numbers with square factors. They also check that the code's ceilings are no lower
-  than the paper's, for numbers of all sizes.
+- No answer reaches its ceiling, even with the king. [docs/ceiling.md](docs/ceiling.md) derives that
+  from the class number formula, with no unproved hypothesis. The tests try it on every N up to
+  5,000, on prime powers and on numbers with square factors. They also check that the code's
+  ceilings are no lower than the paper's, for numbers of all sizes.
 - Two numbers whose product is a square, and whose estimates are close, have the very same answer.
   Any other near tie is settled by solving both.
 - An answer has more than B digits if its number of squares does, or if its wheel is still turning
@@ -156,20 +176,24 @@ number that was skipped.
 - `--records`, `--fewest-squares` and the limits, in every combination, list what solving the whole
   range does: in generated ranges, next to powers of ten, and in thousands of numbers up to 204,000.
   The three such searches that are timed above agree with searches that have none of those options.
+  With `--count-king`, the combinations are tried in generated ranges, up to 20,000, and where the
+  king adds a digit.
 
 ### Rule 5: it takes seconds
 **Only tested.** A hunt through 90,000 numbers near 90 million takes less than 10 seconds, and so
 does each of the last three commands that are timed above.
 
 ### Rules 6 and 7: the digit limits hold, and what's clearly outside them isn't solved
-**Proved,** taking it that an estimate's error is right
+**Proved,** taking it that the lengths which an estimate allows include the true one
 - The check of a number against the limits passes it just when its answer is within them. It goes
   by an estimate only if every length that the estimate allows gives the same verdict, and
-  otherwise counts the solved answer's digits.
+  otherwise counts the digits of the answer to the question that was asked.
 - That check only solves an answer whose estimate allows lengths on both sides of a limit.
 - The count that's worked out for a line of `rank` is within the limits.
 
 **Only tested**
-- The limits on the command line reach that check, and every number that's listed has passed it.
+- The limits and `--count-king` reach that check, and every number that's listed has passed it.
+- The lengths that an estimate allows include the king's extra digit. That's tried on great squares
+  of 100, 10,000 and so on, up to 10^22.
 - The rest of a search solves nothing that's clearly too long. Hunts with `--max-digits 100` pass
   over thousands of huge answers, as far up as 2^63 - 1, in seconds at most.
