@@ -86,8 +86,18 @@ leader is solved by a chain of squarings, which its estimate aims at the least s
 | value.stet, proofs/ | What limbs stand for, and the longer lemmas |
 
 ## How sure it is
-The rules are those in NOTES.md. The prover can bound a float's error, but can't show that a float
-holds a whole number exactly, and that's where several of these proofs stop.
+The rules are those in NOTES.md. Only the test for a perfect square is proved in full. The other
+proofs each cover one step, and the code that joins the steps is only tested. Several stop where
+they do because the prover can't show that a float holds a whole number exactly.
+
+Some words that are used below:
+- The *wheel* is the chakravala on its small quantities. Each *turn* is one step of it, and a *lane*
+  is one of many wheels that turn side by side.
+- An *estimate* gives an answer's size, with a margin of error. A *rough* one is quicker than a
+  *fine* one, and has a wider margin. That the true size is within the margin isn't proved, and
+  rules 4, 6 and 7 all rest on it.
+- A *ceiling* is a size that a number's answer can't reach. The *sieve* finds the numbers whose
+  ceilings are high, and the *leaders* are the cruelest numbers found so far.
 
 ### Rules 1, 2, 8 and 9: each answer fits its verse, is the one it asks for, and is the smallest
 **Checked on every answer, before it's printed.** If any check fails, the program panics.
@@ -100,19 +110,19 @@ holds a whole number exactly, and that's where several of these proofs stop.
   its estimate.
 
 **Proved**
-- No answer is made unless its digits spell the numbers that were multiplied out, satisfy the
-  equation modulo that 16-digit number, and end in the 64 bits that the continued fraction gave.
-  That a right answer passes these checks is only tested.
-- When the king is counted, the answer is what x² was multiplied out to, and exactly one more than
-  what N·y² was. When he isn't, it's the latter. The multiplications themselves are only tested.
-- A verse ends with a stanza for the same question that its answer is checked against. That the
-  option chooses that question is only tested, and so are the wording and the layout, with the
-  answer's label and length.
+- Three of those checks do what they say, and no answer is made without passing them: reading the
+  digits back, the equation modulo the 16-digit number, and the comparison modulo 2^64. That a right
+  answer passes them is only tested.
+- The answer is the product that was worked out for N·y². With the king it's the one for x², which
+  is exactly one more. The multiplications themselves are only tested.
+- The verse writer ends with a stanza for whichever question it's given. That it's given the right
+  question and the right number of squares is only tested, and so are the wording and the answer's
+  label and length.
 - Two long numbers that compare as equal, or as one apart, really are. Making one from a machine
   integer gives the right value, and so does doubling one.
 - A long number's limbs are within 502,000 of zero, and its last isn't zero.
-- The solver's leaps, if they're carried out exactly, end at an a and b with a² - N·b² = ±1. That b
-  is above 0, and that no smaller b would do, rest on the checks above.
+- The solver's chain of squarings, if it's carried out exactly, ends at an a and b with
+  a² - N·b² = ±1. That b is above 0, and that no smaller b would do, rest on the checks above.
 
 **Only tested**
 - Long sums and products agree with another library's. They're worked out in floats. A product
@@ -130,28 +140,26 @@ holds a whole number exactly, and that's where several of these proofs stop.
 and a perfect square really has no parade. That the commands report the refusal is only tested.
 
 ### Rule 4: a search lists what solving every number would
-The rule as a whole isn't proved. These parts of it are, each by itself, and the code that joins
-them is only tested. Those that speak of an estimate's error take it that the error is right.
+The rule as a whole isn't proved, and neither is anything about `--records` or `--fewest-squares`.
 
 **Proved**
-- A turn of the wheel, or of the solver, picks the m whose square is nearest to N, and divides
-  exactly. The wheel's never overflows, and keeps its small quantities small. That it stops in the
-  middle of its cycle is only tested.
+- A turn of the wheel, or of the solver, follows the chakravala's rule and divides exactly. The
+  wheel never overflows. That it stops at the right turn is only tested.
 - The two divisions in a double-precision lane's turn are exact, given whole numbers.
-- The wheel's turn multiplies α by at least 1.36, and a rough multiplication is off by at most 3
-  parts in ten million. That these add up to a rough estimate's error is argued in rough.stet.
-- In a search for the cruelest, the slabs cover its range, and the rounds ask the sieve for every
-  ceiling that reaches the bar. Unless the bar is just the lower digit limit, or 0 without one, as
-  many leaders as are wanted reach it, even allowing for their errors.
+- Each turn multiplies the growing solution by at least 1.36, and a rough multiplication is off by
+  at most 3 parts in ten million. That these add up to a rough margin is argued in rough.stet.
+- A search for the cruelest that uses the sieve asks it about the whole range, and for every ceiling
+  that could matter: all but those below `--min-digits`, or below as many leaders as are wanted.
+  Cutting the range short for `--max-digits` comes first, and is argued below.
 - When a list of leaders is thinned, an estimate is only dropped if enough others are above it, by
-  more than both their errors. Most estimates are turned away before they join such a list. That's
+  more than both their margins. Most estimates are turned away before they join such a list. That's
   only tested, and so are the final order and the cut to `--top`.
 - The sieve's list of special cases has every number whose odd part is a power of one of its twelve
-  primes, and its margin outweighs the rounding of its thresholds. That it finds every number whose
-  ceiling is high is only tested.
+  primes, and its thresholds are set low enough to allow for rounding. That it finds every number
+  whose ceiling is high is only tested.
 
 **Checked as it runs.** Each estimate has to be below its number's ceiling, if that was worked out.
-A rough estimate has to be within its error of any fine one that replaces it. Neither can check a
+A rough estimate has to be within its margin of any fine one that replaces it. Neither can check a
 number that was skipped.
 
 **Argued on paper, and tested**
@@ -170,9 +178,9 @@ number that was skipped.
 - Estimates agree with exact answers, and a search's order with solving its whole range, down to
   ties and near ties.
 - A search that skips numbers lists the same leaders as one that turns every wheel, in the tens of
-  millions, near 10^10, on both sides of 2^40 and at 2^46. slow/searches.sh does the same across two
-  slabs and at 2^52. Above that, the ceilings and the sieve are tested each by itself, and whole
-  searches only where the answers that they keep are short.
+  millions, near 10^10, on both sides of 2^40 and at 2^46. slow/searches.sh does the same from 1 to
+  34 million, and at 2^52. Above that, the ceilings and the sieve are tested each by itself, and
+  whole searches only where the answers that they keep are short.
 - `--records`, `--fewest-squares` and the limits, in every combination, list what solving the whole
   range does: in generated ranges, next to powers of ten, and in thousands of numbers up to 204,000.
   The three such searches that are timed above agree with searches that have none of those options.
@@ -184,16 +192,17 @@ number that was skipped.
 does each of the last three commands that are timed above.
 
 ### Rules 6 and 7: the digit limits hold, and what's clearly outside them isn't solved
-**Proved,** taking it that the lengths which an estimate allows include the true one
-- The check of a number against the limits passes it just when its answer is within them. It goes
-  by an estimate only if every length that the estimate allows gives the same verdict, and
-  otherwise counts the digits of the answer to the question that was asked.
-- That check only solves an answer whose estimate allows lengths on both sides of a limit.
-- The count that's worked out for a line of `rank` is within the limits.
+**Proved**
+- The check against the limits goes by an estimate only if every length in its margin gives the same
+  verdict. Otherwise it solves the riddle that was asked, and goes by its count of the digits.
+- That check only solves an answer whose margin has lengths on both sides of a limit.
+- The count that `rank` works out is within the limits, because one that's outside is moved to the
+  nearest limit. So it's no evidence that the answer itself is within them.
 
 **Only tested**
+- A solved answer's digits are counted correctly.
 - The limits and `--count-king` reach that check, and every number that's listed has passed it.
-- The lengths that an estimate allows include the king's extra digit. That's tried on great squares
-  of 100, 10,000 and so on, up to 10^22.
+- An estimate's margin allows for the king's extra digit. That's tried on great squares of
+  100, 10,000 and so on, up to 10^22.
 - The rest of a search solves nothing that's clearly too long. Hunts with `--max-digits 100` pass
   over thousands of huge answers, as far up as 2^63 - 1, in seconds at most.
