@@ -1,4 +1,47 @@
 # Reviews
+## 2027-01-07, a second look, of f04adcb
+I looked where the review below didn't, and found one more bug, also about time. I saw no wrong
+answer, wrong list or panic. The code hasn't changed since that review, so its findings still stand.
+
+### Bug: with `--min-digits`, a range takes minutes where a wider one takes seconds
+    rank 100000000000000001 100000000000002100 --min-digits 2000000000    # 12 s
+    rank 100000000000000001 100000000000002000 --min-digits 2000000000    # 192 s
+
+- **What's right:** the second should take no longer than the first. It asks the same question of
+  2,000 of the same 2,100 numbers. Adding `--fewest-squares` to it gets the same reply in 18 s.
+- **What it did:** it said "no riddle", as the first did, but after three minutes on four cores.
+- It happens with a riddle to list, too. With `--min-digits 341211402`, `rank` lists the same one
+  number from 10000000000000001 to 10000000000002048 in 15 s, and to 10000000000002047 in 58 s.
+
+### A known gap, for the owner to decide
+**An upper limit that leaves nothing out can turn seconds into minutes.**
+
+    rank 1 1000000000000 --min-digits 13000000                           # 5 s
+    rank 1 1000000000000 --min-digits 13000000 --max-digits 100000000    # 168 s
+
+Both say "no riddle". README.md warns that an upper limit can slow a wide search, so I don't count
+it as a bug. But its reason is that short answers turn up anywhere, and this search wants none. A
+setter who always adds `--max-digits` to protect their memory wouldn't expect the wait.
+
+### What I tried
+- **Wide searches.** 2,521 random mixes of all the options, against plain continued fractions for
+  every N below 70 million. Ranges were up to that wide, and many were within two of 2^20, 2^25 or
+  2^26 numbers, where a search starts a new slab. `--top` went up to about 30,000.
+- **Other builds and cores.** Those searches were shared among the plain build, the release and one
+  with `--no-avx512`, with `STET_CORES` from 3 to 256. The last two builds also gave the same
+  checksums for 14 GB of riddles, from hunts near 2^40, 2·10^13 and 3·10^14.
+- **Large N.** 248 searches, most with `--records`, across 2^40 and 2^52 and near 10^13 and 10^14,
+  against the program's own listing of the whole range.
+- **Hard numbers to solve.** 171,295 from 4·10^15 to 2^63 with large square factors and cycles of up
+  to 60,000 steps passed the program's own audit. I checked 30,000 of them against continued
+  fractions modulo 2^61 - 1, and 7,134 more that are built from powers, like (2^n + 3)² - 8.
+- **A huge answer.** `solve 9000000000000000044 --count-king` has 1.45 billion digits, and passed
+  the same check. It took 59 s and 11 GB, and wrote 2.9 GB.
+- **Output and limits.** A slow reader, a pipe that doesn't block, a socket, a terminal, and being
+  stopped and resumed all gave the same bytes. Signals end it at once. Running out of memory exits
+  with 102, and a write that's refused for the file's size with 3. Piping `rank`'s numbers into
+  `solve` gives what `hunt` does.
+
 ## 2027-01-07, of 71660a2
 I found one bug, which is about time. I saw no wrong answer, wrong list or panic.
 
