@@ -1,6 +1,11 @@
 #!/usr/bin/env python3
 """Checks that a harmless change to a search with limits doesn't make it much slower."""
+import math
+import random
+
 from timing import expect_about_as_long, run
+
+LISTINGS = ["", "--fewest-squares", "--records", "--records --fewest-squares"]
 
 
 def a_generous_upper_limit_costs_nothing():
@@ -10,4 +15,40 @@ def a_generous_upper_limit_costs_nothing():
     expect_about_as_long(run(search), limited)
 
 
+def most_digits(first, last, min_digits):
+    """Returns the length of the range's longest answer, or `min_digits` if that's more."""
+    words = run(f"rank {first} {last} --min-digits {min_digits} --top 1", cores=4).output.split()
+    return int(words[3].replace(",", "")) if words else min_digits
+
+
+def nor_does_any_that_no_answer_comes_near(draw):
+    """The longest answers up to N have about 0.4·√N·ln N digits."""
+    for listing in LISTINGS:
+        wide, high = int(10 ** draw.uniform(10, 10.7)), int(10 ** draw.uniform(9, 13))
+        low = int(10 ** draw.uniform(6, 7.5))
+        for first, last, share in [
+            (1, wide, draw.uniform(0.44, 0.48)),
+            (high, high + int(10**10 / math.sqrt(high)), draw.choice([0, 0.1, 0.3])),
+            (1, low, draw.choice([0, 0.1, 0.3])),
+        ]:
+            min_digits = 1 + int(share * math.sqrt(last) * math.log(last))
+            max_digits = int(most_digits(first, last, min_digits) * draw.choice([1.1, 2, 1000]))
+            search = f"rank {first} {last} --min-digits {min_digits} {listing}"
+            search += f" --top {draw.choice([1, 12, 300])}"
+            expect_about_as_long(run(search), run(f"{search} --max-digits {max_digits}"))
+
+
+def a_low_upper_limit_needs_little_memory():
+    """It holds the bar down, so nearly every number is a candidate. Together they'd fill 250 MB."""
+    for options in [
+        "--max-digits 30",
+        "--max-digits 9 --top 100000 --fewest-squares",
+        "--min-digits 9 --max-digits 9 --top 100000000",
+    ]:
+        search = run(f"rank 1 16000000 {options}", cores=4)
+        assert search.megabytes < 100, f"`{search.line}` took {search.megabytes:.0f} MB"
+
+
 a_generous_upper_limit_costs_nothing()
+nor_does_any_that_no_answer_comes_near(random.Random(1))
+a_low_upper_limit_needs_little_memory()
