@@ -82,8 +82,6 @@ fn is_plainly_longer(squares: Squares, digits: Count) -> Bool {
 
 pub fn Limits.has_min(self) -> Bool { @min_digits > 1 }
 
-pub fn Limits.has_max(self) -> Bool { @max_digits < Int.max_value() }
-
 // Returns the magnitude of the least number that has enough digits. It's only for comparing with
 // ceilings, which allow for the king, and not with estimates, which don't.
 pub fn Limits.least_magnitude(self) -> F64 { F64(@min_digits - 1) }

@@ -6,6 +6,9 @@ import ./screening { Contest, precision_up_to }
 import ./sieve { Sieve }
 import ./squares { Count, Squares }
 
+// A search may have enough early in a batch, and then the rest is wasted. So batches are small.
+const batch_room = 1 << 13
+
 // Returns the wanted number of the smallest numbers within the limits, in rising order, or all of
 // them if there are fewer. Their estimates may be rough.
 pub fn smallest(first: Count, last: Count, contest: Contest, slab: Count) -> List<Estimate> {
@@ -15,8 +18,8 @@ pub fn smallest(first: Count, last: Count, contest: Contest, slab: Count) -> Lis
     // needed once numbers have been left out.
     (seen, needed) = (done - first + 1, contest.wanted - kept.size)
     size = min(seen + 1, max(needed, seen - kept.size))
-    top = done + min(min(size, slab), last - done)
-    candidates = candidates_reaching(contest.limits.least_magnitude(), done + 1, top)
+    end = done + min(min(size, slab), last - done)
+    (candidates, top) = batch_reaching(contest.limits.least_magnitude(), done + 1, end)
     kept.append(contest.all_among(candidates, precision_up_to(top)))
     done = top
   }
@@ -34,9 +37,9 @@ pub fn record_holders(first: Count, last: Count, contest: Contest, slab: Count) 
   var holders = List<Estimate>(), done = first - 1
   while done < last {
     // A slab is no larger than the stretch that set the record, so few of its ceilings reach that.
-    top = done + min(min(done - first + 2, slab), last - done)
+    end = done + min(min(done - first + 2, slab), last - done)
     bar = holders.last()?.least() else contest.limits.least_magnitude()
-    var candidates = candidates_reaching(bar, done + 1, top)
+    var (candidates, top) = batch_reaching(bar, done + 1, end)
     candidates.retain(candidate => Squares.of(candidate.count) is not none)
     candidates.sort_by_int(candidate => candidate.count)
     found = capped.all_among(candidates, precision_up_to(top))
@@ -63,6 +66,10 @@ fn beats(challenger: Estimate, holder: Estimate) -> Bool {
   Contest { wanted: 1, cores: 1 }.winners([holder, challenger])[0].squares == challenger.squares
 }
 
-fn candidates_reaching(bar: F64, first: Count, last: Count) -> List<Candidate> {
-  Sieve.up_to(last).find(first, last, bar, F64.infinity())
+// Returns the candidates from `first` on, and the last number that they cover. That's short of
+// `last` if there would be too many to hold.
+fn batch_reaching(bar: F64, first: Count, last: Count) -> (List<Candidate>, Count) {
+  sieve = Sieve.up_to(last)
+  top = first - 1 + sieve.batch_size(first, last, bar, batch_room)
+  (sieve.find(first, top, bar, F64.infinity()), top)
 }

@@ -10,11 +10,11 @@ import ./screening { Contest, Precision, precision_up_to }
 import ./sieve { Sieve }
 import ./squares { Count }
 
-// A range is sieved this much at a time, so that its candidates needn't all be held in memory.
+// A range is sieved this much at a time, with a sieve that suits that part of it.
 const slab_size = 1 << 25
 
-// An upper limit on digits holds the bar down, and then most of a slab may be candidates.
-const crowded_slab_size = 1 << 20
+// This many candidates keep all the lanes busy.
+const batch_room = 1 << 16
 
 // The first round turns this many wheels for each number that's wanted. Any fewer would set a low
 // bar. If that's a large part of the range, it's quicker to turn them all.
@@ -33,15 +33,14 @@ pub fn chosen(first: Count, to: Count, contest: Contest, listing: Listing) -> Li
   last = min(to, contest.limits.largest_count())
   if first > last or is_all_too_short(first, last, contest.limits) { return [] }
 
-  slab = slab_for(contest)
   match (listing.is_records_only, listing.is_rising) {
     (false, false) => cruelest(first, last, contest)
-    (false, true) => rising.smallest(first, last, contest, slab)
-    (true, true) => rising.record_holders(first, last, contest, slab)
+    (false, true) => rising.smallest(first, last, contest, slab_size)
+    (true, true) => rising.record_holders(first, last, contest, slab_size)
     (true, false) => {
       // Each record holder is crueler than those before it.
       everyone = Contest { ..contest, wanted: Int.max_value() }
-      var holders = rising.record_holders(first, last, everyone, slab)
+      var holders = rising.record_holders(first, last, everyone, slab_size)
       holders.reverse()
       holders.truncate(contest.wanted)
       holders
@@ -79,17 +78,13 @@ fn cruelest(first: Count, last: Count, contest: Contest) -> List<Estimate> {
   is_selective = size / 4 / first_round_factor >= contest.wanted
   contest.winners(
     if (is_selective or contest.limits.has_min()) and size / 4 >= least_first_round {
-      leaders_by_slabs(first, last, contest, slab_for(contest))
+      leaders_by_slabs(first, last, contest, slab_size)
     } else {
       // If most of the range is wanted, most of it would be too close to call.
       precision = if is_selective { precision_up_to(last) } else { :fine }
       contest.leaders_among(size, offset => Candidate { count: first + offset }, precision)
     }
   )
-}
-
-fn slab_for(contest: Contest) -> Count {
-  if contest.limits.has_max() { crowded_slab_size } else { slab_size }
 }
 
 fn leaders_by_slabs(first: Count, last: Count, contest: Contest, slab: Count) -> List<Estimate> {
@@ -115,13 +110,11 @@ fn search_slab(
   contest: Contest,
   precision: Precision,
 ) {
-  // Between them, the rounds ask for every ceiling that reaches the bar.
-  claim any least_useful_ceiling(_, _) returned bar {
-    every height: F64 {
-      if bar <= height < F64.infinity() {
-        any Sieve.find(_, from, to, low, high) returned _ {
-          from == first and to == last and low <= height < high
-        }
+  // Between them, the rounds cover every ceiling.
+  claim every height: F64 {
+    if 0.0 <= height < F64.infinity() {
+      any run_round(_, _, from, to, low, high, _, _) returned _ {
+        from == first and to == last and low <= height < high
       }
     }
   }
@@ -132,12 +125,47 @@ fn search_slab(
     wanted = min(contest.wanted, last - first + 1)
     quota = max(max(least_first_round, first_round_factor * wanted), (last - first) / 8192)
     high = ceiling_of_top(sieve, first, last, quota, contest.limits.least_magnitude())
-    compete(edit leaders, sieve.find(first, last, high, F64.infinity()), contest, precision)
+    run_round(edit leaders, sieve, first, last, high, F64.infinity(), contest, precision)
   }
 
-  bar = least_useful_ceiling(leaders, contest)
-  if bar < high {
-    compete(edit leaders, sieve.find(first, last, bar, high), contest, precision)
+  run_round(edit leaders, sieve, first, last, 0.0, high, contest, precision)
+}
+
+// Turns the wheels whose ceilings are at least `lowest` and below `high`, unless they're below the
+// bar. An upper limit on digits can hold that down, and then most of a slab may be candidates. So
+// they're taken in batches, each of which may raise the bar for the next.
+fn run_round(
+  edit leaders: List<Estimate>,
+  sieve: Sieve,
+  first: Count,
+  last: Count,
+  lowest: F64,
+  high: F64,
+  contest: Contest,
+  precision: Precision,
+) {
+  // Each number's batch asks for every one of those ceilings that reaches the bar.
+  claim every count in first..last + 1 {
+    any least_useful_ceiling(_, _) returned bar {
+      every height: F64 {
+        if lowest <= height < high and bar <= height {
+          any Sieve.find(_, bottom, top, from, to) returned _ {
+            bottom <= count <= top and from <= height < to
+          }
+        }
+      }
+    }
+  }
+
+  var top = last
+  while top >= first {
+    low = max(lowest, least_useful_ceiling(leaders, contest))
+    if low >= high { return }
+
+    // The leaders are sorted after each batch, so if they're many, it has to be larger.
+    bottom = top - sieve.batch_size(first, top, low, max(batch_room, 4 * leaders.size)) + 1
+    compete(edit leaders, sieve.find(bottom, top, low, high), contest, precision)
+    top = bottom - 1
   }
 }
 
@@ -155,6 +183,7 @@ fn ceiling_of_top(sieve: Sieve, first: Count, last: Count, quota: Count, lowest:
   require lowest >= 0.0
   claim not result.is_nan()
 
+  if quota > last - first { return lowest }
   sample_first = last - (last - first) / sample_ratio
   var low = F64(last).sqrt() * F64(last).ln() / 2.0
   while low > max(lowest, 1.0) {

@@ -19,6 +19,10 @@ const table_size = 1 << table_primes
 // branch.
 const run_size = 1024
 
+// This many numbers fit in memory, even if they're all candidates. A sample says whether more will.
+const least_batch = 1 << 20
+const sample_size = 1 << 14
+
 fn marks_of_three(first_prime: Int, count: Int) -> Marks {
   var marks: Marks = 0
   for index in first_prime..first_prime + 3 {
@@ -174,6 +178,18 @@ pub fn Sieve.find(self, first: Count, last: Count, low: F64, high: F64) -> List<
 // Says whether it's plain, without visiting the range, that none of its ceilings reach `low`.
 pub fn Sieve.rules_out(self, first: Count, last: Count, low: F64) -> Bool {
   @starts(first, last, low).is_empty() and @find(first, last, low, F64.infinity()).is_empty()
+}
+
+// Returns how many of a range's numbers to ask for at once, so that about `room` of their ceilings
+// reach `low`. The sample is from the top, where they're highest. A poor guess only costs time.
+pub fn Sieve.batch_size(self, first: Count, last: Count, low: F64, room: Count) -> Count {
+  require first <= last
+  claim result <= last - first + 1
+
+  size = last - first + 1
+  if size <= least_batch { return size }
+  crowd = @find(last - sample_size + 1, last, low, F64.infinity()).size
+  if crowd == 0 { size } else { (room * sample_size / crowd).clamp(least_batch, size) }
 }
 
 // Returns the first number of each stride that has to be visited.

@@ -105,3 +105,15 @@ test "a range isn't ruled out if even one ceiling is high enough" {
   highest = try all_of(sieve, first, last).max_by(candidate => candidate.ceiling)
   expect not sieve.rules_out(first, last, highest.ceiling)
 }
+
+test "a batch is the whole range if its candidates are few, and otherwise has about its room" {
+  (last, size) = (100_000_000, 1 << 25)
+  (first, sieve) = (last - size + 1, Sieve.up_to(last))
+  expect sieve.batch_size(first, last, 1e6, 1000) == size
+  expect sieve.batch_size(first, last, 0.0, 1000) == least_batch
+  expect sieve.batch_size(last - 9, last, 0.0, 1) == 10
+
+  batch = sieve.batch_size(first, last, 50_000.0, 5000)
+  expect least_batch < batch < size
+  expect 2500 < sieve.find(last - batch + 1, last, 50_000.0, F64.infinity()).size < 10_000
+}

@@ -87,6 +87,14 @@ def large_searches_match_turning_every_wheel():
     first_dozen = sorted(line for line in everyone if line[1] >= 10_000)[:12]
     expect_both(f"1 {LARGEST} --min-digits 10000 --fewest-squares", first_dozen)
 
+    # These have so many candidates that a slab is taken in several batches.
+    for low, high in [(1, 1000), (2000, 2001), (5000, 9000)]:
+        within = [line for line in everyone if low <= line[1] <= high]
+        arguments = f"1 4000000 --min-digits {low} --max-digits {high}"
+        assert rank(f"{arguments} --top 5000") == within[:5000]
+        if low > 1:
+            assert rank(f"{arguments} --fewest-squares --top 4000000") == sorted(within)
+
     # A record holder comes before every smaller number in that list.
     holders = []
     for line in everyone:
