@@ -49,6 +49,12 @@ def a_low_upper_limit_needs_little_memory():
         assert search.megabytes < 100, f"`{search.line}` took {search.megabytes:.0f} MB"
 
 
+def one_more_digit_costs_little():
+    search = "rank 10000000000000001 10000000000000200 --max-digits"
+    expect_about_as_long(run(f"{search} 100000"), run(f"{search} 100001"))
+
+
 a_generous_upper_limit_costs_nothing()
 nor_does_any_that_no_answer_comes_near(random.Random(1))
 a_low_upper_limit_needs_little_memory()
+one_more_digit_costs_little()
