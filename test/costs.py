@@ -3,7 +3,7 @@
 import math
 import random
 
-from timing import expect_about_as_long, run
+from timing import expect_about_as_long, expect_at_most, run
 
 LISTINGS = ["", "--fewest-squares", "--records", "--records --fewest-squares"]
 
@@ -54,7 +54,26 @@ def one_more_digit_costs_little():
     expect_about_as_long(run(f"{search} 100000"), run(f"{search} 100001"))
 
 
+def a_rising_upper_limit_costs_more_gradually(draw):
+    """Twice the limit means up to twice the turns, so a jump would show between two of these.
+
+    The wheels are in rough lanes, in fine lanes and alone. Turning them all takes about 1.5 s.
+    """
+    for low, high, work in [(11, 12, 10e9), (13, 15, 10e9), (15.7, 16.2, 1.5e9)]:
+        first = int(10 ** draw.uniform(low, high))
+        size = int(work / math.sqrt(first))
+        search = f"rank {first} {first + size} --top {size} {draw.choice(LISTINGS[:2])}"
+        max_digits = draw.randint(20, 40)
+        lower = run(f"{search} --max-digits {max_digits}")
+        while max_digits < math.sqrt(first) / 2:
+            max_digits *= 2
+            higher = run(f"{search} --max-digits {max_digits}")
+            expect_at_most(4, lower, higher)
+            lower = higher
+
+
 a_generous_upper_limit_costs_nothing()
 nor_does_any_that_no_answer_comes_near(random.Random(1))
 a_low_upper_limit_needs_little_memory()
 one_more_digit_costs_little()
+a_rising_upper_limit_costs_more_gradually(random.Random(2))
