@@ -7,6 +7,8 @@ import ./squares { Squares }
 const rescale_digits = 100.0
 const rescale_limit = 1e100
 
+pub const log_of_2 = F64(2).log10()
+
 // With α in double precision, a magnitude is off by less than this part of itself.
 const fine_error = 1e-12
 
@@ -21,19 +23,36 @@ pub data Entry { squares: Squares, ceiling: F64 = F64.infinity() }
 // An estimate that's under way. The wheel's α is `alpha` times 10 to the power `dropped_digits`.
 pub data Progress { wheel: Wheel, ceiling: F64, alpha: F64 = 1.0, dropped_digits: F64 = 0.0 }
 
-pub fn Estimate.of(squares: Squares) -> Estimate { Entry { squares }.start().finish() }
+pub fn Estimate.of(squares: Squares) -> Estimate {
+  Entry { squares }.start().finish() else panic("a wheel with no cutoff should finish")
+}
 
 pub fn Entry.start(self) -> Progress { Progress { wheel: Wheel(@squares), ceiling: @ceiling } }
 
-// Turns the wheel the rest of the way. Skipping numbers is only sound if no answer reaches its
-// ceiling, so that's checked here for each one that wasn't skipped.
-pub fn Progress.finish(self, relative_error: F64 = fine_error) -> Estimate {
-  claim result.least() < @ceiling and result.squares == @wheel.squares
+// Returns a cutoff for α: once α has more digits than that, the answer has more than `digits`.
+//
+// α only grows, and the hinge is at least k, so the least unit is at least α²/√N. That puts x²
+// above α⁴/4N, and 4N is below 10^20. The last factor is ten times what a rough α can be off by.
+pub fn cutoff_for(digits: Int) -> F64 { (F64(digits) + 20.0) / 4.0 * 1.000_01 }
+
+// It only looks at the float's exponent, so α may be up to twice the cutoff before this is true.
+pub inline fn is_past(cutoff: F64, alpha: F64, dropped_digits: F64) -> Bool {
+  dropped_digits + F64(Int(alpha.bits() >> 52) - 1023) * log_of_2 > cutoff
+}
+
+// Turns the wheel the rest of the way, or returns none as soon as α is past the cutoff. Skipping
+// numbers is only sound if no answer reaches its ceiling, so that's checked here for each estimate.
+pub fn Progress.finish(
+  self,
+  cutoff: F64 = F64.infinity(),
+  relative_error: F64 = fine_error,
+) -> Estimate? {
+  claim if result is some(found) { found.least() < @ceiling and found.squares == @wheel.squares }
 
   var wheel = @wheel, alpha = @alpha, dropped_digits = @dropped_digits
   squares = wheel.squares
   root = F64(squares.count).sqrt()
-  loop {
+  while not is_past(cutoff, alpha, dropped_digits) {
     k = F64(wheel.k)
     if wheel.turn() is some(hinge) {
       log_alpha = dropped_digits + alpha.log10()
@@ -55,6 +74,8 @@ pub fn Progress.finish(self, relative_error: F64 = fine_error) -> Estimate {
     alpha *= (F64(wheel.m) + root) / k
     rescale(edit alpha, edit dropped_digits)
   }
+
+  none
 }
 
 // Leaves room for α to grow by a factor of 10^208.

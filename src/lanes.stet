@@ -16,8 +16,8 @@ const turns_per_round = 24
 
 type Row = [F64; lane_count]
 
-// A lane with no entry is idle. It starts out as the wheel for 2, which is already in the
-// middle of its cycle, and so stays put just as a lane that has finished does.
+// A lane with no entry is idle, and keeps turning whatever it last had. At first that's the wheel
+// for 2, which is already in the middle of its cycle, and so stays put.
 type Lanes {
   entries: [Entry?; lane_count] = [none; lane_count],
   n: Row = [2.0; lane_count],
@@ -29,16 +29,17 @@ type Lanes {
   dropped_digits: Row = [0.0; lane_count],
 }
 
-// Passes `found` an estimate for each number that `next` gives, in the order that they finish.
-pub fn estimate_each(next: fn() -> Entry?, found: fn(Estimate)) {
+// Passes `found` an estimate for each number that `next` gives, in the order that they finish. It
+// leaves out those whose α passes the cutoff.
+pub fn estimate_each(next: fn() -> Entry?, found: fn(Estimate), cutoff: F64 = F64.infinity()) {
   var lanes = Lanes {}
   loop {
     for lane in 0..lane_count {
       while lanes.entries[lane] is none and next() is some(entry) {
         if entry.squares.count < count_limit {
           lanes.load(lane, entry)
-        } else {
-          found(entry.start().finish())
+        } else if entry.start().finish(cutoff) is some(finished) {
+          found(finished)
         }
       }
     }
@@ -47,9 +48,9 @@ pub fn estimate_each(next: fn() -> Entry?, found: fn(Estimate)) {
     has_stopped = lanes.turn_all()
     for lane in 0..lane_count {
       estimate.rescale(edit lanes.alpha[lane], edit lanes.dropped_digits[lane])
-      if has_stopped[lane] != 0 and lanes.unload(lane) is some(progress) {
-        found(progress.finish())
-      }
+      is_done = has_stopped[lane] != 0
+        or estimate.is_past(cutoff, lanes.alpha[lane], lanes.dropped_digits[lane])
+      if is_done and lanes.unload(lane)?.finish(cutoff) is some(finished) { found(finished) }
     }
   }
 }

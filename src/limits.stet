@@ -1,13 +1,8 @@
 // The setter's limits on how many digits an answer has.
 import ./answer { Parade }
-import ./chakravala { Wheel }
 import ./estimate { Estimate }
 import ./question { Question }
-import ./squares { Count, Squares }
-
-// Trying a lone wheel against a limit is quicker than finishing it in a lane, if √N is this many
-// times the limit.
-const least_root_per_digit = 1000
+import ./squares { Count }
 
 // Both ends are allowed. The defaults leave out no answer. What's judged is the answer to
 // `question`, since the king can add a digit.
@@ -63,22 +58,9 @@ fn Limits.verdict(self, estimate: Estimate) -> Bool? {
 
 fn Limits.allow(self, digits: Int) -> Bool { @min_digits <= digits <= @max_digits }
 
-// Says whether the first few turns of the wheel show that the answer is too long. Near 2^63, the
-// rest of them can take most of a minute.
-pub fn Limits.rule_out(self, squares: Squares) -> Bool {
-  @max_digits <= squares.root / least_root_per_digit and is_plainly_longer(squares, @max_digits)
-}
-
-// Each turn multiplies α by at least 1.36, so four multiply α² by more than 10. The least solution
-// is at least α, so x² is above α²/4.
-fn is_plainly_longer(squares: Squares, digits: Count) -> Bool {
-  var wheel = Wheel(squares)
-  for _ in 0..4 * (digits + 1) {
-    if wheel.turn() is not none { return false }
-  }
-
-  true
-}
+// A wheel is given up on when its α has this many digits. Near 2^63, the rest of its turns can take
+// most of a minute.
+pub fn Limits.cutoff(self) -> F64 { estimate.cutoff_for(@max_digits) }
 
 pub fn Limits.has_min(self) -> Bool { @min_digits > 1 }
 

@@ -1,4 +1,6 @@
+import ./estimate { Entry }
 import ./model
+import ./squares { Squares }
 
 fn estimate_of(count: Count) -> Estimate {
   Estimate.of(Squares.of(count) else panic("a perfect square"))
@@ -43,16 +45,32 @@ test "an answer that's clearly inside or outside isn't solved" {
   expect Limits { min_digits: 500, max_digits: 501, question }.admit(wrong)
 }
 
-test "an answer is never plainly longer than it is" {
+fn is_given_up(count: Count, limits: Limits) -> Bool {
+  squares = Squares.of(count) else return false
+  Entry { squares }.start().finish(limits.cutoff()) is none
+}
+
+test "no wheel is given up on if its answer is short enough" {
   for count in 2..=3000 {
-    squares = Squares.of(count) else continue
-    expect not is_plainly_longer(squares, model.digits(count))
+    if Squares.of(count) is none { continue }
+    expect not is_given_up(count, Limits { max_digits: model.digits(count) })
   }
 }
 
-test "a long cycle is ruled out early, and a short one beside it isn't" {
+// α is largest for its answer where k is near √N in the middle of the cycle, as it is for some
+// here.
+test "even among the largest numbers, with short cycles" {
+  root = each(840, 30_000_000, 3_037_000_440)
+  for gap in [1, 2, 3, 4, 5, 6, 8, root / 6, root / 3, root / 2, 2 * root / 3, root] {
+    for count in [root * root - gap, root * root + gap] {
+      expect not is_given_up(count, Limits { max_digits: model.digits(count) })
+    }
+  }
+}
+
+test "a long cycle is given up on early, and a short one beside it isn't" {
   square = Int(10).pow(18)
-  expect Limits { max_digits: 1000 }.rule_out(try Squares.of(square + 3))
-  expect not Limits { max_digits: 37 }.rule_out(try Squares.of(square + 2))
-  expect not Limits {}.rule_out(try Squares.of(square + 3))
+  expect is_given_up(square + 3, Limits { max_digits: each(1000, 1_000_001) })
+  expect not is_given_up(square + 2, Limits { max_digits: 37 })
+  expect not is_given_up(1_000_000_009, Limits {})
 }

@@ -4,7 +4,7 @@
 // The small quantities are still exact, so the wheel takes the very same turns. Only α is rough.
 import masks
 import ./chakravala { Wheel }
-import ./estimate { Entry, Estimate, Progress }
+import ./estimate { Entry, Estimate, Progress, log_of_2 }
 
 const lane_count = 64
 
@@ -35,9 +35,10 @@ type Wheels {
   exponent: Row = [0.0; group_size],
 }
 
-// No lane stops by itself. When one has passed the middle of its cycle, the ordinary wheel takes
-// over from `before` that round. A lane with no entry is idle, and keeps turning whatever it
-// last had, which at first is the wheel for 2. `half_root` is √N rounded down, plus a half.
+// No lane stops by itself. When one has passed the middle of its cycle or the cutoff, the ordinary
+// wheel takes over from `before` that round. A lane with no entry is idle, and keeps turning
+// whatever it last had, which at first is the wheel for 2. `half_root` is √N rounded down, plus a
+// half.
 type Group {
   root: Row = [1.4; group_size],
   half_root: Row = [1.5; group_size],
@@ -50,25 +51,27 @@ type Lanes {
   entries: [Entry?; lane_count] = [none; lane_count],
 }
 
-// Passes `found` an estimate for each number that `next` gives, in the order that they finish. The
-// numbers have to be below `count_limit`.
-pub fn estimate_each(next: fn() -> Entry?, found: fn(Estimate)) {
+// Passes `found` an estimate for each number that `next` gives, in the order that they finish. It
+// leaves out those whose α passes the cutoff. The numbers have to be below `count_limit`.
+pub fn estimate_each(next: fn() -> Entry?, found: fn(Estimate), cutoff: F64 = F64.infinity()) {
+  most_exponent = F32(cutoff / log_of_2)
   var lanes = Lanes {}, busy: u64 = 0
   loop {
     while busy != u64.max_value() and next() is some(entry) {
       lane = (~busy).trailing_zeros()
       if lanes.load(lane, entry) {
         busy |= u64(1) << lane
-      } else {
-        found(entry.start().finish(relative_error))
+      } else if entry.start().finish(cutoff, relative_error) is some(estimate) {
+        found(estimate)
       }
     }
 
     if busy == 0 { return }
-    var finished = lanes.turn_all(busy)
+    var finished = lanes.turn_all(busy, most_exponent)
     busy &= ~finished
     while finished != 0 {
-      found(lanes.unload(finished.trailing_zeros()).finish(relative_error))
+      progress = lanes.unload(finished.trailing_zeros())
+      if progress.finish(cutoff, relative_error) is some(estimate) { found(estimate) }
       finished &= finished - 1
     }
   }
@@ -112,15 +115,13 @@ fn Lanes.unload(edit self, lane: Int) -> Progress {
   }
 }
 
-const log_of_2 = F64(2).log10()
-
 fn whole(number: F32) -> Int {
   number.to_int() else panic("a small quantity should be finite")
 }
 
-// Does rounds of `Wheel.turn` in every lane until some busy ones pass their middles, and returns
-// those.
-simd fn Lanes.turn_all(edit self, busy: u64) -> u64 {
+// Does rounds of `Wheel.turn` in every lane until some busy ones pass their middles or
+// `most_exponent`, and returns those.
+simd fn Lanes.turn_all(edit self, busy: u64, most_exponent: F32 = F32.infinity()) -> u64 {
   var wheels = [Wheels {}; group_count]
   for group in 0..group_count { wheels[group].set(@groups[group].now) }
   loop {
@@ -132,7 +133,11 @@ simd fn Lanes.turn_all(edit self, busy: u64) -> u64 {
 
     for group in 0..group_count {
       wheels[group].rescale()
-      finished |= u64(masks.bitmask_x16(at => is_past[group][at] != 0)) << (group * group_size)
+      done = masks.bitmask_x16(at => {
+        (is_past[group][at] != 0) | (wheels[group].exponent[at] > most_exponent)
+      })
+
+      finished |= u64(done) << (group * group_size)
     }
 
     if finished & busy != 0 {

@@ -71,11 +71,12 @@ fn Contest.leaders_in_part(
   var leaders = List<Estimate>(), bar = 0.0, at = i128(part) * hand
   estimate_each(
     precision,
+    @limits.cutoff(),
     () => {
       while at < size {
         candidate = candidate_at(Int(at))
         at += if Int(at) % hand == hand - 1 { (parts - 1) * hand + 1 } else { 1 }
-        if Squares.of(candidate.count) is some(squares) and not @limits.rule_out(squares) {
+        if Squares.of(candidate.count) is some(squares) {
           return Entry { squares, ceiling: candidate.ceiling }
         }
       }
@@ -96,10 +97,10 @@ fn Contest.leaders_in_part(
   leaders
 }
 
-fn estimate_each(precision: Precision, next: fn() -> Entry?, found: fn(Estimate)) {
+fn estimate_each(precision: Precision, cutoff: F64, next: fn() -> Entry?, found: fn(Estimate)) {
   match precision {
-    :rough => rough.estimate_each(next, found)
-    :fine => lanes.estimate_each(next, found)
+    :rough => rough.estimate_each(next, found, cutoff)
+    :fine => lanes.estimate_each(next, found, cutoff)
   }
 }
 

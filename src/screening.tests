@@ -1,3 +1,4 @@
+import ./model
 import ./panics
 
 fn estimate_of(count: Count) -> Estimate {
@@ -62,4 +63,17 @@ test "so does a rough estimate that its fine one shows to be wrong" {
   })
 
   expect message == "a rough estimate is off by more than its error"
+}
+
+type Offset = Int where 0 <= it <= 100_000
+
+test "a limit leaves out just the longer answers, in either precision" (offset: Offset) {
+  counts = List.filled_by(100, at => 2 + offset + at).filter(n => Squares.of(n) is not none)
+  max_digits = model.digits(counts[offset % counts.size])
+  contest = Contest { wanted: 1, cores: 1, limits: Limits { max_digits } }
+  for precision in Precision.all {
+    found = contest.all_among(counts.map(count => Candidate { count }), precision)
+    expect found.map(estimate => estimate.squares.count)
+      == counts.filter(count => model.digits(count) <= max_digits)
+  }
 }
