@@ -4,3 +4,4 @@
 set -e
 test/searches.py 1 34000000                         # The range is sieved in two slabs.
 test/searches.py 4503599627369472 4503599627371520  # At 2^52, the lanes give way to integers.
+test/narrowing.py 4                                 # On four cores, by the clock.

@@ -3,9 +3,7 @@
 import math
 import random
 
-from timing import expect_about_as_long, expect_at_most, run
-
-LISTINGS = ["", "--fewest-squares", "--records", "--records --fewest-squares"]
+from timing import LISTINGS, expect_about_as_long, expect_at_most, run
 
 
 def a_generous_upper_limit_costs_nothing():

@@ -5,6 +5,8 @@ import subprocess
 import tempfile
 import time
 
+LISTINGS = ["", "--fewest-squares", "--records", "--records --fewest-squares"]
+
 Run = collections.namedtuple("Run", "line exit_code output seconds megabytes")
 
 
