@@ -77,7 +77,7 @@ fn cruelest(first: Count, last: Count, contest: Contest) -> List<Estimate> {
   size = last - first + 1
   is_selective = size / 4 / first_round_factor >= contest.wanted
   contest.winners(
-    if (is_selective or contest.limits.has_min()) and size / 4 >= least_first_round {
+    if is_selective or contest.limits.has_min() {
       leaders_by_slabs(first, last, contest, slab_size)
     } else {
       // If most of the range is wanted, most of it would be too close to call.

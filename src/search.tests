@@ -154,7 +154,6 @@ test "and where the king takes an answer past a limit" {
   expect_as_if_all_were_solved(count - each(0, 1), count + 3, 12, limits)
 }
 
-// A range of this size is sieved by the lower limit.
 test "no ceiling hides an answer that's only long enough with the king" {
   limits = Limits { min_digits: each(3, 5), max_digits: 5, question: :great_square }
   expect_as_if_all_were_solved(1, 2500, Int.max_value(), limits)

@@ -42,7 +42,7 @@ def check_by_continued_fractions(first, last):
 
 
 def main():
-    check_by_continued_fractions(30_000_000, 30_005_000)  # The sieve is used from 2,048 numbers.
+    check_by_continued_fractions(30_000_000, 30_005_000)
     check(50_000_000, 52_000_000)  # Each of the sieve's strides has several runs.
     check(10**10, 10**10 + 100_000)
     check(2**40 - 20_000, 2**40 - 1)  # These are the largest that get rough estimates.
