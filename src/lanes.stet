@@ -9,7 +9,7 @@ import ./estimate { Entry, Estimate, Progress }
 const lane_count = 32
 
 // Floats hold N and m² exactly below this. A larger number is estimated by the ordinary wheel.
-const count_limit = 1 << 52
+pub const count_limit = 1 << 52
 
 // A turn multiplies α by less than 3√N, so this many multiply it by less than 10^200.
 const turns_per_round = 24

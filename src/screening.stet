@@ -21,7 +21,7 @@ const large_part = 640
 const max_parts_per_core = 16
 
 // Numbers are dealt to the parts this many at a time, so that each gets every remainder by 8.
-const hand = 8
+const full_hand = 8
 
 // How many of the cruelest numbers to keep, and how many cores there are to find them. All of one
 // contest's estimates have the same precision, so a close call is always between neighbors. Only
@@ -36,9 +36,9 @@ pub fn Contest.leaders_among(
   candidate_at: pure fn(Int) -> Candidate,
   precision: Precision,
 ) -> List<Estimate> {
-  parts = min(@cores * @parts_per_core(size), size.ceil_div(hand))
+  deal = @deal(size, candidate_at)
   var leaders = parallel
-    .filled_by(parts, part => @leaders_in_part(size, candidate_at, part, parts, precision))
+    .filled_by(deal.parts, part => @leaders_in_part(size, candidate_at, part, deal, precision))
     .flatten()
   @keep_leaders(edit leaders)
   leaders
@@ -50,6 +50,21 @@ pub fn Contest.all_among(self, candidates: [Candidate], precision: Precision) ->
   var found = everyone.leaders_among(candidates.size, at => candidates[at], precision)
   found.sort_by_int(estimate => estimate.squares.count)
   found
+}
+
+data Deal { parts: Int, hand: Int }
+
+// A core turns the wheels that are too large for the lanes one after another. So those are spread
+// as thinly as they can be, or a few long ones could queue up while other cores are idle.
+fn Contest.deal(self, size: Int, candidate_at: fn(Int) -> Candidate) -> Deal {
+  for at in 0..size {
+    if candidate_at(at).count < lanes.count_limit {
+      parts = min(@cores * @parts_per_core(size), size.ceil_div(full_hand))
+      return Deal { parts, hand: full_hand }
+    }
+  }
+
+  Deal { parts: min(@cores * max_parts_per_core, size), hand: 1 }
 }
 
 // Each part holds leaders of its own, so if those are many, a part has to be many times larger.
@@ -65,9 +80,10 @@ fn Contest.leaders_in_part(
   size: Int,
   candidate_at: fn(Int) -> Candidate,
   part: Int,
-  parts: Int,
+  deal: Deal,
   precision: Precision,
 ) -> List<Estimate> {
+  Deal { parts, hand } = deal
   var leaders = List<Estimate>(), bar = 0.0, at = i128(part) * hand
   estimate_each(
     precision,

@@ -13,6 +13,16 @@ test "every number is dealt to just one part" {
     == List.filled_by(size, at => 10_001 + at)
 }
 
+// These have short cycles.
+test "so is each that's too large for the lanes, and a few get a part each" {
+  counts = List.filled_by(each(1, 8, 70), at => (100_000_000 + at).pow(2) + 1)
+  contest = Contest { wanted: 1000, cores: each(1, 4) }
+  leaders = contest.leaders_among(counts.size, at => Candidate { count: counts[at] }, :fine)
+  expect leaders.map(leader => leader.squares.count).sorted() == counts
+  expect contest.deal(counts.size, at => Candidate { count: counts[at] }).parts
+    >= min(counts.size, contest.cores)
+}
+
 test "a close call is settled by fine estimates, even at the last place" {
   (worse, milder) = (estimate_of(661), estimate_of(541))
   var leaders = [
