@@ -1,5 +1,5 @@
 // Estimates how large an answer is, by following the chakravala with α as a float.
-import ./chakravala { Wheel }
+import ./chakravala { Hinge, Wheel }
 import ./question { Question }
 import ./squares { Squares }
 
@@ -49,30 +49,30 @@ pub fn Progress.finish(
 ) -> Estimate? {
   claim if result is some(found) { found.least() < @ceiling and found.squares == @wheel.squares }
 
-  var wheel = @wheel, alpha = @alpha, dropped_digits = @dropped_digits
-  squares = wheel.squares
+  var middle = copy self
+  hinge = try middle.turn(Int.max_value(), cutoff)
+  (squares, k) = (@wheel.squares, F64(middle.wheel.k))
   root = F64(squares.count).sqrt()
-  while not is_past(cutoff, alpha, dropped_digits) {
-    k = F64(wheel.k)
-    if wheel.turn() is some(hinge) {
-      log_alpha = dropped_digits + alpha.log10()
-      log_unit = 2.0 * log_alpha + ((F64(hinge.p) + F64(hinge.q) * root) / (k * k)).log10()
-      needs_squaring = hinge.needs_squaring(squares)
-      log_solution = if needs_squaring { 2.0 * log_unit } else { log_unit }
-      magnitude = log_marchers(log_solution)
-      found = Estimate {
-        squares,
-        magnitude,
-        error: relative_error * (magnitude + 1.0),
-        needs_squaring,
-      }
+  log_alpha = middle.dropped_digits + middle.alpha.log10()
+  log_unit = 2.0 * log_alpha + ((F64(hinge.p) + F64(hinge.q) * root) / (k * k)).log10()
+  needs_squaring = hinge.needs_squaring(squares)
+  log_solution = if needs_squaring { 2.0 * log_unit } else { log_unit }
+  magnitude = log_marchers(log_solution)
+  found = Estimate { squares, magnitude, error: relative_error * (magnitude + 1.0), needs_squaring }
+  if not (found.least() < @ceiling) { panic("an answer reaches its ceiling") }
+  found
+}
 
-      if not (found.least() < @ceiling) { panic("an answer reaches its ceiling") }
-      return found
-    }
-
-    alpha *= (F64(wheel.m) + root) / k
-    rescale(edit alpha, edit dropped_digits)
+// Makes up to this many turns, unless α passes the cutoff. Returns the hinge if it reaches the
+// middle of the cycle, where it stays put.
+pub inline fn Progress.turn(edit self, turns: Int, cutoff: F64) -> Hinge? {
+  root = F64(@wheel.squares.count).sqrt()
+  for _ in 0..turns {
+    if is_past(cutoff, @alpha, @dropped_digits) { break }
+    k = F64(@wheel.k)
+    if @wheel.turn() is some(hinge) { return hinge }
+    @alpha *= (F64(@wheel.m) + root) / k
+    rescale(edit @alpha, edit @dropped_digits)
   }
 
   none

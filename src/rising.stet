@@ -1,7 +1,9 @@
 // Goes up through a range a slab at a time, so that a search can stop as soon as it has enough.
 import ./ceiling { Candidate }
 import ./estimate { Estimate }
+import ./lanes
 import ./limits { Limits }
+import ./lone
 import ./screening { Contest, precision_up_to }
 import ./sieve { Sieve }
 import ./squares { Count, Squares }
@@ -17,10 +19,18 @@ pub fn smallest(first: Count, last: Count, contest: Contest, slab: Count) -> Lis
     // One wheel can take seconds, so slabs start small. They only hold more numbers than are still
     // needed once numbers have been left out.
     (seen, needed) = (done - first + 1, contest.wanted - kept.size)
-    size = min(seen + 1, max(needed, seen - kept.size))
+    size = max(min(seen + 1, max(needed, seen - kept.size)), least_slab(done))
     end = done + min(min(size, slab), last - done)
     (candidates, top) = batch_reaching(contest.limits.least_magnitude(), done + 1, end)
-    kept.append(contest.all_among(candidates, precision_up_to(top)))
+    if done < lanes.count_limit {
+      kept.append(contest.all_among(candidates, precision_up_to(top)))
+    } else {
+      judge_in_order(candidates, contest, top, found => {
+        if found is some(estimate) { kept.push(estimate) }
+        if kept.size < contest.wanted { 0.0 } else { F64.infinity() }
+      })
+    }
+
     done = top
   }
 
@@ -34,27 +44,63 @@ pub fn smallest(first: Count, last: Count, contest: Contest, slab: Count) -> Lis
 // that's too long ends the search, since only longer ones could beat it.
 pub fn record_holders(first: Count, last: Count, contest: Contest, slab: Count) -> List<Estimate> {
   capped = Contest { ..contest, limits: Limits { ..contest.limits, min_digits: 1 } }
-  var holders = List<Estimate>(), done = first - 1
-  while done < last {
+  var holders = List<Estimate>(), done = first - 1, bar = contest.limits.least_magnitude()
+  while done < last and bar < F64.infinity() {
     // A slab is no larger than the stretch that set the record, so few of its ceilings reach that.
-    end = done + min(min(done - first + 2, slab), last - done)
-    bar = holders.last()?.least() else contest.limits.least_magnitude()
-    var (candidates, top) = batch_reaching(bar, done + 1, end)
-    candidates.retain(candidate => Squares.of(candidate.count) is not none)
-    candidates.sort_by_int(candidate => candidate.count)
-    found = capped.all_among(candidates, precision_up_to(top))
-    short_enough = Map.of(found, estimate => (estimate.squares.count, estimate))
-    for candidate in candidates {
-      challenger = short_enough.get(candidate.count) else return holders
-      if holders.last() is some(holder) and not beats(challenger, holder) { continue }
-      if contest.limits.admit(challenger) { holders.push(challenger) }
-      if holders.size == contest.wanted { return holders }
-    }
+    size = max(done - first + 2, least_slab(done))
+    (candidates, top) = batch_reaching(bar, done + 1, done + min(min(size, slab), last - done))
+    judge_in_order(candidates, capped, top, found => {
+      if found is some(challenger) {
+        is_record = holders.last().map(holder => beats(challenger, holder)) else true
+        if is_record and contest.limits.admit(challenger) {
+          holders.push(challenger)
+          bar = challenger.least()
+        }
+      }
+
+      if found is none or holders.size == contest.wanted { bar = F64.infinity() }
+      bar
+    })
 
     done = top
   }
 
   holders
+}
+
+// Wheels that turn alone are dropped as soon as they aren't needed, so a large slab wastes nothing,
+// and gives every core one to turn.
+fn least_slab(done: Int) -> Count {
+  if done < lanes.count_limit { 1 } else { 1 << 16 }
+}
+
+// Passes `judge` each candidate's estimate in rising order, or none if it's outside the limits.
+// `judge` returns a bar, and candidates whose ceilings are below it are skipped.
+fn judge_in_order(
+  take candidates: List<Candidate>,
+  contest: Contest,
+  last: Count,
+  judge: fn(Estimate?) -> F64,
+) {
+  candidates.retain(candidate => Squares.of(candidate.count) is not none)
+  candidates.sort_by_int(candidate => candidate.count)
+  if candidates.all(candidate => candidate.count >= lanes.count_limit) {
+    limits = contest.limits
+    return lone.estimate_in_order(candidates, limits.cutoff(), contest.cores, found => {
+      judge(if found is some(estimate) and limits.admit(estimate) { estimate } else { none })
+    })
+  }
+
+  within = contest.all_among(candidates, precision_up_to(last))
+  var next = 0, bar = 0.0
+  for candidate in candidates {
+    is_within = next < within.size and within[next].squares.count == candidate.count
+    if candidate.ceiling >= bar {
+      bar = judge(if is_within { within[next] } else { none })
+    }
+
+    next += Int(is_within)
+  }
 }
 
 // A contest gives a tie to the smaller number, so the challenger only wins with a larger answer.

@@ -48,3 +48,15 @@ test "a number that's only just above the record beats it" {
   square = each(840, 30_000_000, 3_037_000_440).pow(2)
   expect beats(Estimate.of(try Squares.of(square + 2)), Estimate.of(try Squares.of(square - 2)))
 }
+
+// The numbers within 8 of these squares have short cycles. The first square is below 2^52.
+test "wheels that turn alone give the same lists, wherever the slabs end" {
+  square = each(67_108_440, 999_999_840).pow(2)
+  (first, last, slab) = (square - each(8, 1), square + 8, each(3, 1000))
+  (min_digits, max_digits) = each((1, 100), (30, 100), (1, 35), (35, 36))
+  contest = Contest { wanted: each(2, 20), cores: 3, limits: Limits { min_digits, max_digits } }
+  within = model.ranking(first, last).filter(n => min_digits <= model.digits(n) <= max_digits)
+  holders = model.record_holders(first, last).filter(n => within.has(n))
+  expect counts(smallest(first, last, contest, slab)) == within.sorted().first_items(contest.wanted)
+  expect counts(record_holders(first, last, contest, slab)) == holders.first_items(contest.wanted)
+}

@@ -1,0 +1,62 @@
+// Turns the wheels that are too large for the lanes, for a search that may stop at any of them.
+//
+// One can take most of a minute. So the cores turn the next few side by side, a stint at a time,
+// and any that the search no longer needs are dropped after their stint.
+import parallel
+import ./ceiling { Candidate }
+import ./estimate { Entry, Estimate, Progress }
+import ./squares { Count, Squares }
+
+// A stint is this many turns, which take about 2 ms.
+const stint = 1 << 17
+
+// A low cutoff stops most wheels too soon to share them out singly. So a whole batch first takes a
+// few turns each.
+const batch_size = 4096
+const first_stint = 256
+
+type Job { progress: Progress, has_stopped: Bool = false }
+
+// Passes `judge` each candidate's estimate in order, or none if its α passes the cutoff. `judge`
+// returns a bar, and those whose ceilings are below it are skipped. An infinite one ends the
+// search.
+pub fn estimate_in_order(
+  candidates: [Candidate],
+  cutoff: F64,
+  cores: Count,
+  judge: fn(Estimate?) -> F64,
+) {
+  var bar = 0.0
+  for batch in candidates.chunks(batch_size) {
+    var jobs = parallel.map(batch, candidate => {
+      squares = Squares.of(candidate.count) else panic("perfect squares should be left out")
+      turned(Entry { squares, ceiling: candidate.ceiling }.start(), first_stint, cutoff)
+    })
+
+    for at in 0..jobs.size {
+      if jobs[at].progress.ceiling < bar { continue }
+      while not jobs[at].has_stopped { turn_first_few(edit jobs[at..], bar, cutoff, cores) }
+      bar = judge(jobs[at].progress.finish(cutoff))
+      if bar == F64.infinity() { return }
+    }
+  }
+}
+
+// Gives each core one of the first jobs that still matter, for a stint.
+fn turn_first_few(edit jobs: [Job], bar: F64, cutoff: F64, cores: Count) {
+  var places = List<Int>()
+  for at, job in jobs {
+    if not job.has_stopped and job.progress.ceiling >= bar { places.push(at) }
+    if places.size == cores { break }
+  }
+
+  later = parallel.map(places, at => turned(jobs[at].progress, stint, cutoff))
+  for index, at in places { jobs[at] = later[index] }
+}
+
+fn turned(start: Progress, turns: Int, cutoff: F64) -> Job {
+  var progress = start
+  has_stopped = progress.turn(turns, cutoff) is not none
+    or estimate.is_past(cutoff, progress.alpha, progress.dropped_digits)
+  Job { progress, has_stopped }
+}
