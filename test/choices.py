@@ -163,6 +163,43 @@ def a_high_lower_limit_is_quick_however_many_are_wanted():
     assert rank(f"1 100000000 --min-digits 55000 --top {LARGEST}") == expected
 
 
+def limits_at_every_size_list_the_known_numbers():
+    big, bigger = 10**16, 10**18
+    for arguments, expected in [
+        ("1 200000000000 --min-digits 5400000 --max-digits 100000000", []),
+        (
+            "1 1000000 --min-digits 4000 --max-digits 100000000 --top 3",
+            [(952_429, 4949), (957_181, 4926), (986_749, 4917)],
+        ),
+        (
+            f"{big + 1} {big + 600} --max-digits 106171 --top 2",
+            [(big + 364, 106_171), (big + 31, 81_799)],
+        ),
+        (
+            f"{big + 1} {big + 600} --max-digits 106170 --top 2",
+            [(big + 31, 81_799), (big + 538, 75_154)],
+        ),
+        (f"{bigger + 1} {bigger + 60} --max-digits 1000001 --top 1", [(bigger + 1, 37)]),
+        (f"{big + 1} {big + 2000} --min-digits 1000000000", []),
+        ("56000 57000 --min-digits 1020", [(56_149, 1020)]),
+        ("2 12 --min-digits 3 --count-king", [(10, 3), (11, 3)]),
+    ]:
+        assert rank(arguments) == expected, arguments
+        assert list(map(len, hunt(arguments))) == [digits for _, digits in expected], arguments
+
+
+def a_limit_keeps_an_answer_of_just_its_length():
+    """With no upper limit, no wheel is given up on. These are in each kind of lane, and alone."""
+    for first, size in [(10**9, 5000), (2**40 - 3000, 2000), (10**14, 500), (2**52, 20)]:
+        span = f"{first} {first + size}"
+        everyone = rank(f"{span} --top {LARGEST}")
+        for _, max_digits in everyone[size // 2 :: size // 8]:
+            within = [line for line in everyone if line[1] <= max_digits]
+            arguments = f"{span} --max-digits {max_digits}"
+            assert rank(f"{arguments} --top 3") == within[:3], arguments
+            assert rank(f"{arguments} --fewest-squares --top {LARGEST}") == sorted(within), arguments
+
+
 every_choice_matches_solving_the_range(
     1, 20_000, [(1, LARGEST), (300, LARGEST), (1, 4), (1, 200), (100, 100), (900, 1000)]
 )
@@ -177,3 +214,5 @@ the_king_changes_no_large_search()
 limits_count_the_king_wherever_he_adds_a_digit()
 huge_answers_are_passed_over()
 a_high_lower_limit_is_quick_however_many_are_wanted()
+limits_at_every_size_list_the_known_numbers()
+a_limit_keeps_an_answer_of_just_its_length()
