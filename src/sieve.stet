@@ -215,7 +215,8 @@ fn settled_between(drafts: [Draft], low: F64, high: F64) -> List<Candidate> {
 // Says whether the looser ceiling reaches `low` for any number of a stride up to `last`.
 fn Sieve.may_reach(self, low: F64, start: Count, last: Count) -> Bool {
   marks = Int(marks_to_7[start % marks_to_7.size])
-  @table_for(start)[marks % table_size] >= least_bounds(low, start, last)[marks / table_size]
+  per_share = bound_per_share(low, F64(last).sqrt(), ceiling.share_of_two(start))
+  @table_for(start)[marks % table_size] >= F32(per_share / odd_shares[marks / table_size])
 }
 
 fn Sieve.table_for(self, count: Count) -> [F32] {
