@@ -4,11 +4,11 @@ joins it: N·y² + 1 = x². A riddle's answer is the number marching, N·y², or
 number in the great square, x².
 
 ## Open questions about the spec
-- Should the digit limits count the king? `--count-king` was asked to pick the same numbers as a
-  search without it, but the king can add a digit: 11 squares have 99 marchers, and 100 penguins in
-  the great square. Listing 11 under `--max-digits 2` would break rule 6, and leaving it out under
-  `--min-digits 3` would break rule 4. So the limits judge the answer that's printed. The two
-  searches only differ where x is a power of ten, and a limit falls between the two lengths.
+- Does rule 10 cover an upper limit that's no longer than the numbers of squares themselves? Numbers
+  with more than B digits are never looked at, so one more digit can bring in ten times as many.
+  From 10^18 + 1 to 10^18 + 10^8, `--max-digits 18` finds no riddle at once, and 19 takes seconds to
+  say the same. That's taken to be the slowness of a small limit in a wide range, which README.md
+  warns of.
 
 ## Rules that must always hold
 1. Every printed answer fits its verse exactly, when I read its digits back and multiply them out.
@@ -27,6 +27,9 @@ number in the great square, x².
    exactly one more than the number marching.
 9. A verse always asks for the very number that its solution gives, and that's the smallest that
    fits.
+10. None of these makes a search with limits take more than about twice as long for the same reply,
+    give or take a second: adding an upper limit that no answer comes near, raising the upper limit
+    by one, or narrowing a range that has a lower limit.
 
 ## Other rules
 - A parade has at least one penguin in each square, so y = 0, the king alone, is never the answer.

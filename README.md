@@ -29,7 +29,7 @@ as long.
 | `hunt 100000000000 100000050000` | 39 MB | 59 ms | 40 MB |
 | `hunt 1 9223372036854775807 --min-digits 10000 --fewest-squares` | 0.3 MB | 8 ms | 3 MB |
 | `hunt 50000000 50050000 --min-digits 5000 --max-digits 6000` | 0.2 MB | 12 ms | 4 MB |
-| `rank 1 100000000 --records --top 1000` | 9 KB | 0.5 s | 40 MB |
+| `rank 1 100000000 --records --top 1000` | 9 KB | 0.2 s | 8 MB |
 
 ## Choosing riddles by their answers
 `hunt` and `rank` take these options in any combination, and list the same numbers in the same
@@ -50,9 +50,16 @@ near it is to a power of ten. There the count that `rank` prints may be one off,
 outside the limits. Records are judged before the limits, so a number that they leave out still
 sets its record. If nothing is kept, the program says "no riddle" and the range on standard error.
 
-Short answers turn up anywhere, so an upper limit can make a wide search much slower:
-`rank 1 100000000 --max-digits 5000` takes 12 s, where it takes 0.03 s with no limit. Reaching the
-first numbers with a million digits, near 2·10^10, takes a minute.
+An upper limit that no answer comes near costs no time, so it's safe to add a generous one. Among
+huge answers, a lower `--max-digits` saves time, and the cost rises gradually with the limit.
+Reaching the first numbers with a million digits, near 2·10^10, takes a minute.
+
+**A search for the cruelest under a small upper limit slows with the width of its range, and with a
+TO of 9223372036854775807 it may never finish.** Short answers turn up anywhere, so it has to look
+at nearly every number that's short enough itself. `rank 1 100000000 --max-digits 5000` takes 12 s,
+where it takes 0.03 s with no limit. `rank 1 9223372036854775807 --max-digits 8` takes 10 s, and
+each further digit takes about ten times as long. The ways out are a smaller TO, or
+`--fewest-squares`, which stops once it has enough.
 
 ## Counting the king
 With `--count-king`, a riddle asks how many penguins stand in the great square: the marchers and
@@ -78,6 +85,7 @@ leader is solved by a chain of squarings, which its estimate aims at the least s
 | ceiling.stet, fermat.stet, sieve.stet | The ceilings, and finding the numbers whose ceilings are high |
 | screening.stet, ties.stet, search.stet | Keeping the leaders on all cores, settling near ties, and the rounds of a search |
 | limits.stet, rising.stet | The digit limits, and going up through a range for its first numbers or its records |
+| lone.stet | Turning the largest numbers' wheels in stints, so that such a search can drop them |
 | integer.stet, carry.stet, comparison.stet, decimal.stet | Long integers in base 10^6, and their digits |
 | convolution.stet, fft.stet, roots.stet, pairs.stet | Their multiplication, by a fast Fourier transform |
 | doubling.stet, solver.stet | The chain of squarings, and the full solution |
@@ -150,7 +158,8 @@ The rule as a whole isn't proved, and neither is anything about `--records` or `
   at most 3 parts in ten million. That these add up to a rough margin is argued in rough.stet.
 - A search for the cruelest that uses the sieve asks it about the whole range, and for every ceiling
   that could matter: all but those below `--min-digits`, or below as many leaders as are wanted.
-  Cutting the range short for `--max-digits` comes first, and is argued below.
+  Cutting the range short for `--max-digits` comes first, and giving up on a wheel comes after. Both
+  are argued below.
 - When a list of leaders is thinned, an estimate is only dropped if enough others are above it, by
   more than both their margins. Most estimates are turned away before they join such a list. That's
   only tested, and so are the final order and the cut to `--top`.
@@ -160,7 +169,7 @@ The rule as a whole isn't proved, and neither is anything about `--records` or `
 
 **Checked as it runs.** Each estimate has to be below its number's ceiling, if that was worked out.
 A rough estimate has to be within its margin of any fine one that replaces it. Neither can check a
-number that was skipped.
+number that was skipped or given up on.
 
 **Argued on paper, and tested**
 - No answer reaches its ceiling, even with the king. [docs/ceiling.md](docs/ceiling.md) derives that
@@ -169,8 +178,9 @@ number that was skipped.
   ceilings are no lower than the paper's, for numbers of all sizes.
 - Two numbers whose product is a square, and whose estimates are close, have the very same answer.
   Any other near tie is settled by solving both.
-- An answer has more than B digits if its number of squares does, or if its wheel is still turning
-  after 4·(B + 1) turns. Such numbers may be skipped for `--max-digits B`.
+- An answer has more than B digits if its number of squares does, or if its wheel's growing solution
+  passes about B/4 + 5 digits. Such numbers are skipped or given up on for `--max-digits B`. The
+  tests try that on every N up to 3,000, and on answers of just B digits up to 2^63.
 
 **Only tested**
 - A lane's whole turn, in either precision, is the wheel's, from generated states up to its limit.
@@ -206,3 +216,11 @@ does each of the last three commands that are timed above.
   100, 10,000 and so on, up to 10^22.
 - The rest of a search solves nothing that's clearly too long. Hunts with `--max-digits 100` pass
   over thousands of huge answers, as far up as 2^63 - 1, in seconds at most.
+
+### Rule 10: a harmless change to a search's limits or range costs little
+**Only tested,** by timing pairs of searches with the same reply.
+- Upper limits that no answer comes near are added to drawn searches of every kind, up to 10^13.
+- An upper limit is doubled again and again, on drawn ranges from 10^11 to 10^16, and no step may
+  take more than four times as long as the last.
+- Drawn ranges with a lower limit are narrowed to just the numbers that they list, from 10^11 to
+  10^14. slow/searches.sh does that on four cores, and up to 10^17.
