@@ -197,7 +197,7 @@ def a_limit_keeps_an_answer_of_just_its_length():
             within = [line for line in everyone if line[1] <= max_digits]
             arguments = f"{span} --max-digits {max_digits}"
             assert rank(f"{arguments} --top 3") == within[:3], arguments
-            assert rank(f"{arguments} --fewest-squares --top {LARGEST}") == sorted(within), arguments
+            assert rank(f"{arguments} --fewest-squares --top {size + 1}") == sorted(within)
 
 
 every_choice_matches_solving_the_range(

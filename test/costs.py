@@ -1,5 +1,5 @@
 #!/usr/bin/env python3
-"""Checks that a harmless change to a search with limits doesn't make it much slower."""
+"""Checks that adding or raising a search's upper limit doesn't make it much slower."""
 import math
 import random
 

@@ -64,7 +64,8 @@ def main(draw):
     if CORES > 1:
         nor_does_any_narrower_range(draw, LISTINGS * 2, [1, 3, 12], [(15.7, 16, 2500, 0.25, 0.35)])
         nor_does_any_narrower_range(draw, LISTINGS * 2, [1, 3, 12], [(16, 16.5, 60, 0.01, 0.05)])
-        nor_does_any_narrower_range(draw, LISTINGS[1::2] * 6, [1, 4], [(17, 17.5, 200, 0.002, 0.01)])
+        rising = [listing for listing in LISTINGS if "--fewest-squares" in listing]
+        nor_does_any_narrower_range(draw, rising * 6, [1, 4], [(17, 17.5, 200, 0.002, 0.01)])
 
 
 main(random.Random(3))

@@ -29,7 +29,8 @@ def run(line, cores=1):
 
 def expect_at_most(factor, first, second):
     assert second.seconds <= factor * first.seconds + 0.5, (
-        f"`{first.line}` took {first.seconds:.2f} s, but `{second.line}` took {second.seconds:.2f} s"
+        f"`{first.line}` took {first.seconds:.2f} s, "
+        f"but `{second.line}` took {second.seconds:.2f} s"
     )
 
 
