@@ -61,6 +61,10 @@ where it takes 0.03 s with no limit. `rank 1 9223372036854775807 --max-digits 8`
 each further digit takes about ten times as long. The ways out are a smaller TO, or
 `--fewest-squares`, which stops once it has enough.
 
+While TO has more digits than `--max-digits` allows, raising that limit brings in more numbers to
+look at, and may cost much more. From 10^18 + 1 to 10^18 + 10^8, `--max-digits 18` finds no riddle
+at once, and 19 takes seconds to say the same.
+
 ## Counting the king
 With `--count-king`, a riddle asks how many penguins stand in the great square: the marchers and
 their king, which is x². The verse's third stanza asks for that, and the solution gives it as
@@ -103,11 +107,11 @@ Some words that are used below:
   is one of many wheels that turn side by side.
 - An *estimate* gives an answer's size, with a margin of error. A *rough* one is quicker than a
   *fine* one, and has a wider margin. That the true size is within the margin isn't proved, and
-  rules 4, 6 and 7 all rest on it.
+  rules 3 and 4 both rest on it.
 - A *ceiling* is a size that a number's answer can't reach. The *sieve* finds the numbers whose
   ceilings are high, and the *leaders* are the cruelest numbers found so far.
 
-### Rules 1, 2, 8 and 9: each answer fits its verse, is the one it asks for, and is the smallest
+### Rule 1: each answer fits its verse, is the one it asks for, and is the smallest
 **Checked on every answer, before it's printed.** If any check fails, the program panics.
 - x and y are multiplied out, and have to satisfy the equation exactly. This uses the solver's own
   transform.
@@ -143,11 +147,11 @@ Some words that are used below:
 - Answers agree in full with continued fractions: for every N up to 30,000, a hunt's worst dozen
   near 90 million, and a few with short cycles near 2^63.
 
-### Rule 3: perfect squares are refused
+### Rule 2: perfect squares are refused
 **Proved.** The test for a perfect square refuses every perfect square and no other positive number,
 and a perfect square really has no parade. That the commands report the refusal is only tested.
 
-### Rule 4: a search lists what solving every number would
+### Rule 3: a search lists what solving every number would
 The rule as a whole isn't proved, and neither is anything about `--records` or `--fewest-squares`.
 
 **Proved**
@@ -201,7 +205,7 @@ number that was skipped or given up on.
 **Only tested.** A hunt through 90,000 numbers near 90 million takes less than 10 seconds, and so
 does each of the last three commands that are timed above.
 
-### Rules 6 and 7: the digit limits hold, and what's clearly outside them isn't solved
+### Rules 3 and 4: the digit limits hold, and what's clearly outside them isn't solved
 **Proved**
 - The check against the limits goes by an estimate only if every length in its margin gives the same
   verdict. Otherwise it solves the riddle that was asked, and goes by its count of the digits.
@@ -217,7 +221,7 @@ does each of the last three commands that are timed above.
 - The rest of a search solves nothing that's clearly too long. Hunts with `--max-digits 100` pass
   over thousands of huge answers, as far up as 2^63 - 1, in seconds at most.
 
-### Rule 10: a harmless change to a search's limits or range costs little
+### Rule 6: a harmless change to a search's limits or range costs little
 **Only tested,** by timing pairs of searches with the same reply.
 - Upper limits that no answer comes near are added to drawn searches of every kind, up to 10^13.
 - An upper limit is doubled again and again, on drawn ranges from 10^11 to 10^16, and no step may
