@@ -127,6 +127,21 @@ test "rank keeps the crueler of two whose answers differ only in the fifteenth d
   })
 }
 
+test "rank puts the smaller of two ties first, and says 1 digit" with scenarios {
+  with_tool(() => {
+    stdout = """
+      5 squares: about 2 digits
+      7 squares: about 2 digits
+      6 squares: about 2 digits
+      2 squares: about 1 digit
+      8 squares: about 1 digit
+      3 squares: about 1 digit
+
+      """
+    expect run_command("rank 1 8") == CommandResult { stdout }
+  })
+}
+
 test "hunt solves the dozen that rank lists" with scenarios {
   with_tool(() => {
     ranked = run_command("rank 5000 6000").stdout
@@ -173,6 +188,37 @@ test "the limits and rank's count go by the answer that's printed" with scenario
     (" --count-king", "10 12 --min-digits 3", [(10, 3), (11, 3)].list()),
   )
   expect_listed_with(option, arguments, expected)
+}
+
+test "hunt prints a riddle that's only long enough with the king" with scenarios {
+  with_tool(() => {
+    stdout = """
+      ~ The Parade of 11 Squares ~
+
+      One morning the penguins marched down to the bay
+      In 11 squares, in their finest array,
+      Each square just as deep as its front rank was wide,
+      And each the same size as the square by its side.
+
+      "There's room for one more," said their king, "I believe,"
+      And he stepped in among them, and none had to leave.
+      They broke up their ranks, and they waddled with care
+      Till the whole of them stood in a single full square.
+
+      Now here is my question, and then you may play:
+      How many stood there in the great square that day?
+      Count every last marcher, and count the king too,
+      And give me the least that could possibly do.
+
+      Solution of 11 * y^2 + 1 = x^2. The answer has 3 digits.
+      Penguins in the great square: 100
+      Side of each square (y): 3
+      Side of the great square (x): 10
+
+
+      """
+    expect run_command("hunt 11 12 --min-digits 3 --count-king") == CommandResult { stdout }
+  })
 }
 
 test "a record that the king makes too long is left out, and still stands" with scenarios {
@@ -227,6 +273,40 @@ test "a record that's too long ends the search" with scenarios {
   expect_listed("1 9223372036854775807 --records --max-digits 30 -n 2", [(109, 29), (61, 19)])
 }
 
+test "a near tie is in its exact order" with scenarios {
+  expect_listed("899999999999998 900000000000002 -n 3", [
+    (900_000_000_000_001, 31),
+    (900_000_000_000_002, 30),
+    (899_999_999_999_998, 30),
+  ])
+}
+
+test "--fewest-squares goes on past 2^52, where the wheels start to turn alone" with scenarios {
+  (middle, options) = (1 << 52, "--fewest-squares --min-digits 17 --max-digits 100 --top 7")
+  expect_listed("{middle - 8} {middle + 8} {options}", [
+    (middle - 8, 31),
+    (middle - 4, 31),
+    (middle - 2, 32),
+    (middle + 1, 32),
+    (middle + 2, 32),
+    (middle + 4, 31),
+    (middle + 8, 31),
+  ])
+}
+
+test "records are found among wheels that turn alone" with scenarios {
+  expect_listed("999999680000025598 999999680000025700 --records --max-digits 1000", [
+    (999_999_680_000_025_609, 70),
+    (999_999_680_000_025_601, 37),
+    (999_999_680_000_025_598, 36),
+  ])
+}
+
+test "a small upper limit cuts the widest range short" with scenarios {
+  expected = [(60, 3), (240, 3), (960, 3), (899, 3)]
+  expect_listed("1 9223372036854775807 --max-digits 3 --top 4", expected)
+}
+
 test "if nothing is kept, there's no riddle" with scenarios {
   (command, (from, to)) = (each("hunt", "rank"), each((1, 1000), (49, 50), (61, 61)))
   with_tool(() => {
@@ -239,7 +319,13 @@ test "if nothing is kept, there's no riddle" with scenarios {
 test "a range that is only a perfect square is refused" with scenarios {
   (command, options) = (
     each("hunt", "rank"),
-    each("", " --min-digits 5 --records", " --max-digits 1 --fewest-squares", " --count-king"),
+    each(
+      "",
+      " --min-digits 5",
+      " --min-digits 5 --records",
+      " --max-digits 1 --fewest-squares",
+      " --count-king",
+    ),
   )
   with_tool(() => {
     stderr = "penguins: 49 is a perfect square, so it allows no parade\n"
