@@ -1,13 +1,12 @@
+import ./helpers { estimate_of, squares_of }
 import ./panics
 
-fn squares_of(count: Int) -> Squares { Squares.of(count) else panic("a perfect square") }
-
 fn parade_for(count: Int, question: Question = :marchers) -> Draft {
-  Parade.find(Estimate.of(squares_of(count)), question).draft
+  Parade.find(estimate_of(count), question).draft
 }
 
 fn numbers_for(count: Int, question: Question = :marchers) -> Numbers {
-  audited_numbers(Estimate.of(squares_of(count)), question)
+  audited_numbers(estimate_of(count), question)
 }
 
 fn checked(
@@ -69,7 +68,7 @@ fn finding_panics_with(estimate: Estimate) -> Text? {
 
 // This allows an answer of any size.
 fn vague_estimate(count: Int) -> Estimate {
-  Estimate { ..Estimate.of(squares_of(count)), error: F64.infinity() }
+  Estimate { ..estimate_of(count), error: F64.infinity() }
 }
 
 fn audit_panics_with(draft: Draft, numbers: Numbers) -> Text? {
@@ -79,12 +78,12 @@ fn audit_panics_with(draft: Draft, numbers: Numbers) -> Text? {
 }
 
 test "no parade is made from a solver's wrong answer" {
-  unsquared = Estimate { ..Estimate.of(squares_of(2)), needs_squaring: false }
+  unsquared = Estimate { ..estimate_of(2), needs_squaring: false }
   expect finding_panics_with(unsquared) == "the answer doesn't satisfy its equation"
 }
 
 test "nor from one that's outside its estimate's error" {
-  right = Estimate.of(squares_of(9949))
+  right = estimate_of(9949)
   wrong = Estimate { ..right, magnitude: right.magnitude + each(-1e-8, 1e-8) }
   expect finding_panics_with(wrong) == "the answer isn't the size of its estimate"
 }
@@ -130,7 +129,7 @@ test "a parade that isn't the smallest never becomes an answer" {
 }
 
 test "nor does one that's compared with another number's continued fraction" {
-  parade = Parade.find(Estimate.of(squares_of(2)), each(Question.all))
+  parade = Parade.find(estimate_of(2), each(Question.all))
   expect confirming_panics_with(parade, 2) is none
   expect confirming_panics_with(parade, 8) == "the answer isn't the smallest"
 }

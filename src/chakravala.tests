@@ -1,4 +1,4 @@
-fn squares_of(count: Int) -> Squares { Squares.of(count) else panic("a perfect square") }
+import ./helpers { squares_of }
 
 // Returns each turn's m and k, and the hinge.
 fn half_cycle(count: Int) -> (List<(Int, Int)>, Hinge) {

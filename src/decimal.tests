@@ -1,4 +1,5 @@
 import ./convolution { Workspace }
+import ./helpers { written }
 import ./integer { Term }
 
 // Runs of nines and zeros make carries and borrows travel a long way.
@@ -28,12 +29,6 @@ fn plain_parse(digits: Str) -> Integer {
   }
 
   number
-}
-
-fn written(number: Integer) -> List<u8> {
-  var digits = List.filled(digit_count(number), u8(0))
-  write(number, edit digits)
-  digits
 }
 
 test "digits are written and read as the same number" (pieces: List<Piece>) {

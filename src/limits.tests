@@ -1,10 +1,7 @@
 import ./estimate { Entry }
+import ./helpers { estimate_of }
 import ./model
 import ./squares { Squares }
-
-fn estimate_of(count: Count) -> Estimate {
-  Estimate.of(Squares.of(count) else panic("a perfect square"))
-}
 
 fn expect_true_length_decides(estimate: Estimate) {
   question = each(Question.all)

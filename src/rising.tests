@@ -1,3 +1,4 @@
+import ./helpers { estimate_of }
 import ./limits { Limits }
 import ./model
 
@@ -40,13 +41,13 @@ test "the record holders are found, wherever the slabs end" (first: Small, slab:
 test "a number that only equals the record doesn't beat it" {
   (holder, challenger) = each((2, 8), (5, 20), (61, 244))
   expect model.marchers(holder) == model.marchers(challenger)
-  expect not beats(Estimate.of(try Squares.of(challenger)), Estimate.of(try Squares.of(holder)))
+  expect not beats(estimate_of(challenger), estimate_of(holder))
 }
 
 // The answers for r² - 2 and r² + 2 agree in more digits than a float has.
 test "a number that's only just above the record beats it" {
   square = each(840, 30_000_000, 3_037_000_440).pow(2)
-  expect beats(Estimate.of(try Squares.of(square + 2)), Estimate.of(try Squares.of(square - 2)))
+  expect beats(estimate_of(square + 2), estimate_of(square - 2))
 }
 
 // The numbers within 8 of these squares have short cycles. The first square is below 2^52.

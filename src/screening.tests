@@ -1,9 +1,6 @@
+import ./helpers { estimate_of }
 import ./model
 import ./panics
-
-fn estimate_of(count: Count) -> Estimate {
-  Estimate.of(Squares.of(count) else panic("a perfect square"))
-}
 
 test "every number is dealt to just one part" {
   size = each(0, 1, 7, 8, 9, 100)

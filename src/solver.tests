@@ -1,17 +1,11 @@
-import ./decimal
+import ./helpers { written }
 import ./model
 import ./squares { Squares }
-
-fn written(number: Integer) -> Text? {
-  var digits = List.filled(decimal.digit_count(number), u8(0))
-  decimal.write(number, edit digits)
-  digits.into_text()
-}
 
 fn solved(count: Int) -> (Text, Text)? {
   var room = Workspace(0)
   solution = solve(Estimate.of(try Squares.of(count)), edit room)
-  (try written(solution.x), try written(solution.y))
+  (try written(solution.x).into_text(), try written(solution.y).into_text())
 }
 
 fn modeled(count: Int) -> (Text, Text)? {

@@ -1,9 +1,5 @@
+import ./helpers { estimate_of }
 import ./model
-import ./squares { Squares }
-
-fn estimate_of(count: Count) -> Estimate {
-  Estimate.of(Squares.of(count) else panic("a perfect square"))
-}
 
 test "a tie is sure just when the exact answers are the same" {
   solved = List.filled_by(400, at => at + 1).filter_map(count => {
