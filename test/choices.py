@@ -2,31 +2,26 @@
 """Runs the built program with every option of a search, at full size."""
 import itertools
 import math
-import os
 import re
-import subprocess
+
+from program import ranking, run
 
 LARGEST = 2**63 - 1
 
 
-def run(line):
+def printed(line):
     """Each command has to take seconds at most."""
-    command = [os.environ["PROGRAM"], *line.split()]
-    result = subprocess.run(command, capture_output=True, text=True, timeout=10)
-    assert result.returncode == (0 if result.stdout else 1), f"{line}: {result.stderr}"
-    return result.stdout
+    return run(line, time_limit=10, may_find_nothing=True).output
 
 
 def rank(arguments):
-    """Returns (number, digits) pairs."""
-    lines = run(f"rank {arguments}").splitlines()
-    return [(int(words[0]), int(words[3].replace(",", ""))) for words in map(str.split, lines)]
+    return ranking(printed(f"rank {arguments}"))
 
 
 def hunt(arguments):
     """Returns the digits of each answer."""
     label = "in the great square" if "--count-king" in arguments else "marching"
-    return re.findall(rf"Penguins {label}: (\d+)", run(f"hunt {arguments}"))
+    return re.findall(rf"Penguins {label}: (\d+)", printed(f"hunt {arguments}"))
 
 
 def answer(n, max_digits):
@@ -113,7 +108,7 @@ def large_searches_match_turning_every_wheel():
 
 def expect_both(arguments, expected):
     assert len(expected) == 12 and rank(arguments) == expected
-    assert run(f"hunt {arguments}") == run("solve " + " ".join(str(n) for n, _ in expected))
+    assert printed(f"hunt {arguments}") == printed("solve " + " ".join(str(n) for n, _ in expected))
     assert list(map(len, hunt(arguments))) == [digits for _, digits in expected]
 
 

@@ -3,20 +3,21 @@
 import math
 import random
 
-from timing import LISTINGS, expect_about_as_long, expect_at_most, run
+from program import ranking
+from timing import LISTINGS, expect_about_as_long, expect_at_most, timed
 
 
 def a_generous_upper_limit_costs_nothing():
     search = "rank 1 200000000000 --min-digits 5400000"
-    limited = run(f"{search} --max-digits 100000000")
+    limited = timed(f"{search} --max-digits 100000000")
     assert limited.exit_code == 1
-    expect_about_as_long(run(search), limited)
+    expect_about_as_long(timed(search), limited)
 
 
 def most_digits(first, last, min_digits):
     """Returns the length of the range's longest answer, or `min_digits` if that's more."""
-    words = run(f"rank {first} {last} --min-digits {min_digits} --top 1", cores=4).output.split()
-    return int(words[3].replace(",", "")) if words else min_digits
+    search = timed(f"rank {first} {last} --min-digits {min_digits} --top 1", cores=4)
+    return max((digits for _, digits in ranking(search.output)), default=min_digits)
 
 
 def nor_does_any_that_no_answer_comes_near(draw):
@@ -33,7 +34,7 @@ def nor_does_any_that_no_answer_comes_near(draw):
             max_digits = int(most_digits(first, last, min_digits) * draw.choice([1.1, 2, 1000]))
             search = f"rank {first} {last} --min-digits {min_digits} {listing}"
             search += f" --top {draw.choice([1, 12, 300])}"
-            expect_about_as_long(run(search), run(f"{search} --max-digits {max_digits}"))
+            expect_about_as_long(timed(search), timed(f"{search} --max-digits {max_digits}"))
 
 
 def a_low_upper_limit_needs_little_memory():
@@ -43,13 +44,13 @@ def a_low_upper_limit_needs_little_memory():
         "--max-digits 9 --top 100000 --fewest-squares",
         "--min-digits 9 --max-digits 9 --top 100000000",
     ]:
-        search = run(f"rank 1 16000000 {options}", cores=4)
+        search = timed(f"rank 1 16000000 {options}", cores=4)
         assert search.megabytes < 100, f"`{search.line}` took {search.megabytes:.0f} MB"
 
 
 def one_more_digit_costs_little():
     search = "rank 10000000000000001 10000000000000200 --max-digits"
-    expect_about_as_long(run(f"{search} 100000"), run(f"{search} 100001"))
+    expect_about_as_long(timed(f"{search} 100000"), timed(f"{search} 100001"))
 
 
 def a_rising_upper_limit_costs_more_gradually(draw):
@@ -62,10 +63,10 @@ def a_rising_upper_limit_costs_more_gradually(draw):
         size = int(work / math.sqrt(first))
         search = f"rank {first} {first + size} --top {size} {draw.choice(LISTINGS[:2])}"
         max_digits = draw.randint(20, 40)
-        lower = run(f"{search} --max-digits {max_digits}")
+        lower = timed(f"{search} --max-digits {max_digits}")
         while max_digits < math.sqrt(first) / 2:
             max_digits *= 2
-            higher = run(f"{search} --max-digits {max_digits}")
+            higher = timed(f"{search} --max-digits {max_digits}")
             expect_at_most(4, lower, higher)
             lower = higher
 

@@ -5,17 +5,12 @@ import hashlib
 import math
 import os
 import re
-import subprocess
 import sys
-import time
+
+from program import run, run_unchecked
 
 if hasattr(sys, "set_int_max_str_digits"):
     sys.set_int_max_str_digits(0)
-
-
-def run(*arguments):
-    command = [os.environ["PROGRAM"], *map(str, arguments)]
-    return subprocess.run(command, check=True, capture_output=True, text=True).stdout
 
 
 def least_solution(n):
@@ -50,11 +45,9 @@ def non_squares(first, last):
 
 
 def hunt_takes_seconds():
-    start = time.monotonic()
-    output = run("hunt", 90_000_000, 90_090_000)
-    seconds = time.monotonic() - start
-    assert seconds < 10, f"the hunt took {seconds:.1f} s"
-    answers = [marchers for _, marchers in checked_riddles(output)]
+    hunt = run("hunt 90000000 90090000")
+    assert hunt.clock_seconds < 10, f"the hunt took {hunt.clock_seconds:.1f} s"
+    answers = [marchers for _, marchers in checked_riddles(hunt.output)]
     assert len(answers) == 12 and answers == sorted(answers, reverse=True)
     assert answers[-1] > 10**10_000
 
@@ -62,12 +55,12 @@ def hunt_takes_seconds():
 def hunt_misses_nothing():
     first, last = 20_000_000, 20_001_000
     answers = [least_solution(n)[0] ** 2 - 1 for n in non_squares(first, last)]
-    found = [marchers for _, marchers in checked_riddles(run("hunt", first, last))]
+    found = [marchers for _, marchers in checked_riddles(run(f"hunt {first} {last}").output)]
     assert found == sorted(answers, reverse=True)[:12]
 
 
 def every_small_number_is_solved():
-    riddles = checked_riddles(run("hunt", 1, 30_000, "--top", 30_000))
+    riddles = checked_riddles(run("hunt 1 30000 --top 30000").output)
     assert sorted(n for n, _ in riddles) == non_squares(1, 30_000)
 
 
@@ -93,13 +86,13 @@ def wide_searches_match_turning_every_wheel():
         (90_000_000, 91_000_000, 1000, "a4692866c14ae09c5b27e37d"),
         (100_000_000_000, 100_000_050_000, 12, "a72644b8e530d778eb68f8cc"),
     ]:
-        output = run("hunt", first, last, "--top", top)
+        output = run(f"hunt {first} {last} --top {top}").output
         assert count_that_fit(output) == top
         assert hashlib.sha256(output.encode()).hexdigest().startswith(expected), f"from {first}"
 
 
 def an_answer_too_long_for_whole_limbs_fits():
-    output = run("solve", 10_000_000_000_729)
+    output = run("solve 10000000000729").output
     assert "12,882,839 digits" in output and count_that_fit(output) == 1
 
 
@@ -131,27 +124,26 @@ def with_king(riddle):
 def counting_the_king_adds_one_penguin():
     """The other tests check these very riddles without the king."""
     use_exact_decimals()
-    for arguments in [
-        ("hunt", 1, 30_000, "--top", 30_000),
-        ("hunt", 90_000_000, 90_090_000),
-        ("hunt", 100_000_000_000, 100_000_050_000),
-        ("solve", 10_000_000_000_729),
+    for line in [
+        "hunt 1 30000 --top 30000",
+        "hunt 90000000 90090000",
+        "hunt 100000000000 100000050000",
+        "solve 10000000000729",
     ]:
-        riddles = re.split(r"(?=~ The Parade)", run(*arguments))[1:]
-        assert run(*arguments, "--count-king") == "".join(map(with_king, riddles)), arguments
+        riddles = re.split(r"(?=~ The Parade)", run(line).output)[1:]
+        assert run(f"{line} --count-king").output == "".join(map(with_king, riddles)), line
 
 
-def ending(line, output):
+def ending(line, stdout):
     """Returns the exit code, and whether the program said that its output was lost."""
-    command = [os.environ["PROGRAM"], *line.split()]
-    result = subprocess.run(command, stdout=output, stderr=subprocess.PIPE, text=True)
-    return result.returncode, result.stderr.startswith("penguins: output was lost: ")
+    result = run_unchecked(line, stdout=stdout)
+    return result.exit_code, result.errors.startswith("penguins: output was lost: ")
 
 
 def lost_output_is_reported():
     """Tries each command that the help lists, and each way to ask for help."""
     operands = {"hunt": "1000000 1010000 --top 100", "rank": "1 100", "solve": "61"}
-    commands = re.findall(r"^  (\w+)", run("--help"), re.MULTILINE)
+    commands = re.findall(r"^  (\w+)", run("--help").output, re.MULTILINE)
     assert commands == list(operands)
     lines = ["--help", "-h", "help"]
     for command in commands:

@@ -8,13 +8,14 @@ import math
 import random
 import sys
 
-from timing import LISTINGS, expect_about_as_long, run
+from program import ranking
+from timing import LISTINGS, expect_about_as_long, timed
 
 CORES = int(sys.argv[1]) if len(sys.argv) > 1 else 1
 
 
 def rank(first, last, options):
-    return run(f"rank {first} {last} {options}", CORES)
+    return timed(f"rank {first} {last} {options}", CORES)
 
 
 def one_number_fewer_costs_no_more():
@@ -25,7 +26,7 @@ def one_number_fewer_costs_no_more():
 def expect_no_narrower_range_slower(first, last, options, draw):
     """Closes in on the numbers that are listed, or on any one if there are none."""
     searches = [rank(first, last, options)]
-    listed = [int(line.split()[0]) for line in searches[0].output.splitlines()]
+    listed = [n for n, _ in ranking(searches[0].output)]
     listed = listed or [draw.randint(first, last)]
     while (first, last) != (min(listed), max(listed)):
         first = min(listed) - (min(listed) - first) // draw.choice([2, 8])

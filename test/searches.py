@@ -1,16 +1,13 @@
 #!/usr/bin/env python3
 """Checks that a search which skips numbers lists the same leaders as one which can't skip any."""
 import math
-import os
-import subprocess
 import sys
+
+from program import ranking, run
 
 
 def rank(first, last, top):
-    """Returns (number, digits) pairs."""
-    command = [os.environ["PROGRAM"], "rank", str(first), str(last), "--top", str(top)]
-    lines = subprocess.run(command, check=True, capture_output=True, text=True).stdout.splitlines()
-    return [(int(words[0]), int(words[3].replace(",", ""))) for words in map(str.split, lines)]
+    return ranking(run(f"rank {first} {last} --top {top}").output)
 
 
 def magnitude(n):

@@ -1,30 +1,18 @@
 """Compares what two searches cost. It's a helper for the scripts here and in slow/."""
 import collections
-import os
-import subprocess
-import tempfile
-import time
+
+import program
 
 LISTINGS = ["", "--fewest-squares", "--records", "--records --fewest-squares"]
 
-Run = collections.namedtuple("Run", "line exit_code output seconds megabytes")
+Timing = collections.namedtuple("Timing", "line exit_code output seconds megabytes")
 
 
-def run(line, cores=1):
+def timed(line, cores=1):
     """On one core it counts processor time, which other work on the machine hardly changes."""
-    command = ["timeout", "300", os.environ["PROGRAM"], *line.split()]
-    environment = {**os.environ, "STET_CORES": str(cores)}
-    with tempfile.TemporaryFile("w+") as file:
-        start = time.monotonic()
-        process = subprocess.Popen(command, stdout=file, stderr=file, env=environment)
-        _, status, usage = os.wait4(process.pid, 0)
-        seconds = usage.ru_utime + usage.ru_stime if cores == 1 else time.monotonic() - start
-        file.seek(0)
-        output = file.read()
-
-    exit_code = os.waitstatus_to_exitcode(status)
-    assert exit_code == (1 if "no riddle" in output else 0), f"{line}: {exit_code}, {output[:200]}"
-    return Run(line, exit_code, output if exit_code == 0 else "", seconds, usage.ru_maxrss / 1024)
+    result = program.run(line, time_limit=300, cores=cores, may_find_nothing=True)
+    seconds = result.processor_seconds if cores == 1 else result.clock_seconds
+    return Timing(line, result.exit_code, result.output, seconds, result.megabytes)
 
 
 def expect_at_most(factor, first, second):
