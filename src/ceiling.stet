@@ -10,6 +10,7 @@
 // above. Both bounds are theorems with no hypothesis, and docs/ceiling.md derives them.
 import ./fermat
 import ./fixed
+import ./sizes { Magnitude }
 import ./squares { Count }
 
 const prime_count = 24
@@ -197,11 +198,11 @@ pub fn share_of_prime(prime: Int) -> F64 { 0.5 + 0.5 / F64(prime) }
 
 // A ceiling is above the base-10 logarithm of the number of penguins, even with their king. It's
 // infinite if it hasn't been worked out.
-pub data Candidate { count: Count, ceiling: F64 = F64.infinity() }
+pub data Candidate { count: Count, ceiling: Magnitude = F64.infinity() }
 
 // A ceiling that waits for Fermat's test of `rest`, which is N without its small primes. The test
 // can often be skipped, since the ceiling is one of these two.
-pub data Draft { count: Count, rest: Count, if_two_primes: F64, otherwise: F64 }
+pub data Draft { count: Count, rest: Count, if_two_primes: Magnitude, otherwise: Magnitude }
 
 pub spec fn Draft.allows(self, candidate: Candidate) -> Bool {
   candidate.count == @count

@@ -1,13 +1,12 @@
 // Estimates how large an answer is, by following the chakravala with α as a float.
 import ./chakravala { Hinge, Wheel }
 import ./question { Question }
+import ./sizes { Cutoff, Magnitude }
 import ./squares { Squares }
 
 // α soon outgrows a float, so this power of ten is divided out whenever α passes it.
 const rescale_digits = 100.0
 const rescale_limit = 1e100
-
-pub const log_of_2 = F64(2).log10()
 
 // With α in double precision, a magnitude is off by less than this part of itself.
 const fine_error = 1e-12
@@ -15,13 +14,13 @@ const fine_error = 1e-12
 // `magnitude` is the base-10 logarithm of the number of penguins marching, give or take `error`.
 // `needs_squaring` says that the solution is the square of the least unit, and not that unit
 // itself.
-pub data Estimate { squares: Squares, magnitude: F64, error: F64, needs_squaring: Bool }
+pub data Estimate { squares: Squares, magnitude: Magnitude, error: F64, needs_squaring: Bool }
 
 // A number whose wheel is to be turned, and a magnitude that its answer is known to be below.
-pub data Entry { squares: Squares, ceiling: F64 = F64.infinity() }
+pub data Entry { squares: Squares, ceiling: Magnitude = F64.infinity() }
 
 // An estimate that's under way. The wheel's α is `alpha` times 10 to the power `dropped_digits`.
-pub data Progress { wheel: Wheel, ceiling: F64, alpha: F64 = 1.0, dropped_digits: F64 = 0.0 }
+pub data Progress { wheel: Wheel, ceiling: Magnitude, alpha: F64 = 1.0, dropped_digits: F64 = 0.0 }
 
 pub fn Estimate.of(squares: Squares) -> Estimate {
   Entry { squares }.start().finish() else panic("a wheel with no cutoff should finish")
@@ -29,22 +28,11 @@ pub fn Estimate.of(squares: Squares) -> Estimate {
 
 pub fn Entry.start(self) -> Progress { Progress { wheel: Wheel(@squares), ceiling: @ceiling } }
 
-// Returns a cutoff for α: once α has more digits than that, the answer has more than `digits`.
-//
-// α only grows, and the hinge is at least k, so the least unit is at least α²/√N. That puts x²
-// above α⁴/4N, and 4N is below 10^20. The last factor is ten times what a rough α can be off by.
-pub fn cutoff_for(digits: Int) -> F64 { (F64(digits) + 20.0) / 4.0 * 1.000_01 }
-
-// It only looks at the float's exponent, so α may be up to twice the cutoff before this is true.
-pub inline fn is_past(cutoff: F64, alpha: F64, dropped_digits: F64) -> Bool {
-  dropped_digits + F64(Int(alpha.bits() >> 52) - 1023) * log_of_2 > cutoff
-}
-
 // Turns the wheel the rest of the way, or returns none as soon as α is past the cutoff. Skipping
 // numbers is only sound if no answer reaches its ceiling, so that's checked here for each estimate.
 pub fn Progress.finish(
   self,
-  cutoff: F64 = F64.infinity(),
+  cutoff: Cutoff = Cutoff {},
   relative_error: F64 = fine_error,
 ) -> Estimate? {
   claim if result is some(found) { found.least() < @ceiling and found.squares == @wheel.squares }
@@ -65,10 +53,10 @@ pub fn Progress.finish(
 
 // Makes up to this many turns, unless α passes the cutoff. Returns the hinge if it reaches the
 // middle of the cycle, where it stays put.
-pub inline fn Progress.turn(edit self, turns: Int, cutoff: F64) -> Hinge? {
+pub inline fn Progress.turn(edit self, turns: Int, cutoff: Cutoff) -> Hinge? {
   root = F64(@wheel.squares.count).sqrt()
   for _ in 0..turns {
-    if is_past(cutoff, @alpha, @dropped_digits) { break }
+    if cutoff.is_passed_by(@alpha, @dropped_digits) { break }
     k = F64(@wheel.k)
     if @wheel.turn() is some(hinge) { return hinge }
     @alpha *= (F64(@wheel.m) + root) / k
@@ -93,7 +81,7 @@ pub fn Estimate.fewest_digits(self, question: Question) -> Int { answer_digits(@
 
 pub fn Estimate.most_digits(self, question: Question) -> Int { answer_digits(@most(), question) }
 
-fn answer_digits(marchers_magnitude: F64, question: Question) -> Int {
+fn answer_digits(marchers_magnitude: Magnitude, question: Question) -> Int {
   match question {
     :marchers => digits_at(marchers_magnitude)
     :great_square => digits_at(with_king(marchers_magnitude))
@@ -102,11 +90,11 @@ fn answer_digits(marchers_magnitude: F64, question: Question) -> Int {
 
 // The king can make a power of ten, as he does with 99 marchers, and then the least error would
 // lose a digit. So this adds one and a half, which has the same length as adding one.
-fn with_king(magnitude: F64) -> F64 {
+fn with_king(magnitude: Magnitude) -> Magnitude {
   if magnitude > 20.0 { magnitude } else { (F64(10).pow(magnitude) + 1.5).log10() }
 }
 
-fn digits_at(magnitude: F64) -> Int {
+fn digits_at(magnitude: Magnitude) -> Int {
   claim if 0.0 <= magnitude <= 1e15 { F64(result - 1) <= magnitude < F64(result - 1) + 1.0 }
 
   (magnitude.floor().to_int() else panic("a magnitude should be finite")) + 1
@@ -114,11 +102,11 @@ fn digits_at(magnitude: F64) -> Int {
 
 pub fn Estimate.is_rough(self) -> Bool { @error > fine_error * (@magnitude + 1.0) }
 
-pub fn Estimate.least(self) -> F64 { @magnitude - @error }
+pub fn Estimate.least(self) -> Magnitude { @magnitude - @error }
 
-pub fn Estimate.most(self) -> F64 { @magnitude + @error }
+pub fn Estimate.most(self) -> Magnitude { @magnitude + @error }
 
-pub fn Estimate.allows(self, magnitude: F64) -> Bool { @least() <= magnitude <= @most() }
+pub fn Estimate.allows(self, magnitude: Magnitude) -> Bool { @least() <= magnitude <= @most() }
 
 // Returns a little less than the natural logarithm of the least unit.
 pub fn Estimate.least_log_unit(self) -> F64 {
@@ -127,7 +115,7 @@ pub fn Estimate.least_log_unit(self) -> F64 {
 }
 
 // If u is x + y√N, then 1/u is x - y√N. So N·y² is the square of u · (1 - 1/u²) / 2.
-fn log_marchers(log_u: F64) -> F64 {
+fn log_marchers(log_u: F64) -> Magnitude {
   inverse_square = if log_u > 10.0 { 0.0 } else { F64(10).pow(-2.0 * log_u) }
   2.0 * (log_u + ((1.0 - inverse_square) / 2.0).log10())
 }

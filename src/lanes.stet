@@ -5,6 +5,7 @@
 // the middle of its cycle, where the ordinary wheel takes over to work out the hinge.
 import ./chakravala { Wheel }
 import ./estimate { Entry, Estimate, Progress }
+import ./sizes { Cutoff }
 
 const lane_count = 32
 
@@ -31,7 +32,7 @@ type Lanes {
 
 // Passes `found` an estimate for each number that `next` gives, in the order that they finish. It
 // leaves out those whose α passes the cutoff.
-pub fn estimate_each(next: fn() -> Entry?, found: fn(Estimate), cutoff: F64 = F64.infinity()) {
+pub fn estimate_each(next: fn() -> Entry?, found: fn(Estimate), cutoff: Cutoff = Cutoff {}) {
   var lanes = Lanes {}
   loop {
     for lane in 0..lane_count {
@@ -48,8 +49,8 @@ pub fn estimate_each(next: fn() -> Entry?, found: fn(Estimate), cutoff: F64 = F6
     has_stopped = lanes.turn_all()
     for lane in 0..lane_count {
       estimate.rescale(edit lanes.alpha[lane], edit lanes.dropped_digits[lane])
-      is_done = has_stopped[lane] != 0
-        or estimate.is_past(cutoff, lanes.alpha[lane], lanes.dropped_digits[lane])
+      is_done =
+        has_stopped[lane] != 0 or cutoff.is_passed_by(lanes.alpha[lane], lanes.dropped_digits[lane])
       if is_done and lanes.unload(lane)?.finish(cutoff) is some(finished) { found(finished) }
     }
   }

@@ -2,6 +2,7 @@
 import ./answer { Parade }
 import ./estimate { Estimate }
 import ./question { Question }
+import ./sizes { Cutoff, Magnitude }
 import ./squares { Count }
 
 // Both ends are allowed. The defaults leave out no answer. What's judged is the answer to
@@ -58,15 +59,15 @@ fn Limits.verdict(self, estimate: Estimate) -> Bool? {
 
 fn Limits.allow(self, digits: Int) -> Bool { @min_digits <= digits <= @max_digits }
 
-// A wheel is given up on when its α has this many digits. Near 2^63, the rest of its turns can take
-// most of a minute.
-pub fn Limits.cutoff(self) -> F64 { estimate.cutoff_for(@max_digits) }
+// Says when to give up on a wheel whose answer is too long. Near 2^63, the rest of its turns can
+// take most of a minute.
+pub fn Limits.cutoff(self) -> Cutoff { Cutoff.for_answers_over(@max_digits) }
 
 pub fn Limits.has_min(self) -> Bool { @min_digits > 1 }
 
 // Returns the magnitude of the least number that has enough digits. It's only for comparing with
 // ceilings, which allow for the king, and not with estimates, which don't.
-pub fn Limits.least_magnitude(self) -> F64 { F64(@min_digits - 1) }
+pub fn Limits.least_magnitude(self) -> Magnitude { F64(@min_digits - 1) }
 
 // N·y² is at least N, so any number of squares above this has too long an answer.
 pub fn Limits.largest_count(self) -> Count {

@@ -5,6 +5,7 @@
 import parallel
 import ./ceiling { Candidate }
 import ./estimate { Entry, Estimate, Progress }
+import ./sizes { Cutoff, Magnitude }
 import ./squares { Count, Squares }
 
 // A stint is this many turns, which take about 2 ms.
@@ -22,7 +23,7 @@ type Job { progress: Progress, has_stopped: Bool = false }
 // search.
 pub fn estimate_in_order(
   candidates: [Candidate],
-  cutoff: F64,
+  cutoff: Cutoff,
   cores: Count,
   judge: fn(Estimate?) -> F64,
 ) {
@@ -43,7 +44,7 @@ pub fn estimate_in_order(
 }
 
 // Gives each core one of the first jobs that still matter, for a stint.
-fn turn_first_few(edit jobs: [Job], bar: F64, cutoff: F64, cores: Count) {
+fn turn_first_few(edit jobs: [Job], bar: Magnitude, cutoff: Cutoff, cores: Count) {
   var places = List<Int>()
   for at, job in jobs {
     if not job.has_stopped and job.progress.ceiling >= bar { places.push(at) }
@@ -54,9 +55,9 @@ fn turn_first_few(edit jobs: [Job], bar: F64, cutoff: F64, cores: Count) {
   for index, at in places { jobs[at] = later[index] }
 }
 
-fn turned(start: Progress, turns: Int, cutoff: F64) -> Job {
+fn turned(start: Progress, turns: Int, cutoff: Cutoff) -> Job {
   var progress = start
   has_stopped = progress.turn(turns, cutoff) is not none
-    or estimate.is_past(cutoff, progress.alpha, progress.dropped_digits)
+    or cutoff.is_passed_by(progress.alpha, progress.dropped_digits)
   Job { progress, has_stopped }
 }

@@ -1,5 +1,6 @@
 // Finishing each wheel in one go is the plain version.
-fn expect_same_as_one_by_one(counts: [Count], cutoff: F64, cores: Count) {
+fn expect_same_as_one_by_one(counts: [Count], alpha_digits: F64, cores: Count) {
+  cutoff = Cutoff { alpha_digits }
   candidates = counts.map(count => Candidate { count })
   var found = List<Estimate?>()
   estimate_in_order(candidates, cutoff, cores, estimate => {
@@ -32,7 +33,7 @@ test "a wheel that's no longer needed isn't finished" {
     Candidate { count: square + 2, ceiling: 1e12 },
   ]
   var judged = List<Int>()
-  estimate_in_order(candidates, F64.infinity(), 4, estimate => {
+  estimate_in_order(candidates, Cutoff {}, 4, estimate => {
     judged.push(estimate?.squares.count else 0)
     bar
   })

@@ -6,6 +6,7 @@ import ./limits { Limits }
 import ./lone
 import ./screening { Contest, precision_up_to }
 import ./sieve { Sieve }
+import ./sizes { Magnitude }
 import ./squares { Count, Squares }
 
 // A search may have enough early in a batch, and then the rest is wasted. So batches are small.
@@ -114,7 +115,7 @@ fn beats(challenger: Estimate, holder: Estimate) -> Bool {
 
 // Returns the candidates from `first` on, and the last number that they cover. That's short of
 // `last` if there would be too many to hold.
-fn batch_reaching(bar: F64, first: Count, last: Count) -> (List<Candidate>, Count) {
+fn batch_reaching(bar: Magnitude, first: Count, last: Count) -> (List<Candidate>, Count) {
   sieve = Sieve.up_to(last)
   top = first - 1 + sieve.batch_size(first, last, bar, batch_room)
   (sieve.find(first, top, bar, F64.infinity()), top)

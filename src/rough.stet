@@ -4,7 +4,8 @@
 // The small quantities are still exact, so the wheel takes the very same turns. Only α is rough.
 import masks
 import ./chakravala { Wheel }
-import ./estimate { Entry, Estimate, Progress, log_of_2 }
+import ./estimate { Entry, Estimate, Progress }
+import ./sizes { Cutoff, log_of_2 }
 
 const lane_count = 64
 
@@ -53,8 +54,8 @@ type Lanes {
 
 // Passes `found` an estimate for each number that `next` gives, in the order that they finish. It
 // leaves out those whose α passes the cutoff. The numbers have to be below `count_limit`.
-pub fn estimate_each(next: fn() -> Entry?, found: fn(Estimate), cutoff: F64 = F64.infinity()) {
-  most_exponent = F32(cutoff / log_of_2)
+pub fn estimate_each(next: fn() -> Entry?, found: fn(Estimate), cutoff: Cutoff = Cutoff {}) {
+  cutoff_exponent = F32(cutoff.alpha_bits())
   var lanes = Lanes {}, busy: u64 = 0
   loop {
     while busy != u64.max_value() and next() is some(entry) {
@@ -67,7 +68,7 @@ pub fn estimate_each(next: fn() -> Entry?, found: fn(Estimate), cutoff: F64 = F6
     }
 
     if busy == 0 { return }
-    var finished = lanes.turn_all(busy, most_exponent)
+    var finished = lanes.turn_all(busy, cutoff_exponent)
     busy &= ~finished
     while finished != 0 {
       progress = lanes.unload(finished.trailing_zeros())
@@ -119,22 +120,25 @@ fn whole(number: F32) -> Int {
   number.to_int() else panic("a small quantity should be finite")
 }
 
-// Does rounds of `Wheel.turn` in every lane until some busy ones pass their middles or
-// `most_exponent`, and returns those.
-simd fn Lanes.turn_all(edit self, busy: u64, most_exponent: F32 = F32.infinity()) -> u64 {
+// Does rounds of `Wheel.turn` in every lane until some busy ones have met the middle of their
+// cycle, or have an α whose exponent is past the cutoff's. Returns those.
+simd fn Lanes.turn_all(edit self, busy: u64, cutoff_exponent: F32 = F32.infinity()) -> u64 {
   var wheels = [Wheels {}; group_count]
   for group in 0..group_count { wheels[group].set(@groups[group].now) }
   loop {
-    var is_past = [[u32(0); group_size]; group_count], finished: u64 = 0
+    var has_met_middle = [[u32(0); group_size]; group_count], finished: u64 = 0
     for group in 0..group_count { @groups[group].before.set(wheels[group]) }
     for _ in 0..turns_per_round {
-      for group in 0..group_count { wheels[group].turn(@groups[group], edit is_past[group]) }
+      for group in 0..group_count {
+        wheels[group].turn(@groups[group], edit has_met_middle[group])
+      }
     }
 
     for group in 0..group_count {
       wheels[group].rescale()
       done = masks.bitmask_x16(at => {
-        (is_past[group][at] != 0) | (wheels[group].exponent[at] > most_exponent)
+        is_past_cutoff = wheels[group].exponent[at] > cutoff_exponent
+        (has_met_middle[group][at] != 0) | is_past_cutoff
       })
 
       finished |= u64(done) << (group * group_size)
@@ -150,7 +154,7 @@ simd fn Lanes.turn_all(edit self, busy: u64, most_exponent: F32 = F32.infinity()
 // Adding this to a float rounds it to a whole number.
 const rounder: F32 = 12_582_912.0
 
-inline fn Wheels.turn(edit self, group: Group, edit is_past: [u32; group_size]) {
+inline fn Wheels.turn(edit self, group: Group, edit has_met_middle: [u32; group_size]) {
   for at in 0..group_size {
     (m, k) = (@m[at], @k[at])
     quotient = floor_quotient(group.half_root[at] + m, k)
@@ -162,7 +166,7 @@ inline fn Wheels.turn(edit self, group: Group, edit is_past: [u32; group_size]) 
     (@m[at], @k[at], @c[at]) = (next_m, next_k, if k_low < k_high { k } else { 0.0 - k })
     @alpha[at] = grown(@alpha[at], next_m, group.root[at], k)
     is_middle = (k_low == k_high) | (next_m == m) | (next_k == k)
-    is_past[at] = if is_middle { 1 } else { is_past[at] }
+    has_met_middle[at] = if is_middle { 1 } else { has_met_middle[at] }
   }
 }
 

@@ -45,14 +45,14 @@ test "floats follow the wheel exactly, up to the limit" (offset: Offset) {
 
 test "from any state, a lane takes the wheel's turn, or marks where it stops" (seed: Int) {
   for start in wheels.any_wheels(count_limit.isqrt(), seed) {
-    var wheel = copy start, group = Group {}, now = Wheels {}, is_past = [u32(0); group_size]
+    var wheel = copy start, group = Group {}, now = Wheels {}, has_met_middle = [u32(0); group_size]
     (count, lane) = (wheel.squares.count, wheel.m % group_size)
     group.half_root[lane] = F32(wheel.squares.root) + 0.5
     (now.m[lane], now.k[lane]) = (F32(wheel.m), F32(wheel.k))
     now.c[lane] = F32((count - wheel.m * wheel.m) / wheel.k)
-    now.turn(group, edit is_past)
-    expect (is_past[lane] == 1) == (wheel.turn() is not none)
-    if is_past[lane] == 1 { continue }
+    now.turn(group, edit has_met_middle)
+    expect (has_met_middle[lane] == 1) == (wheel.turn() is not none)
+    if has_met_middle[lane] == 1 { continue }
     expect now.m[lane] == F32(wheel.m) and now.k[lane] == F32(wheel.k)
     expect now.c[lane] == F32((count - wheel.m * wheel.m) / wheel.k)
   }

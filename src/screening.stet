@@ -5,6 +5,7 @@ import ./estimate { Entry, Estimate }
 import ./lanes
 import ./limits { Limits }
 import ./rough
+import ./sizes { Cutoff, Magnitude }
 import ./squares { Count, Squares }
 import ./ties
 
@@ -113,7 +114,7 @@ fn Contest.leaders_in_part(
   leaders
 }
 
-fn estimate_each(precision: Precision, cutoff: F64, next: fn() -> Entry?, found: fn(Estimate)) {
+fn estimate_each(precision: Precision, cutoff: Cutoff, next: fn() -> Entry?, found: fn(Estimate)) {
   match precision {
     :rough => rough.estimate_each(next, found, cutoff)
     :fine => lanes.estimate_each(next, found, cutoff)
@@ -143,7 +144,7 @@ pub fn Contest.keep_leaders(self, edit leaders: List<Estimate>) {
 }
 
 // Returns a magnitude that every wanted number reaches. It's highest if the leaders are sorted.
-pub fn Contest.bar(self, leaders: [Estimate]) -> F64 {
+pub fn Contest.bar(self, leaders: [Estimate]) -> Magnitude {
   claim if leaders.size < @wanted {
     result == 0.0
   } else {

@@ -8,6 +8,7 @@ import ./limits { Limits }
 import ./rising
 import ./screening { Contest, Precision, precision_up_to }
 import ./sieve { Sieve }
+import ./sizes { Magnitude }
 import ./squares { Count }
 
 // A range is sieved this much at a time, with a sieve that suits that part of it.
@@ -139,8 +140,8 @@ fn run_round(
   sieve: Sieve,
   first: Count,
   last: Count,
-  lowest: F64,
-  high: F64,
+  lowest: Magnitude,
+  high: Magnitude,
   contest: Contest,
   precision: Precision,
 ) {
@@ -170,7 +171,7 @@ fn run_round(
 }
 
 // A number whose ceiling is below this is too short, or milder than as many leaders as are wanted.
-fn least_useful_ceiling(leaders: [Estimate], contest: Contest) -> F64 {
+fn least_useful_ceiling(leaders: [Estimate], contest: Contest) -> Magnitude {
   claim result == F64(contest.limits.min_digits - 1)
     or leaders.count(leader => result <= leader.least()) >= contest.wanted
 
@@ -179,7 +180,13 @@ fn least_useful_ceiling(leaders: [Estimate], contest: Contest) -> F64 {
 
 // Returns a ceiling that about `quota` of the numbers reach, or `lowest` if that's higher. A poor
 // guess only costs time.
-fn ceiling_of_top(sieve: Sieve, first: Count, last: Count, quota: Count, lowest: F64) -> F64 {
+fn ceiling_of_top(
+  sieve: Sieve,
+  first: Count,
+  last: Count,
+  quota: Count,
+  lowest: Magnitude,
+) -> Magnitude {
   require lowest >= 0.0
   claim not result.is_nan()
 

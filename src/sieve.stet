@@ -5,6 +5,7 @@
 import parallel
 import ./ceiling { Candidate, Ceilings, Draft, lane_count, primes }
 import ./fixed
+import ./sizes { Magnitude }
 import ./squares { Count }
 
 const stride = 8 * 3 * 5 * 7
@@ -158,7 +159,13 @@ pub fn Sieve.up_to(last: Count) -> Sieve {
 
 // Returns the numbers from `first` to `last` whose ceilings are at least `low`, and below `high`.
 // For any one number and sieve, the ceiling is the same in every call.
-pub fn Sieve.find(self, first: Count, last: Count, low: F64, high: F64) -> List<Candidate> {
+pub fn Sieve.find(
+  self,
+  first: Count,
+  last: Count,
+  low: Magnitude,
+  high: Magnitude,
+) -> List<Candidate> {
   claim every candidate in result { low <= candidate.ceiling < high }
 
   starts = @starts(first, last, low)
@@ -176,13 +183,13 @@ pub fn Sieve.find(self, first: Count, last: Count, low: F64, high: F64) -> List<
 }
 
 // Says whether it's plain, without visiting the range, that none of its ceilings reach `low`.
-pub fn Sieve.rules_out(self, first: Count, last: Count, low: F64) -> Bool {
+pub fn Sieve.rules_out(self, first: Count, last: Count, low: Magnitude) -> Bool {
   @starts(first, last, low).is_empty() and @find(first, last, low, F64.infinity()).is_empty()
 }
 
 // Returns how many of a range's numbers to ask for at once, so that about `room` of their ceilings
 // reach `low`. The sample is from the top, where they're highest. A poor guess only costs time.
-pub fn Sieve.batch_size(self, first: Count, last: Count, low: F64, room: Count) -> Count {
+pub fn Sieve.batch_size(self, first: Count, last: Count, low: Magnitude, room: Count) -> Count {
   require first <= last
   claim result <= last - first + 1
 
@@ -193,7 +200,7 @@ pub fn Sieve.batch_size(self, first: Count, last: Count, low: F64, room: Count) 
 }
 
 // Returns the first number of each stride that has to be visited.
-fn Sieve.starts(self, first: Count, last: Count, low: F64) -> List<Count> {
+fn Sieve.starts(self, first: Count, last: Count, low: Magnitude) -> List<Count> {
   var starts = List<Count>()
   for offset in 0..=min(stride - 1, last - first) {
     start = first + offset
@@ -203,7 +210,7 @@ fn Sieve.starts(self, first: Count, last: Count, low: F64) -> List<Count> {
   starts
 }
 
-fn settled_between(drafts: [Draft], low: F64, high: F64) -> List<Candidate> {
+fn settled_between(drafts: [Draft], low: Magnitude, high: Magnitude) -> List<Candidate> {
   claim every candidate in result { low <= candidate.ceiling < high }
 
   var candidates = ceiling.settle(drafts)
@@ -213,7 +220,7 @@ fn settled_between(drafts: [Draft], low: F64, high: F64) -> List<Candidate> {
 }
 
 // Says whether the looser ceiling reaches `low` for any number of a stride up to `last`.
-fn Sieve.may_reach(self, low: F64, start: Count, last: Count) -> Bool {
+fn Sieve.may_reach(self, low: Magnitude, start: Count, last: Count) -> Bool {
   marks = Int(marks_to_7[start % marks_to_7.size])
   per_share = bound_per_share(low, F64(last).sqrt(), ceiling.share_of_two(start))
   @table_for(start)[marks % table_size] >= F32(per_share / odd_shares[marks / table_size])
@@ -226,17 +233,23 @@ fn Sieve.table_for(self, count: Count) -> [F32] {
 // Returns the bound on L that a stride's numbers up to `last` need, to reach `low`. There's one for
 // each count of primes that divide them. They're a little low, so that rounding can't lose a
 // number.
-fn least_bounds(low: F64, start: Count, last: Count) -> [F32; 16] {
+fn least_bounds(low: Magnitude, start: Count, last: Count) -> [F32; 16] {
   per_share = bound_per_share(low, F64(last).sqrt(), ceiling.share_of_two(start))
   fixed.map(odd_shares, share => F32(per_share / share))
 }
 
-fn bound_per_share(low: F64, root: F64, share_of_two: F64) -> F64 {
+fn bound_per_share(low: Magnitude, root: F64, share_of_two: F64) -> F64 {
   0.999_999 * low / (root * share_of_two)
 }
 
 // A number that's skipped for its bound really has a ceiling below `low`, in spite of rounding.
-pub proof fn skipped_is_below(low: F64, root: F64, share_of_two: F64, share: F64, bound: F32) {
+pub proof fn skipped_is_below(
+  low: Magnitude,
+  root: F64,
+  share_of_two: F64,
+  share: F64,
+  bound: F32,
+) {
   require 1e-9 <= low <= 1e15, 1.0 <= root <= 4e9, 0.5 <= share_of_two <= 4.0, 1e-6 <= share <= 1.0
   require 0.0 <= bound < F32(bound_per_share(low, root, share_of_two) / share)
   claim root * F64(bound) * share_of_two * share < low
@@ -246,8 +259,8 @@ simd fn Sieve.drafts_in_stride(
   self,
   start: Count,
   last: Count,
-  low: F64,
-  high: F64,
+  low: Magnitude,
+  high: Magnitude,
 ) -> List<Draft> {
   table = @table_for(start)[..table_size]
   first_marks = marks_to_7[start % marks_to_7.size]
