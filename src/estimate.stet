@@ -38,7 +38,12 @@ pub fn Progress.finish(
   claim if result is some(found) { found.least() < @ceiling and found.squares == @wheel.squares }
 
   var middle = copy self
-  hinge = try middle.turn(Int.max_value(), cutoff)
+  hinge = match middle.turn(Int.max_value(), cutoff) {
+    :middle(reached) => reached
+    :past_cutoff => return none
+    :out_of_turns => panic("no cycle is that long")
+  }
+
   (squares, k) = (@wheel.squares, F64(middle.wheel.k))
   root = F64(squares.count).sqrt()
   log_alpha = middle.dropped_digits + middle.alpha.log10()
@@ -51,19 +56,23 @@ pub fn Progress.finish(
   found
 }
 
-// Makes up to this many turns, unless α passes the cutoff. Returns the hinge if it reaches the
-// middle of the cycle, where it stays put.
-pub inline fn Progress.turn(edit self, turns: Int, cutoff: Cutoff) -> Hinge? {
+// Why a wheel isn't turning any more. In the middle of its cycle, it stays put.
+pub type Halt = middle(Hinge) | past_cutoff | out_of_turns
+
+// Makes up to this many turns.
+pub inline fn Progress.turn(edit self, turns: Int, cutoff: Cutoff) -> Halt {
   root = F64(@wheel.squares.count).sqrt()
-  for _ in 0..turns {
-    if cutoff.is_passed_by(@alpha, @dropped_digits) { break }
+  var turns_left = turns
+  while not cutoff.is_passed_by(@alpha, @dropped_digits) {
+    if turns_left <= 0 { return :out_of_turns }
+    turns_left -= 1
     k = F64(@wheel.k)
-    if @wheel.turn() is some(hinge) { return hinge }
+    if @wheel.turn() is some(hinge) { return :middle(hinge) }
     @alpha *= (F64(@wheel.m) + root) / k
     rescale(edit @alpha, edit @dropped_digits)
   }
 
-  none
+  :past_cutoff
 }
 
 // Leaves room for α to grow by a factor of 10^208.

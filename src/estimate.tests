@@ -1,3 +1,4 @@
+import ./helpers { squares_of }
 import ./model
 
 fn expect_accurate(count: Int) {
@@ -41,4 +42,17 @@ test "an estimate allows the true length, wherever the king adds a digit" {
     expect estimate.fewest_digits(question) <= digits <= estimate.most_digits(question)
     expect digits > 12 or estimate.digits(question) == digits
   }
+}
+
+// For 61, α is about 16 after one turn and 78 after two. The fourth finds the middle.
+test "a wheel says why it halted, even if it passes the cutoff on its last turn" {
+  (turns, cutoff, expected) = each(
+    (3, Cutoff {}, Halt.out_of_turns),
+    (4, Cutoff {}, Halt.middle(Hinge { p: 6, q: 1 })),
+    (1, Cutoff { alpha_digits: 1.5 }, Halt.out_of_turns),
+    (2, Cutoff { alpha_digits: 1.5 }, Halt.past_cutoff),
+    (4, Cutoff { alpha_digits: 1.5 }, Halt.past_cutoff),
+  )
+  var progress = Entry { squares: squares_of(61) }.start()
+  expect progress.turn(turns, cutoff) == expected
 }

@@ -57,7 +57,6 @@ fn turn_first_few(edit jobs: [Job], bar: Magnitude, cutoff: Cutoff, cores: Count
 
 fn turned(start: Progress, turns: Int, cutoff: Cutoff) -> Job {
   var progress = start
-  has_stopped = progress.turn(turns, cutoff) is not none
-    or cutoff.is_passed_by(progress.alpha, progress.dropped_digits)
+  has_stopped = progress.turn(turns, cutoff) is not :out_of_turns
   Job { progress, has_stopped }
 }
