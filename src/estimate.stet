@@ -1,4 +1,5 @@
 // Estimates how large an answer is, by following the chakravala with α as a float.
+import ./ceiling { Candidate }
 import ./chakravala { Hinge, Wheel }
 import ./question { Question }
 import ./sizes { Cutoff, Magnitude }
@@ -24,6 +25,11 @@ pub data Progress { wheel: Wheel, ceiling: Magnitude, alpha: F64 = 1.0, dropped_
 
 pub fn Estimate.of(squares: Squares) -> Estimate {
   Entry { squares }.start().finish() else panic("a wheel with no cutoff should finish")
+}
+
+// Returns none for a perfect square, which has no wheel.
+pub fn Entry.of(candidate: Candidate) -> Entry? {
+  Entry { squares: try Squares.of(candidate.count), ceiling: candidate.ceiling }
 }
 
 pub fn Entry.start(self) -> Progress { Progress { wheel: Wheel(@squares), ceiling: @ceiling } }

@@ -6,7 +6,7 @@ import parallel
 import ./ceiling { Candidate }
 import ./estimate { Entry, Estimate, Progress }
 import ./sizes { Cutoff, Magnitude }
-import ./squares { Count, Squares }
+import ./squares { Count }
 
 // A stint is this many turns, which take about 2 ms.
 const stint = 1 << 17
@@ -30,8 +30,8 @@ pub fn estimate_in_order(
   var bar = 0.0
   for batch in candidates.chunks(batch_size) {
     var jobs = parallel.map(batch, candidate => {
-      squares = Squares.of(candidate.count) else panic("perfect squares should be left out")
-      turned(Entry { squares, ceiling: candidate.ceiling }.start(), first_stint, cutoff)
+      entry = Entry.of(candidate) else panic("perfect squares should be left out")
+      turned(entry.start(), first_stint, cutoff)
     })
 
     for at in 0..jobs.size {

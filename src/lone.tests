@@ -1,3 +1,5 @@
+import ./squares { Squares }
+
 // Finishing each wheel in one go is the plain version.
 fn expect_same_as_one_by_one(counts: [Count], alpha_digits: F64, cores: Count) {
   cutoff = Cutoff { alpha_digits }

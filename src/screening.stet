@@ -6,7 +6,7 @@ import ./lanes
 import ./limits { Limits }
 import ./rough
 import ./sizes { Cutoff, Magnitude }
-import ./squares { Count, Squares }
+import ./squares { Count }
 import ./ties
 
 pub type Precision = rough | fine
@@ -93,9 +93,7 @@ fn Contest.leaders_in_part(
       while at < size {
         candidate = candidate_at(Int(at))
         at += if Int(at) % hand == hand - 1 { (parts - 1) * hand + 1 } else { 1 }
-        if Squares.of(candidate.count) is some(squares) {
-          return Entry { squares, ceiling: candidate.ceiling }
-        }
+        if Entry.of(candidate) is some(entry) { return entry }
       }
 
       none

@@ -1,6 +1,7 @@
 import ./helpers { estimate_of }
 import ./model
 import ./panics
+import ./squares { Squares }
 
 test "every number is dealt to just one part" {
   size = each(0, 1, 7, 8, 9, 100)
