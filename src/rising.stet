@@ -24,7 +24,7 @@ pub fn smallest(first: Count, last: Count, contest: Contest, slab: Count) -> Lis
     end = done + min(min(size, slab), last - done)
     (candidates, top) = batch_reaching(contest.limits.least_magnitude(), done + 1, end)
     if done < lanes.count_limit {
-      kept.append(contest.all_among(candidates, precision_up_to(top)))
+      kept.append(contest.screen().all_among(candidates, precision_up_to(top)))
     } else {
       judge_in_order(candidates, contest, top, found => {
         if found is some(estimate) { kept.push(estimate) }
@@ -92,7 +92,7 @@ fn judge_in_order(
     })
   }
 
-  within = contest.all_among(candidates, precision_up_to(last))
+  within = contest.screen().all_among(candidates, precision_up_to(last))
   var next = 0, bar = 0.0
   for candidate in candidates {
     is_within = next < within.size and within[next].squares.count == candidate.count

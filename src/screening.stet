@@ -1,11 +1,12 @@
 // Turns the wheels of many numbers on all cores, and keeps the cruelest.
 import parallel
 import ./ceiling { Candidate }
+import ./dealing { Deal, Places }
 import ./estimate { Entry, Estimate }
 import ./lanes
 import ./limits { Limits }
 import ./rough
-import ./sizes { Cutoff, Magnitude }
+import ./sizes { Magnitude }
 import ./squares { Count }
 import ./ties
 
@@ -15,19 +16,64 @@ pub fn precision_up_to(last: Count) -> Precision {
   if last < rough.count_limit { :rough } else { :fine }
 }
 
-// A part's last few wheels leave most of its lanes idle, so each core gets only one part, unless
-// the parts would be larger than this. Then it gets several, in case one core is slower than
-// another.
-const large_part = 640
-const max_parts_per_core = 16
+// Turns wheels on this many cores, and only lets through the numbers within the limits.
+pub data Screen { cores: Count, limits: Limits = Limits {} }
 
-// Numbers are dealt to the parts this many at a time, so that each gets every remainder by 8.
-const full_hand = 8
+// Returns an estimate for every candidate that's within the limits, in rising order.
+pub fn Screen.all_among(self, candidates: [Candidate], precision: Precision) -> List<Estimate> {
+  deal = Deal(candidates.size, at => candidates[at], @cores)
+  var within = parallel
+    .filled_by(deal.parts, part => @all_in_part(deal.places(part), candidates, precision))
+    .flatten()
+  within.sort_by_int(estimate => estimate.squares.count)
+  within
+}
+
+fn Screen.all_in_part(
+  self,
+  places: Places,
+  candidates: [Candidate],
+  precision: Precision,
+) -> List<Estimate> {
+  var within = List<Estimate>()
+  @estimate_each(places, at => candidates[at], precision, found => {
+    if @limits.admit(found) { within.push(found) }
+  })
+
+  within
+}
+
+// Passes `found` an estimate for each candidate in one part, in the order that they finish. It
+// leaves out perfect squares, and the wheels that it gives up on.
+fn Screen.estimate_each(
+  self,
+  part: Places,
+  candidate_at: fn(Int) -> Candidate,
+  precision: Precision,
+  found: fn(Estimate),
+) {
+  var places = copy part
+  cutoff = @limits.cutoff()
+  match precision {
+    :rough => rough.estimate_each(() => next_entry(edit places, candidate_at), found, cutoff)
+    :fine => lanes.estimate_each(() => next_entry(edit places, candidate_at), found, cutoff)
+  }
+}
+
+fn next_entry(edit places: Places, candidate_at: fn(Int) -> Candidate) -> Entry? {
+  while places.next() is some(at) {
+    if Entry.of(candidate_at(at)) is some(entry) { return entry }
+  }
+
+  none
+}
 
 // How many of the cruelest numbers to keep, and how many cores there are to find them. All of one
 // contest's estimates have the same precision, so a close call is always between neighbors. Only
 // the numbers within the limits take part.
 pub data Contest { wanted: Count, cores: Count, limits: Limits = Limits {} }
+
+pub fn Contest.screen(self) -> Screen { Screen { cores: @cores, limits: @limits } }
 
 // Turns the wheel of each of the `size` numbers that `candidate_at` gives, apart from perfect
 // squares. Returns all that may be among the wanted, with the worst first.
@@ -37,86 +83,33 @@ pub fn Contest.leaders_among(
   candidate_at: pure fn(Int) -> Candidate,
   precision: Precision,
 ) -> List<Estimate> {
-  deal = @deal(size, candidate_at)
+  deal = Deal(size, candidate_at, @cores, dealing.parts_for(size / @cores, @wanted))
   var leaders = parallel
-    .filled_by(deal.parts, part => @leaders_in_part(size, candidate_at, part, deal, precision))
+    .filled_by(deal.parts, part => @leaders_in_part(deal.places(part), candidate_at, precision))
     .flatten()
   @keep_leaders(edit leaders)
   leaders
 }
 
-// Returns an estimate for every candidate that's within the limits, in rising order.
-pub fn Contest.all_among(self, candidates: [Candidate], precision: Precision) -> List<Estimate> {
-  everyone = Contest { ..self, wanted: Int.max_value() }
-  var found = everyone.leaders_among(candidates.size, at => candidates[at], precision)
-  found.sort_by_int(estimate => estimate.squares.count)
-  found
-}
-
-data Deal { parts: Int, hand: Int }
-
-// A core turns the wheels that are too large for the lanes one after another. So those are spread
-// as thinly as they can be, or a few long ones could queue up while other cores are idle.
-fn Contest.deal(self, size: Int, candidate_at: fn(Int) -> Candidate) -> Deal {
-  for at in 0..size {
-    if candidate_at(at).count < lanes.count_limit {
-      parts = min(@cores * @parts_per_core(size), size.ceil_div(full_hand))
-      return Deal { parts, hand: full_hand }
-    }
-  }
-
-  Deal { parts: min(@cores * max_parts_per_core, size), hand: 1 }
-}
-
-// Each part holds leaders of its own, so if those are many, a part has to be many times larger.
-fn Contest.parts_per_core(self, size: Int) -> Int {
-  share = size / @cores
-  parts = if @wanted > 4 * large_part { share / @wanted / 8 } else { share / large_part }
-  parts.clamp(1, max_parts_per_core)
-}
-
 // Its memory depends on `wanted`, and not on the size of the part.
 fn Contest.leaders_in_part(
   self,
-  size: Int,
+  places: Places,
   candidate_at: fn(Int) -> Candidate,
-  part: Int,
-  deal: Deal,
   precision: Precision,
 ) -> List<Estimate> {
-  Deal { parts, hand } = deal
-  var leaders = List<Estimate>(), bar = 0.0, at = i128(part) * hand
-  estimate_each(
-    precision,
-    @limits.cutoff(),
-    () => {
-      while at < size {
-        candidate = candidate_at(Int(at))
-        at += if Int(at) % hand == hand - 1 { (parts - 1) * hand + 1 } else { 1 }
-        if Entry.of(candidate) is some(entry) { return entry }
-      }
-
-      none
-    },
-    found => {
-      if found.most() < bar or not @limits.admit(found) { return }
-      leaders.push(found)
-      if leaders.size / 2 > @wanted {
-        @keep_leaders(edit leaders)
-        bar = @bar(leaders)
-      }
-    },
-  )
+  var leaders = List<Estimate>(), bar = 0.0
+  @screen().estimate_each(places, candidate_at, precision, found => {
+    if found.most() < bar or not @limits.admit(found) { return }
+    leaders.push(found)
+    if leaders.size / 2 > @wanted {
+      @keep_leaders(edit leaders)
+      bar = @bar(leaders)
+    }
+  })
 
   @keep_leaders(edit leaders)
   leaders
-}
-
-fn estimate_each(precision: Precision, cutoff: Cutoff, next: fn() -> Entry?, found: fn(Estimate)) {
-  match precision {
-    :rough => rough.estimate_each(next, found, cutoff)
-    :fine => lanes.estimate_each(next, found, cutoff)
-  }
 }
 
 // Sorts the estimates, and drops those that can't be among the wanted.
@@ -192,13 +185,8 @@ pub fn Contest.refine(self, edit leaders: [Estimate], is_chosen: fn([Estimate], 
   }
 
   if places.is_empty() { return }
-  everyone = Contest { wanted: Int.max_value(), cores: @cores }
-  var fine = everyone.leaders_among(
-    places.size,
-    at => Candidate { count: leaders[places[at]].squares.count },
-    :fine,
-  )
-  fine.sort_by_int(estimate => estimate.squares.count)
+  candidates = places.map(place => Candidate { count: leaders[place].squares.count })
+  fine = Screen { cores: @cores }.all_among(candidates, :fine)
   places.sort_by_int(place => leaders[place].squares.count)
   for at, estimate in fine {
     edit leader = leaders[places[at]]

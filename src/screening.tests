@@ -11,13 +11,20 @@ test "every number is dealt to just one part" {
     == List.filled_by(size, at => 10_001 + at)
 }
 
+test "and comes back in rising order, if all are kept" {
+  counts = List.filled_by(each(0, 1, 7, 8, 9, 100), at => 10_001 + at)
+  candidates = counts.reversed().map(count => Candidate { count })
+  found = Screen { cores: each(1, 3, 4, 64) }.all_among(candidates, each(Precision.all))
+  expect found.map(estimate => estimate.squares.count) == counts
+}
+
 // These have short cycles.
-test "so is each that's too large for the lanes, and a few get a part each" {
+test "a number that's too large for the lanes is dealt once too, and a few get a part each" {
   counts = List.filled_by(each(1, 8, 70), at => (100_000_000 + at).pow(2) + 1)
   contest = Contest { wanted: 1000, cores: each(1, 4) }
   leaders = contest.leaders_among(counts.size, at => Candidate { count: counts[at] }, :fine)
   expect leaders.map(leader => leader.squares.count).sorted() == counts
-  expect contest.deal(counts.size, at => Candidate { count: counts[at] }).parts
+  expect Deal(counts.size, at => Candidate { count: counts[at] }, contest.cores).parts
     >= min(counts.size, contest.cores)
 }
 
@@ -78,9 +85,9 @@ type Offset = Int where 0 <= it <= 100_000
 test "a limit leaves out just the longer answers, in either precision" (offset: Offset) {
   counts = List.filled_by(100, at => 2 + offset + at).filter(n => Squares.of(n) is not none)
   max_digits = model.digits(counts[offset % counts.size])
-  contest = Contest { wanted: 1, cores: 1, limits: Limits { max_digits } }
+  screen = Screen { cores: 1, limits: Limits { max_digits } }
   for precision in Precision.all {
-    found = contest.all_among(counts.map(count => Candidate { count }), precision)
+    found = screen.all_among(counts.map(count => Candidate { count }), precision)
     expect found.map(estimate => estimate.squares.count)
       == counts.filter(count => model.digits(count) <= max_digits)
   }
