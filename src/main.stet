@@ -9,8 +9,8 @@ import ./fraction { LowBits }
 import ./limits { Limits }
 import ./question { Question }
 import ./report
-import ./screening { Contest }
-import ./search { Listing }
+import ./screening { Screen }
+import ./search { Listing, Query }
 import ./squares { Count, Squares }
 
 // Finds Pell equations with enormous smallest solutions, and tells them as penguin riddles.
@@ -88,15 +88,21 @@ fn screen(
   from: Count,
   to: Count,
   choice: Choice,
-  find: fn(Count, Count, Contest, Listing) -> List<Estimate>,
+  find: fn(Query) -> List<Estimate>,
 ) -> List<Estimate> {
   if from > to { fail Refusal.backward_range }
   limits = choice.limits()
   if from == to and Squares.of(from) is none { fail Refusal.perfect_square(from) }
 
-  contest = Contest { wanted: choice.top, cores: cores.count(), limits }
   listing = Listing { is_records_only: choice.records, is_rising: choice.fewest_squares }
-  leaders = find(from, to, contest, listing)
+  leaders = find(Query {
+    first: from,
+    last: to,
+    wanted: choice.top,
+    screen: Screen { cores: cores.count(), limits },
+    listing,
+  })
+
   if leaders.is_empty() { fail Refusal.no_riddle(from, to) }
   leaders
 }

@@ -4,7 +4,8 @@ import ./estimate { Estimate }
 import ./lanes
 import ./limits { Limits }
 import ./lone
-import ./screening { Contest, precision_up_to }
+import ./ordering { beats }
+import ./screening { Screen, precision_up_to }
 import ./sieve { Sieve }
 import ./sizes { Magnitude }
 import ./squares { Count, Squares }
@@ -14,28 +15,34 @@ const batch_room = 1 << 13
 
 // Returns the wanted number of the smallest numbers within the limits, in rising order, or all of
 // them if there are fewer. Their estimates may be rough.
-pub fn smallest(first: Count, last: Count, contest: Contest, slab: Count) -> List<Estimate> {
+pub fn smallest(
+  first: Count,
+  last: Count,
+  wanted: Count,
+  screen: Screen,
+  slab: Count,
+) -> List<Estimate> {
   var kept = List<Estimate>(), done = first - 1
-  while done < last and kept.size < contest.wanted {
+  while done < last and kept.size < wanted {
     // One wheel can take seconds, so slabs start small. They only hold more numbers than are still
     // needed once numbers have been left out.
-    (seen, needed) = (done - first + 1, contest.wanted - kept.size)
+    (seen, needed) = (done - first + 1, wanted - kept.size)
     size = max(min(seen + 1, max(needed, seen - kept.size)), least_slab(done))
     end = done + min(min(size, slab), last - done)
-    (candidates, top) = batch_reaching(contest.limits.least_magnitude(), done + 1, end)
+    (candidates, top) = batch_reaching(screen.limits.least_magnitude(), done + 1, end)
     if done < lanes.count_limit {
-      kept.append(contest.screen().all_among(candidates, precision_up_to(top)))
+      kept.append(screen.all_among(candidates, precision_up_to(top)))
     } else {
-      judge_in_order(candidates, contest, top, found => {
+      judge_in_order(candidates, screen, top, found => {
         if found is some(estimate) { kept.push(estimate) }
-        if kept.size < contest.wanted { 0.0 } else { F64.infinity() }
+        if kept.size < wanted { 0.0 } else { F64.infinity() }
       })
     }
 
     done = top
   }
 
-  kept.truncate(contest.wanted)
+  kept.truncate(wanted)
   kept
 }
 
@@ -43,9 +50,15 @@ pub fn smallest(first: Count, last: Count, contest: Contest, slab: Count) -> Lis
 //
 // An answer that's too short can't beat one that's long enough, so its record can be ignored. One
 // that's too long ends the search, since only longer ones could beat it.
-pub fn record_holders(first: Count, last: Count, contest: Contest, slab: Count) -> List<Estimate> {
-  capped = Contest { ..contest, limits: Limits { ..contest.limits, min_digits: 1 } }
-  var holders = List<Estimate>(), done = first - 1, bar = contest.limits.least_magnitude()
+pub fn record_holders(
+  first: Count,
+  last: Count,
+  wanted: Count,
+  screen: Screen,
+  slab: Count,
+) -> List<Estimate> {
+  capped = Screen { ..screen, limits: Limits { ..screen.limits, min_digits: 1 } }
+  var holders = List<Estimate>(), done = first - 1, bar = screen.limits.least_magnitude()
   while done < last and bar < F64.infinity() {
     // A slab is no larger than the stretch that set the record, so few of its ceilings reach that.
     size = max(done - first + 2, least_slab(done))
@@ -53,13 +66,13 @@ pub fn record_holders(first: Count, last: Count, contest: Contest, slab: Count) 
     judge_in_order(candidates, capped, top, found => {
       if found is some(challenger) {
         is_record = holders.last().map(holder => beats(challenger, holder)) else true
-        if is_record and contest.limits.admit(challenger) {
+        if is_record and screen.limits.admit(challenger) {
           holders.push(challenger)
           bar = challenger.least()
         }
       }
 
-      if found is none or holders.size == contest.wanted { bar = F64.infinity() }
+      if found is none or holders.size == wanted { bar = F64.infinity() }
       bar
     })
 
@@ -79,20 +92,20 @@ fn least_slab(done: Int) -> Count {
 // `judge` returns a bar, and candidates whose ceilings are below it are skipped.
 fn judge_in_order(
   take candidates: List<Candidate>,
-  contest: Contest,
+  screen: Screen,
   last: Count,
   judge: fn(Estimate?) -> F64,
 ) {
   candidates.retain(candidate => Squares.of(candidate.count) is not none)
   candidates.sort_by_int(candidate => candidate.count)
   if candidates.all(candidate => candidate.count >= lanes.count_limit) {
-    limits = contest.limits
-    return lone.estimate_in_order(candidates, limits.cutoff(), contest.cores, found => {
+    limits = screen.limits
+    return lone.estimate_in_order(candidates, limits.cutoff(), screen.cores, found => {
       judge(if found is some(estimate) and limits.admit(estimate) { estimate } else { none })
     })
   }
 
-  within = contest.screen().all_among(candidates, precision_up_to(last))
+  within = screen.all_among(candidates, precision_up_to(last))
   var next = 0, bar = 0.0
   for candidate in candidates {
     is_within = next < within.size and within[next].squares.count == candidate.count
@@ -102,15 +115,6 @@ fn judge_in_order(
 
     next += Int(is_within)
   }
-}
-
-// A contest gives a tie to the smaller number, so the challenger only wins with a larger answer.
-fn beats(challenger: Estimate, holder: Estimate) -> Bool {
-  require holder.squares.count < challenger.squares.count
-
-  if challenger.most() < holder.least() { return false }
-  if challenger.least() > holder.most() { return true }
-  Contest { wanted: 1, cores: 1 }.winners([holder, challenger])[0].squares == challenger.squares
 }
 
 // Returns the candidates from `first` on, and the last number that they cover. That's short of

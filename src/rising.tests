@@ -1,4 +1,3 @@
-import ./helpers { estimate_of }
 import ./limits { Limits }
 import ./model
 
@@ -16,38 +15,26 @@ test "the smallest numbers within the limits are found, wherever the slabs end" 
 ) {
   (last, limits) = (first + 300, Limits { min_digits: min(a, b), max_digits: max(a, b) })
   kept = model.ranking(first, last).filter(n => min(a, b) <= model.digits(n) <= max(a, b))
-  expect counts(smallest(first, last, Contest { wanted, cores: 3, limits }, slab + 20))
+  expect counts(smallest(first, last, wanted, Screen { cores: 3, limits }, slab + 20))
     == kept.sorted().first_items(wanted)
 }
 
 // These four have short cycles, and most of the wheels after them would take seconds.
 test "with no limits, the first numbers that aren't squares are found" {
   square = Int(10).pow(18)
-  found = smallest(square - 2, Int.max_value(), Contest { wanted: 4, cores: 4 }, 1000)
+  found = smallest(square - 2, Int.max_value(), 4, Screen { cores: 4 }, 1000)
   expect counts(found) == [square - 2, square - 1, square + 1, square + 2]
 }
 
 test "a range can end at the largest number" {
-  contest = Contest { wanted: 12, cores: 4, limits: Limits { min_digits: 1 << 40 } }
-  expect smallest(Int.max_value() - 9, Int.max_value(), contest, 1000).is_empty()
-  expect record_holders(Int.max_value() - 9, Int.max_value(), contest, 1000).is_empty()
+  screen = Screen { cores: 4, limits: Limits { min_digits: 1 << 40 } }
+  expect smallest(Int.max_value() - 9, Int.max_value(), 12, screen, 1000).is_empty()
+  expect record_holders(Int.max_value() - 9, Int.max_value(), 12, screen, 1000).is_empty()
 }
 
 test "the record holders are found, wherever the slabs end" (first: Small, slab: Small) {
-  found = record_holders(first, first + 600, Contest { wanted: 600, cores: 3 }, slab + 20)
+  found = record_holders(first, first + 600, 600, Screen { cores: 3 }, slab + 20)
   expect counts(found) == model.record_holders(first, first + 600)
-}
-
-test "a number that only equals the record doesn't beat it" {
-  (holder, challenger) = each((2, 8), (5, 20), (61, 244))
-  expect model.marchers(holder) == model.marchers(challenger)
-  expect not beats(estimate_of(challenger), estimate_of(holder))
-}
-
-// The answers for r² - 2 and r² + 2 agree in more digits than a float has.
-test "a number that's only just above the record beats it" {
-  square = each(840, 30_000_000, 3_037_000_440).pow(2)
-  expect beats(estimate_of(square + 2), estimate_of(square - 2))
 }
 
 // The numbers within 8 of these squares have short cycles. The first square is below 2^52.
@@ -55,9 +42,9 @@ test "wheels that turn alone give the same lists, wherever the slabs end" {
   square = each(67_108_440, 999_999_840).pow(2)
   (first, last, slab) = (square - each(8, 1), square + 8, each(3, 1000))
   (min_digits, max_digits) = each((1, 100), (30, 100), (1, 35), (35, 36))
-  contest = Contest { wanted: each(2, 20), cores: 3, limits: Limits { min_digits, max_digits } }
+  (wanted, screen) = (each(2, 20), Screen { cores: 3, limits: Limits { min_digits, max_digits } })
   within = model.ranking(first, last).filter(n => min_digits <= model.digits(n) <= max_digits)
   holders = model.record_holders(first, last).filter(n => within.has(n))
-  expect counts(smallest(first, last, contest, slab)) == within.sorted().first_items(contest.wanted)
-  expect counts(record_holders(first, last, contest, slab)) == holders.first_items(contest.wanted)
+  expect counts(smallest(first, last, wanted, screen, slab)) == within.sorted().first_items(wanted)
+  expect counts(record_holders(first, last, wanted, screen, slab)) == holders.first_items(wanted)
 }

@@ -5,9 +5,10 @@ import ./squares { Squares }
 
 test "every number is dealt to just one part" {
   size = each(0, 1, 7, 8, 9, 100)
-  contest = Contest { wanted: 1000, cores: each(1, 3, 4, 64) }
-  leaders = contest.leaders_among(size, at => Candidate { count: 10_001 + at }, each(Precision.all))
-  expect leaders.map(leader => leader.squares.count).sorted()
+  screen = Screen { cores: each(1, 3, 4, 64) }
+  leaders =
+    screen.leaders_among(1000, size, at => Candidate { count: 10_001 + at }, each(Precision.all))
+  expect leaders.estimates.map(leader => leader.squares.count).sorted()
     == List.filled_by(size, at => 10_001 + at)
 }
 
@@ -21,34 +22,22 @@ test "and comes back in rising order, if all are kept" {
 // These have short cycles.
 test "a number that's too large for the lanes is dealt once too, and a few get a part each" {
   counts = List.filled_by(each(1, 8, 70), at => (100_000_000 + at).pow(2) + 1)
-  contest = Contest { wanted: 1000, cores: each(1, 4) }
-  leaders = contest.leaders_among(counts.size, at => Candidate { count: counts[at] }, :fine)
-  expect leaders.map(leader => leader.squares.count).sorted() == counts
-  expect Deal(counts.size, at => Candidate { count: counts[at] }, contest.cores).parts
-    >= min(counts.size, contest.cores)
-}
-
-test "a close call is settled by fine estimates, even at the last place" {
-  (worse, milder) = (estimate_of(661), estimate_of(541))
-  var leaders = [
-    Estimate { ..milder, magnitude: worse.magnitude, error: 5.0 },
-    Estimate { ..worse, magnitude: milder.magnitude, error: 5.0 },
-    estimate_of(61),
-  ].list()
-  contest = Contest { wanted: 1, cores: 1 }
-  contest.keep_leaders(edit leaders)
-  expect leaders.size == 2
-  expect contest.winners(leaders).map(winner => winner.squares.count) == [661]
+  screen = Screen { cores: each(1, 4) }
+  leaders = screen.leaders_among(1000, counts.size, at => Candidate { count: counts[at] }, :fine)
+  expect leaders.estimates.map(leader => leader.squares.count).sorted() == counts
+  expect Deal(counts.size, at => Candidate { count: counts[at] }, screen.cores).parts
+    >= min(counts.size, screen.cores)
 }
 
 // From one r to the next, the answer for r² + 1 grows by a small part of a rough estimate's error.
 test "a part keeps every close call that arrives after its bar is set" {
   candidates = List.filled_by(100, at => Candidate { count: (1_000_000 - at).pow(2) + 1 })
-  contest = Contest { wanted: each(1, 5), cores: 1 }
-  var expected = Contest { wanted: 100, cores: 1 }.leaders_among(100, at => candidates[at], :rough)
-  contest.keep_leaders(edit expected)
-  expect 20 < expected.size < 100
-  expect contest.leaders_among(100, at => candidates[at], :rough) == expected
+  (wanted, screen) = (each(1, 5), Screen { cores: 1 })
+  var expected = screen.leaders_among(100, 100, at => candidates[at], :rough)
+  expected.wanted = wanted
+  expected.thin()
+  expect 20 < expected.estimates.size < 100
+  expect screen.leaders_among(wanted, 100, at => candidates[at], :rough) == expected
 }
 
 // The first and last are next to squares, and so hardly need the lanes.
@@ -63,21 +52,10 @@ test "an answer that reaches its ceiling stops the search, even if it isn't a le
   })
 
   message = panics.message_of(() => {
-    _ = Contest { wanted: 1, cores: 2 }.leaders_among(200, at => candidates[at], precision)
+    _ = Screen { cores: 2 }.leaders_among(1, 200, at => candidates[at], precision)
   })
 
   expect message == "an answer reaches its ceiling"
-}
-
-test "so does a rough estimate that its fine one shows to be wrong" {
-  right = estimate_of(661)
-  wrong = Estimate { ..right, magnitude: right.magnitude + each(-0.02, 0.02), error: 0.01 }
-  message = panics.message_of(() => {
-    var leaders = [wrong]
-    Contest { wanted: 1, cores: 1 }.refine(edit leaders, (_, _) => true)
-  })
-
-  expect message == "a rough estimate is off by more than its error"
 }
 
 type Offset = Int where 0 <= it <= 100_000

@@ -4,9 +4,11 @@
 // among them sets a bar. After that, a wheel is only turned if its ceiling reaches the bar.
 import ./ceiling { Candidate }
 import ./estimate { Estimate }
+import ./leaders { Leaders }
 import ./limits { Limits }
+import ./ordering
 import ./rising
-import ./screening { Contest, Precision, precision_up_to }
+import ./screening { Precision, Screen, precision_up_to }
 import ./sieve { Sieve }
 import ./sizes { Magnitude }
 import ./squares { Count }
@@ -28,41 +30,47 @@ const sample_ratio = 16
 // Which numbers a search lists, of those within the limits, and in what order.
 pub data Listing { is_records_only: Bool = false, is_rising: Bool = false }
 
+// A setter's question: the range, with both its ends, and which of its numbers to list.
+pub data Query {
+  first: Count,
+  last: Count,
+  wanted: Count,
+  screen: Screen,
+  listing: Listing = Listing {},
+}
+
 // Returns the numbers to list, in order. Their estimates may be rough.
-pub fn chosen(first: Count, to: Count, contest: Contest, listing: Listing) -> List<Estimate> {
+pub fn chosen(query: Query) -> List<Estimate> {
+  Query { first, wanted, screen, listing, .. } = query
+
   // A search that can never have enough would otherwise go on to the end of a huge range.
-  last = min(to, contest.limits.largest_count())
-  if first > last or is_all_too_short(first, last, contest.limits) { return [] }
+  last = min(query.last, screen.limits.largest_count())
+  if first > last or is_all_too_short(first, last, screen.limits) { return [] }
 
   match (listing.is_records_only, listing.is_rising) {
-    (false, false) => cruelest(first, last, contest)
-    (false, true) => rising.smallest(first, last, contest, slab_size)
-    (true, true) => rising.record_holders(first, last, contest, slab_size)
+    (false, false) => cruelest(first, last, wanted, screen)
+    (false, true) => rising.smallest(first, last, wanted, screen, slab_size)
+    (true, true) => rising.record_holders(first, last, wanted, screen, slab_size)
     (true, false) => {
-      // Each record holder is crueler than those before it.
-      everyone = Contest { ..contest, wanted: Int.max_value() }
-      var holders = rising.record_holders(first, last, everyone, slab_size)
+      // Each record holder is crueler than those before it, so all of them have to be found.
+      var holders = rising.record_holders(first, last, Int.max_value(), screen, slab_size)
       holders.reverse()
-      holders.truncate(contest.wanted)
+      holders.truncate(wanted)
       holders
     }
   }
 }
 
 // The same, with estimates that are good enough to count digits by.
-pub fn ranking(
-  first: Count,
-  last: Count,
-  contest: Contest,
-  listing: Listing = Listing {},
-) -> List<Estimate> {
-  var leaders = chosen(first, last, contest, listing)
-  question = contest.limits.question
-  contest.refine(
-    edit leaders,
+pub fn ranking(query: Query) -> List<Estimate> {
+  var found = chosen(query)
+  question = query.screen.limits.question
+  ordering.refine(
+    edit found,
+    query.screen.cores,
     (all, at) => all[at].fewest_digits(question) != all[at].most_digits(question),
   )
-  leaders
+  found
 }
 
 fn is_all_too_short(first: Count, last: Count, limits: Limits) -> Bool {
@@ -72,32 +80,37 @@ fn is_all_too_short(first: Count, last: Count, limits: Limits) -> Bool {
 // Returns the wanted number of the cruelest from `first` to `last` inclusive, with the worst first,
 // or all of them if there are fewer. Perfect squares are left out, and so are the numbers outside
 // the limits. Their estimates may be rough.
-fn cruelest(first: Count, last: Count, contest: Contest) -> List<Estimate> {
+fn cruelest(first: Count, last: Count, wanted: Count, screen: Screen) -> List<Estimate> {
   require first <= last
 
   size = last - first + 1
-  is_selective = size / 4 / first_round_factor >= contest.wanted
-  contest.winners(
-    if is_selective or contest.limits.has_min() {
-      leaders_by_slabs(first, last, contest, slab_size)
-    } else {
-      // If most of the range is wanted, most of it would be too close to call.
-      precision = if is_selective { precision_up_to(last) } else { :fine }
-      contest.leaders_among(size, offset => Candidate { count: first + offset }, precision)
-    }
-  )
+  is_selective = size / 4 / first_round_factor >= wanted
+  leaders = if is_selective or screen.limits.has_min() {
+    leaders_by_slabs(first, last, wanted, screen, slab_size)
+  } else {
+    // If most of the range is wanted, most of it would be too close to call.
+    screen.leaders_among(wanted, size, offset => Candidate { count: first + offset }, :fine)
+  }
+
+  ordering.winners(take leaders.estimates, wanted, screen.cores)
 }
 
-fn leaders_by_slabs(first: Count, last: Count, contest: Contest, slab: Count) -> List<Estimate> {
+fn leaders_by_slabs(
+  first: Count,
+  last: Count,
+  wanted: Count,
+  screen: Screen,
+  slab: Count,
+) -> Leaders {
   // Each number is in a slab that's searched.
   claim every count in first..last + 1 {
     any search_slab(_, bottom, top, _, _) returned _ { bottom <= count <= top }
   }
 
-  var leaders = List<Estimate>(), top = last
+  var leaders = Leaders { wanted }, top = last
   while top >= first {
     bottom = max(first, top - slab + 1)
-    search_slab(edit leaders, bottom, top, contest, precision_up_to(last))
+    search_slab(edit leaders, bottom, top, screen, precision_up_to(last))
     top = bottom - 1
   }
 
@@ -105,10 +118,10 @@ fn leaders_by_slabs(first: Count, last: Count, contest: Contest, slab: Count) ->
 }
 
 fn search_slab(
-  edit leaders: List<Estimate>,
+  edit leaders: Leaders,
   first: Count,
   last: Count,
-  contest: Contest,
+  screen: Screen,
   precision: Precision,
 ) {
   // Between them, the rounds cover every ceiling.
@@ -122,27 +135,27 @@ fn search_slab(
 
   sieve = Sieve.up_to(last)
   var high = F64.infinity()
-  if leaders.size < contest.wanted {
-    wanted = min(contest.wanted, last - first + 1)
+  if leaders.estimates.size < leaders.wanted {
+    wanted = min(leaders.wanted, last - first + 1)
     quota = max(max(least_first_round, first_round_factor * wanted), (last - first) / 8192)
-    high = ceiling_of_top(sieve, first, last, quota, contest.limits.least_magnitude())
-    run_round(edit leaders, sieve, first, last, high, F64.infinity(), contest, precision)
+    high = ceiling_of_top(sieve, first, last, quota, screen.limits.least_magnitude())
+    run_round(edit leaders, sieve, first, last, high, F64.infinity(), screen, precision)
   }
 
-  run_round(edit leaders, sieve, first, last, 0.0, high, contest, precision)
+  run_round(edit leaders, sieve, first, last, 0.0, high, screen, precision)
 }
 
 // Turns the wheels whose ceilings are at least `lowest` and below `high`, unless they're below the
 // bar. An upper limit on digits can hold that down, and then most of a slab may be candidates. So
 // they're taken in batches, each of which may raise the bar for the next.
 fn run_round(
-  edit leaders: List<Estimate>,
+  edit leaders: Leaders,
   sieve: Sieve,
   first: Count,
   last: Count,
   lowest: Magnitude,
   high: Magnitude,
-  contest: Contest,
+  screen: Screen,
   precision: Precision,
 ) {
   // Each number's batch asks for every one of those ceilings that reaches the bar.
@@ -160,22 +173,23 @@ fn run_round(
 
   var top = last
   while top >= first {
-    low = max(lowest, least_useful_ceiling(leaders, contest))
+    low = max(lowest, least_useful_ceiling(leaders, screen))
     if low >= high { return }
 
     // The leaders are sorted after each batch, so if they're many, it has to be larger.
-    bottom = top - sieve.batch_size(first, top, low, max(batch_room, 4 * leaders.size)) + 1
-    compete(edit leaders, sieve.find(bottom, top, low, high), contest, precision)
+    bottom =
+      top - sieve.batch_size(first, top, low, max(batch_room, 4 * leaders.estimates.size)) + 1
+    compete(edit leaders, sieve.find(bottom, top, low, high), screen, precision)
     top = bottom - 1
   }
 }
 
 // A number whose ceiling is below this is too short, or milder than as many leaders as are wanted.
-fn least_useful_ceiling(leaders: [Estimate], contest: Contest) -> Magnitude {
-  claim result == F64(contest.limits.min_digits - 1)
-    or leaders.count(leader => result <= leader.least()) >= contest.wanted
+fn least_useful_ceiling(leaders: Leaders, screen: Screen) -> Magnitude {
+  claim result == F64(screen.limits.min_digits - 1)
+    or leaders.estimates.count(leader => result <= leader.least()) >= leaders.wanted
 
-  max(contest.bar(leaders), contest.limits.least_magnitude())
+  max(leaders.bar(), screen.limits.least_magnitude())
 }
 
 // Returns a ceiling that about `quota` of the numbers reach, or `lowest` if that's higher. A poor
@@ -207,13 +221,14 @@ fn ceiling_of_top(
 }
 
 fn compete(
-  edit leaders: List<Estimate>,
+  edit leaders: Leaders,
   take candidates: List<Candidate>,
-  contest: Contest,
+  screen: Screen,
   precision: Precision,
 ) {
   // If each lane has only a few wheels to turn, the longest should start first.
   if candidates.size < 8 * least_first_round { candidates.sort_by(candidate => -candidate.ceiling) }
-  leaders.append(contest.leaders_among(candidates.size, at => candidates[at], precision))
-  contest.keep_leaders(edit leaders)
+  found = screen.leaders_among(leaders.wanted, candidates.size, at => candidates[at], precision)
+  leaders.estimates.append(take found.estimates)
+  leaders.thin()
 }

@@ -3,7 +3,7 @@ import ./model
 import ./question { Question }
 
 fn counts(first: Count, last: Count, wanted: Count) -> List<Int> {
-  cruelest(first, last, Contest { wanted, cores: 4 }).map(leader => leader.squares.count)
+  cruelest(first, last, wanted, Screen { cores: 4 }).map(leader => leader.squares.count)
 }
 
 test "the known record holders come first" {
@@ -48,27 +48,36 @@ test "near ties are in their exact order, wherever the list is cut" {
   root = each(840, 30_000_000, 94_906_260, 3_037_000_440)
   (first, last) = (root * root - 6, root * root + 6)
   expected = model.ranking(first, last)
-  contest = Contest { wanted: each(1..=12), cores: 4 }
-  for leaders in [cruelest(first, last, contest), ranking(first, last, contest)] {
-    expect leaders.map(leader => leader.squares.count) == expected[..contest.wanted]
+  (wanted, screen) = (each(1..=12), Screen { cores: 4 })
+  for leaders in [
+    cruelest(first, last, wanted, screen),
+    ranking(Query { first, last, wanted, screen }),
+  ] {
+    expect leaders.map(leader => leader.squares.count) == expected[..wanted]
   }
 }
 
 test "a ranking's digit counts are sure, where a rough estimate's error is over a digit" {
-  leaders = ranking(100_000_015_001, 100_000_015_048, Contest { wanted: 1, cores: 4 })
+  (first, last) = (100_000_015_001, 100_000_015_048)
+  leaders = ranking(Query { first, last, wanted: 1, screen: Screen { cores: 4 } })
   [leader] = leaders else panic("one was wanted")
   expect leader.digits(:marchers) == Estimate.of(leader.squares).digits(:marchers)
   expect leader.magnitude > 1e6 and leader.least().floor() == leader.most().floor()
 }
 
+fn winners_of(leaders: Leaders) -> List<Estimate> {
+  ordering.winners(leaders.estimates, leaders.wanted, cores: 3)
+}
+
 // The plain version turns every wheel, in double precision.
 fn expect_nothing_passed_over(first: Count, size: Count, wanted: Count, slab: Count) {
-  contest = Contest { wanted, cores: 3 }
-  var found = contest.winners(leaders_by_slabs(first, first + size - 1, contest, slab))
-  everyone = contest.leaders_among(size, offset => Candidate { count: first + offset }, :fine)
-  expected = contest.winners(everyone)
+  screen = Screen { cores: 3 }
+  var found = winners_of(leaders_by_slabs(first, first + size - 1, wanted, screen, slab))
+  everyone =
+    screen.leaders_among(wanted, size, offset => Candidate { count: first + offset }, :fine)
+  expected = winners_of(everyone)
   expect found.map(leader => leader.squares) == expected.map(leader => leader.squares)
-  contest.refine(edit found, (_, _) => true)
+  ordering.refine(edit found, screen.cores, (_, _) => true)
   expect found == expected
 }
 
@@ -96,10 +105,10 @@ test "numbers outside the limits neither appear nor set the bar" (
   b: Digits,
 ) {
   (last, limits) = (first + 600, Limits { min_digits: min(a, b), max_digits: max(a, b) })
-  contest = Contest { wanted, cores: 3, limits }
+  screen = Screen { cores: 3, limits }
   kept = model.ranking(first, last).filter(n => min(a, b) <= model.digits(n) <= max(a, b))
-  sieved = contest.winners(leaders_by_slabs(first, last, contest, 250))
-  for leaders in [cruelest(first, last, contest), sieved] {
+  sieved = winners_of(leaders_by_slabs(first, last, wanted, screen, 250))
+  for leaders in [cruelest(first, last, wanted, screen), sieved] {
     expect leaders.map(leader => leader.squares.count) == kept.first_items(wanted)
   }
 }
@@ -114,7 +123,7 @@ fn expect_as_if_all_were_solved(first: Count, last: Count, wanted: Count, limits
       var expected = within.filter(n => holders.has(n) or not is_records_only)
       if is_rising { expected.sort() }
       listing = Listing { is_records_only, is_rising }
-      found = chosen(first, last, Contest { wanted, cores: 3, limits }, listing)
+      found = chosen(Query { first, last, wanted, screen: Screen { cores: 3, limits }, listing })
       expect found.map(estimate => estimate.squares.count) == expected.first_items(wanted)
     }
   }
@@ -161,14 +170,15 @@ test "no ceiling hides an answer that's only long enough with the king" {
 
 test "a search of the widest range ends, if its limits leave too few" {
   listing = Listing { is_records_only: each(false, true), is_rising: each(false, true) }
-  short = Contest { wanted: 1000, cores: 3, limits: Limits { max_digits: each(1, 2, 3) } }
-  found = chosen(1, Int.max_value(), short, listing).map(estimate => estimate.squares.count)
+  short = Screen { cores: 3, limits: Limits { max_digits: each(1, 2, 3) } }
+  widest = Query { first: 1, last: Int.max_value(), wanted: 1000, screen: short, listing }
+  found = chosen(widest).map(estimate => estimate.squares.count)
   all = if listing.is_records_only { model.record_holders(1, 1100) } else { model.ranking(1, 1100) }
   expect found.sorted() == all.filter(n => model.digits(n) <= short.limits.max_digits).sorted()
-  expect chosen(1000, Int.max_value(), short, listing).is_empty()
+  expect chosen(Query { ..widest, first: 1000 }).is_empty()
 
-  long = Contest { ..short, limits: Limits { min_digits: each(1 << 40, Int.max_value()) } }
-  expect chosen(1, Int.max_value(), long, listing).is_empty()
+  long = Screen { ..short, limits: Limits { min_digits: each(1 << 40, Int.max_value()) } }
+  expect chosen(Query { ..widest, screen: long }).is_empty()
 }
 
 test "a lower limit lets a search skip numbers, however many are wanted" {
