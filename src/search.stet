@@ -95,6 +95,12 @@ fn cruelest(first: Count, last: Count, wanted: Count, screen: Screen) -> List<Es
   ordering.winners(take leaders.estimates, wanted, screen.cores)
 }
 
+// What a search for the cruelest carries from one round to the next.
+type Tournament { screen: Screen, precision: Precision, leaders: Leaders }
+
+// A stretch of the range, with the sieve that suits it.
+type Slab { first: Count, last: Count, sieve: Sieve }
+
 fn leaders_by_slabs(
   first: Count,
   last: Count,
@@ -104,64 +110,50 @@ fn leaders_by_slabs(
 ) -> Leaders {
   // Each number is in a slab that's searched.
   claim every count in first..last + 1 {
-    any search_slab(_, bottom, top, _, _) returned _ { bottom <= count <= top }
+    any Tournament.search_slab(_, bottom, top) returned _ { bottom <= count <= top }
   }
 
-  var leaders = Leaders { wanted }, top = last
+  precision = precision_up_to(last)
+  var tournament = Tournament { screen, precision, leaders: Leaders { wanted } }, top = last
   while top >= first {
     bottom = max(first, top - slab + 1)
-    search_slab(edit leaders, bottom, top, screen, precision_up_to(last))
+    tournament.search_slab(bottom, top)
     top = bottom - 1
   }
 
-  leaders
+  take tournament.leaders
 }
 
-fn search_slab(
-  edit leaders: Leaders,
-  first: Count,
-  last: Count,
-  screen: Screen,
-  precision: Precision,
-) {
+fn Tournament.search_slab(edit self, first: Count, last: Count) {
   // Between them, the rounds cover every ceiling.
-  claim every height: F64 {
+  claim every height: Magnitude {
     if 0.0 <= height < F64.infinity() {
-      any run_round(_, _, from, to, low, high, _, _) returned _ {
-        from == first and to == last and low <= height < high
+      any Tournament.run_round(_, searched, low, high) returned _ {
+        searched.first == first and searched.last == last and low <= height < high
       }
     }
   }
 
-  sieve = Sieve.up_to(last)
+  slab = Slab { first, last, sieve: Sieve.up_to(last) }
   var high = F64.infinity()
-  if leaders.estimates.size < leaders.wanted {
-    wanted = min(leaders.wanted, last - first + 1)
+  if @leaders.estimates.size < @leaders.wanted {
+    wanted = min(@leaders.wanted, last - first + 1)
     quota = max(max(least_first_round, first_round_factor * wanted), (last - first) / 8192)
-    high = ceiling_of_top(sieve, first, last, quota, screen.limits.least_magnitude())
-    run_round(edit leaders, sieve, first, last, high, F64.infinity(), screen, precision)
+    high = slab.ceiling_of_top(quota, @screen.limits.least_magnitude())
+    @run_round(slab, high, F64.infinity())
   }
 
-  run_round(edit leaders, sieve, first, last, 0.0, high, screen, precision)
+  @run_round(slab, 0.0, high)
 }
 
 // Turns the wheels whose ceilings are at least `lowest` and below `high`, unless they're below the
 // bar. An upper limit on digits can hold that down, and then most of a slab may be candidates. So
 // they're taken in batches, each of which may raise the bar for the next.
-fn run_round(
-  edit leaders: Leaders,
-  sieve: Sieve,
-  first: Count,
-  last: Count,
-  lowest: Magnitude,
-  high: Magnitude,
-  screen: Screen,
-  precision: Precision,
-) {
+fn Tournament.run_round(edit self, slab: Slab, lowest: Magnitude, high: Magnitude) {
   // Each number's batch asks for every one of those ceilings that reaches the bar.
-  claim every count in first..last + 1 {
-    any least_useful_ceiling(_, _) returned bar {
-      every height: F64 {
+  claim every count in slab.first..slab.last + 1 {
+    any Tournament.least_useful_ceiling(_) returned bar {
+      every height: Magnitude {
         if lowest <= height < high and bar <= height {
           any Sieve.find(_, bottom, top, from, to) returned _ {
             bottom <= count <= top and from <= height < to
@@ -171,44 +163,46 @@ fn run_round(
     }
   }
 
-  var top = last
-  while top >= first {
-    low = max(lowest, least_useful_ceiling(leaders, screen))
+  var top = slab.last
+  while top >= slab.first {
+    low = max(lowest, @least_useful_ceiling())
     if low >= high { return }
 
     // The leaders are sorted after each batch, so if they're many, it has to be larger.
-    bottom =
-      top - sieve.batch_size(first, top, low, max(batch_room, 4 * leaders.estimates.size)) + 1
-    compete(edit leaders, sieve.find(bottom, top, low, high), screen, precision)
+    room = max(batch_room, 4 * @leaders.estimates.size)
+    bottom = top - slab.sieve.batch_size(slab.first, top, low, room) + 1
+    @compete(slab.sieve.find(bottom, top, low, high))
     top = bottom - 1
   }
 }
 
 // A number whose ceiling is below this is too short, or milder than as many leaders as are wanted.
-fn least_useful_ceiling(leaders: Leaders, screen: Screen) -> Magnitude {
-  claim result == F64(screen.limits.min_digits - 1)
-    or leaders.estimates.count(leader => result <= leader.least()) >= leaders.wanted
+fn Tournament.least_useful_ceiling(self) -> Magnitude {
+  claim result == F64(@screen.limits.min_digits - 1)
+    or @leaders.estimates.count(leader => result <= leader.least()) >= @leaders.wanted
 
-  max(leaders.bar(), screen.limits.least_magnitude())
+  max(@leaders.bar(), @screen.limits.least_magnitude())
+}
+
+fn Tournament.compete(edit self, take candidates: List<Candidate>) {
+  // If each lane has only a few wheels to turn, the longest should start first.
+  if candidates.size < 8 * least_first_round { candidates.sort_by(candidate => -candidate.ceiling) }
+  found = @screen.leaders_among(@leaders.wanted, candidates.size, at => candidates[at], @precision)
+  @leaders.estimates.append(take found.estimates)
+  @leaders.thin()
 }
 
 // Returns a ceiling that about `quota` of the numbers reach, or `lowest` if that's higher. A poor
 // guess only costs time.
-fn ceiling_of_top(
-  sieve: Sieve,
-  first: Count,
-  last: Count,
-  quota: Count,
-  lowest: Magnitude,
-) -> Magnitude {
+fn Slab.ceiling_of_top(self, quota: Count, lowest: Magnitude) -> Magnitude {
   require lowest >= 0.0
   claim not result.is_nan()
 
-  if quota > last - first { return lowest }
-  sample_first = last - (last - first) / sample_ratio
-  var low = F64(last).sqrt() * F64(last).ln() / 2.0
+  if quota > @last - @first { return lowest }
+  sample_first = @last - (@last - @first) / sample_ratio
+  var low = F64(@last).sqrt() * F64(@last).ln() / 2.0
   while low > max(lowest, 1.0) {
-    var sample = sieve.find(sample_first, last, low, F64.infinity())
+    var sample = @sieve.find(sample_first, @last, low, F64.infinity())
     if sample.size > quota / sample_ratio {
       sample.sort_by(candidate => -candidate.ceiling)
       return sample[quota / sample_ratio].ceiling
@@ -218,17 +212,4 @@ fn ceiling_of_top(
   }
 
   lowest
-}
-
-fn compete(
-  edit leaders: Leaders,
-  take candidates: List<Candidate>,
-  screen: Screen,
-  precision: Precision,
-) {
-  // If each lane has only a few wheels to turn, the longest should start first.
-  if candidates.size < 8 * least_first_round { candidates.sort_by(candidate => -candidate.ceiling) }
-  found = screen.leaders_among(leaders.wanted, candidates.size, at => candidates[at], precision)
-  leaders.estimates.append(take found.estimates)
-  leaders.thin()
 }
