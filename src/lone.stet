@@ -18,27 +18,30 @@ const first_stint = 256
 
 type Job { progress: Progress, has_stopped: Bool = false }
 
-// Passes `judge` each candidate's estimate in order, or none if its α passes the cutoff. `judge`
-// returns a bar, and those whose ceilings are below it are skipped. An infinite one ends the
-// search.
+// What a search wants next, once it has judged a number. After the bar is raised, it has no use for
+// a number whose ceiling is below that.
+pub type Ruling = go_on | raise_bar(Magnitude) | stop
+
+// Passes `judge` each candidate's estimate in order, or none if its α passes the cutoff. Perfect
+// squares are left out.
 pub fn estimate_in_order(
   candidates: [Candidate],
   cutoff: Cutoff,
   cores: Count,
-  judge: fn(Estimate?) -> F64,
+  judge: fn(Estimate?) -> Ruling,
 ) {
   var bar = 0.0
   for batch in candidates.chunks(batch_size) {
-    var jobs = parallel.map(batch, candidate => {
-      entry = Entry.of(candidate) else panic("perfect squares should be left out")
-      turned(entry.start(), first_stint, cutoff)
-    })
-
+    entries = batch.filter_map(candidate => Entry.of(candidate))
+    var jobs = parallel.map(entries, entry => turned(entry.start(), first_stint, cutoff))
     for at in 0..jobs.size {
       if jobs[at].progress.ceiling < bar { continue }
       while not jobs[at].has_stopped { turn_first_few(edit jobs[at..], bar, cutoff, cores) }
-      bar = judge(jobs[at].progress.finish(cutoff))
-      if bar == F64.infinity() { return }
+      match judge(jobs[at].progress.finish(cutoff)) {
+        :go_on => {}
+        :raise_bar(higher) => bar = higher
+        :stop => return
+      }
     }
   }
 }

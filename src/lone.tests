@@ -7,7 +7,7 @@ fn expect_same_as_one_by_one(counts: [Count], alpha_digits: F64, cores: Count) {
   var found = List<Estimate?>()
   estimate_in_order(candidates, cutoff, cores, estimate => {
     found.push(estimate)
-    0.0
+    :go_on
   })
 
   expect found
@@ -28,7 +28,7 @@ test "a wheel that takes several stints gets the very same estimate" {
 
 // The wheel for 10^18 + 3 takes more than a hundred million turns.
 test "a wheel that's no longer needed isn't finished" {
-  (square, bar) = (Int(10).pow(18), each(1e11, F64.infinity()))
+  (square, ruling) = (Int(10).pow(18), each(Ruling.raise_bar(1e11), Ruling.stop))
   candidates = [
     Candidate { count: 1_000_000_009 },
     Candidate { count: square + 3, ceiling: 1e10 },
@@ -37,8 +37,8 @@ test "a wheel that's no longer needed isn't finished" {
   var judged = List<Int>()
   estimate_in_order(candidates, Cutoff {}, 4, estimate => {
     judged.push(estimate?.squares.count else 0)
-    bar
+    ruling
   })
 
-  expect judged == [1_000_000_009, square + 2].first_items(if bar < 1e12 { 2 } else { 1 })
+  expect judged == [1_000_000_009, square + 2].first_items(if ruling is :stop { 1 } else { 2 })
 }

@@ -3,7 +3,7 @@ import ./ceiling { Candidate }
 import ./estimate { Estimate }
 import ./lanes
 import ./limits { Limits }
-import ./lone
+import ./lone { Ruling }
 import ./ordering { beats }
 import ./screening { Screen, precision_up_to }
 import ./sieve { Sieve }
@@ -12,6 +12,10 @@ import ./squares { Count, Squares }
 
 // A search may have enough early in a batch, and then the rest is wasted. So batches are small.
 const batch_room = 1 << 13
+
+// Wheels that turn alone are dropped as soon as they aren't needed, so a large slab wastes nothing,
+// and gives every core one to turn.
+const least_lone_slab = 1 << 16
 
 // Returns the wanted number of the smallest numbers within the limits, in rising order, or all of
 // them if there are fewer. Their estimates may be rough.
@@ -22,34 +26,27 @@ pub fn smallest(
   screen: Screen,
   slab: Count,
 ) -> List<Estimate> {
-  var kept = List<Estimate>(), done = first - 1
-  while done < last and kept.size < wanted {
+  bar = screen.limits.least_magnitude()
+  var climb = Climb { done: first - 1, last, slab, screen, bar, ends_at_outsider: false }
+  var kept = List<Estimate>()
+  while not climb.is_over() {
     // One wheel can take seconds, so slabs start small. They only hold more numbers than are still
     // needed once numbers have been left out.
-    (seen, needed) = (done - first + 1, wanted - kept.size)
-    size = max(min(seen + 1, max(needed, seen - kept.size)), least_slab(done))
-    end = done + min(min(size, slab), last - done)
-    (candidates, top) = batch_reaching(screen.limits.least_magnitude(), done + 1, end)
-    if done < lanes.count_limit {
-      kept.append(screen.all_among(candidates, precision_up_to(top)))
-    } else {
-      judge_in_order(candidates, screen, top, found => {
-        if found is some(estimate) { kept.push(estimate) }
-        if kept.size < wanted { 0.0 } else { F64.infinity() }
-      })
-    }
-
-    done = top
+    (seen, needed) = (climb.done - first + 1, wanted - kept.size)
+    climb.advance(min(seen + 1, max(needed, seen - kept.size)), estimate => {
+      kept.push(estimate)
+      if kept.size < wanted { :go_on } else { :stop }
+    })
   }
 
-  kept.truncate(wanted)
   kept
 }
 
 // The same, for the record holders within the limits.
 //
 // An answer that's too short can't beat one that's long enough, so its record can be ignored. One
-// that's too long ends the search, since only longer ones could beat it.
+// that's too long ends the search, since only longer ones could beat it. So the climb has just the
+// upper limit, and the lower one is tried on each new record.
 pub fn record_holders(
   first: Count,
   last: Count,
@@ -58,69 +55,97 @@ pub fn record_holders(
   slab: Count,
 ) -> List<Estimate> {
   capped = Screen { ..screen, limits: Limits { ..screen.limits, min_digits: 1 } }
-  var holders = List<Estimate>(), done = first - 1, bar = screen.limits.least_magnitude()
-  while done < last and bar < F64.infinity() {
+  bar = screen.limits.least_magnitude()
+  var climb = Climb { done: first - 1, last, slab, screen: capped, bar, ends_at_outsider: true }
+  var holders = List<Estimate>()
+  while not climb.is_over() {
     // A slab is no larger than the stretch that set the record, so few of its ceilings reach that.
-    size = max(done - first + 2, least_slab(done))
-    (candidates, top) = batch_reaching(bar, done + 1, done + min(min(size, slab), last - done))
-    judge_in_order(candidates, capped, top, found => {
-      if found is some(challenger) {
-        is_record = holders.last().map(holder => beats(challenger, holder)) else true
-        if is_record and screen.limits.admit(challenger) {
-          holders.push(challenger)
-          bar = challenger.least()
-        }
-      }
-
-      if found is none or holders.size == wanted { bar = F64.infinity() }
-      bar
+    climb.advance(climb.done - first + 2, challenger => {
+      is_record = holders.last().map(holder => beats(challenger, holder)) else true
+      if not (is_record and screen.limits.admit(challenger)) { return :go_on }
+      holders.push(challenger)
+      if holders.size < wanted { :raise_bar(challenger.least()) } else { :stop }
     })
-
-    done = top
   }
 
   holders
 }
 
-// Wheels that turn alone are dropped as soon as they aren't needed, so a large slab wastes nothing,
-// and gives every core one to turn.
-fn least_slab(done: Int) -> Count {
-  if done < lanes.count_limit { 1 } else { 1 << 16 }
+// A way up a range, which has dealt with the numbers up to `done`. It may skip any number whose
+// ceiling is below the bar. An outsider is a number whose answer is outside the screen's limits.
+type Climb {
+  done: Int,
+  last: Count,
+  slab: Count,
+  screen: Screen,
+  bar: Magnitude,
+  ends_at_outsider: Bool,
+  has_stopped: Bool = false,
 }
 
-// Passes `judge` each candidate's estimate in rising order, or none if it's outside the limits.
-// `judge` returns a bar, and candidates whose ceilings are below it are skipped.
-fn judge_in_order(
-  take candidates: List<Candidate>,
-  screen: Screen,
-  last: Count,
-  judge: fn(Estimate?) -> F64,
-) {
-  candidates.retain(candidate => Squares.of(candidate.count) is not none)
-  candidates.sort_by_int(candidate => candidate.count)
-  if candidates.all(candidate => candidate.count >= lanes.count_limit) {
-    limits = screen.limits
-    return lone.estimate_in_order(candidates, limits.cutoff(), screen.cores, found => {
-      judge(if found is some(estimate) and limits.admit(estimate) { estimate } else { none })
-    })
+fn Climb.is_over(self) -> Bool { @has_stopped or @done >= @last }
+
+// Goes on by about `size` numbers, and shows `judge` the estimates of those within the limits, in
+// rising order. A batch's wheels all turn alone, or else all fit in the lanes.
+fn Climb.advance(edit self, size: Count, judge: fn(Estimate) -> Ruling) {
+  room_in_lanes = lanes.count_limit - 1 - @done
+  if room_in_lanes > 0 {
+    candidates = @next_batch(min(size, room_in_lanes))
+    @judge_in_lanes(candidates, judge)
+  } else {
+    candidates = @next_batch(max(size, least_lone_slab))
+    @judge_alone(candidates, judge)
+  }
+}
+
+// Moves past up to `size` numbers, and returns those that reach the bar. It takes fewer if there
+// would be too many to hold.
+fn Climb.next_batch(edit self, size: Count) -> List<Candidate> {
+  (first, end) = (@done + 1, @done + min(min(size, @slab), @last - @done))
+  sieve = Sieve.up_to(end)
+  @done += sieve.batch_size(first, end, @bar, batch_room)
+  sieve.find(first, @done, @bar, F64.infinity())
+}
+
+// The lanes finish the whole batch before any of it is judged.
+fn Climb.judge_in_lanes(edit self, candidates: [Candidate], judge: fn(Estimate) -> Ruling) {
+  within = @screen.all_among(candidates, precision_up_to(@done))
+  outsider = if @ends_at_outsider { first_left_out(candidates, within) } else { none }
+  for estimate in within {
+    if @has_stopped or (outsider is some(count) and count < estimate.squares.count) { break }
+    @follow(judge(estimate))
   }
 
-  within = screen.all_among(candidates, precision_up_to(last))
-  var next = 0, bar = 0.0
-  for candidate in candidates {
-    is_within = next < within.size and within[next].squares.count == candidate.count
-    if candidate.ceiling >= bar {
-      bar = judge(if is_within { within[next] } else { none })
+  if outsider is not none { @follow(:stop) }
+}
+
+// Returns the smallest candidate that has no estimate, apart from perfect squares.
+fn first_left_out(candidates: [Candidate], estimates: [Estimate]) -> Count? {
+  estimated = Set.of(estimates.map(estimate => estimate.squares.count))
+  candidates
+    .map(candidate => candidate.count)
+    .filter(count => not estimated.has(count) and Squares.of(count) is not none)
+    .min()
+}
+
+fn Climb.judge_alone(edit self, take candidates: List<Candidate>, judge: fn(Estimate) -> Ruling) {
+  Screen { cores, limits } = @screen
+  candidates.sort_by_int(candidate => candidate.count)
+  lone.estimate_in_order(candidates, limits.cutoff(), cores, found => {
+    ruling: Ruling = match found {
+      some(estimate) if limits.admit(estimate) => judge(estimate)
+      else => if @ends_at_outsider { :stop } else { :go_on }
     }
 
-    next += Int(is_within)
-  }
+    @follow(ruling)
+    ruling
+  })
 }
 
-// Returns the candidates from `first` on, and the last number that they cover. That's short of
-// `last` if there would be too many to hold.
-fn batch_reaching(bar: Magnitude, first: Count, last: Count) -> (List<Candidate>, Count) {
-  sieve = Sieve.up_to(last)
-  top = first - 1 + sieve.batch_size(first, last, bar, batch_room)
-  (sieve.find(first, top, bar, F64.infinity()), top)
+fn Climb.follow(edit self, ruling: Ruling) {
+  match ruling {
+    :go_on => {}
+    :raise_bar(bar) => @bar = bar
+    :stop => @has_stopped = true
+  }
 }

@@ -37,6 +37,17 @@ test "the record holders are found, wherever the slabs end" (first: Small, slab:
   expect counts(found) == model.record_holders(first, first + 600)
 }
 
+test "an answer that's too long ends the records, and a perfect square doesn't" (
+  first: Small,
+  slab: Small,
+  a: Few,
+  b: Few,
+) {
+  (last, limits) = (first + 300, Limits { min_digits: min(a, b), max_digits: max(a, b) })
+  expect counts(record_holders(first, last, 300, Screen { cores: 3, limits }, slab))
+    == model.record_holders(first, last).filter(n => min(a, b) <= model.digits(n) <= max(a, b))
+}
+
 // The numbers within 8 of these squares have short cycles. The first square is below 2^52.
 test "wheels that turn alone give the same lists, wherever the slabs end" {
   square = each(67_108_440, 999_999_840).pow(2)
@@ -47,4 +58,12 @@ test "wheels that turn alone give the same lists, wherever the slabs end" {
   holders = model.record_holders(first, last).filter(n => within.has(n))
   expect counts(smallest(first, last, wanted, screen, slab)) == within.sorted().first_items(wanted)
   expect counts(record_holders(first, last, wanted, screen, slab)) == holders.first_items(wanted)
+}
+
+// These are the numbers within 2 of a square, so their cycles are short.
+test "no number is lost or repeated where the lanes give way to wheels that turn alone" {
+  (first, last) = (lanes.count_limit - each(2, 1, 0), lanes.count_limit + each(0, 1, 2))
+  (screen, slab) = (Screen { cores: 3 }, each(1, 2, 1000))
+  expect counts(smallest(first, last, 9, screen, slab)) == model.ranking(first, last).sorted()
+  expect counts(record_holders(first, last, 9, screen, slab)) == model.record_holders(first, last)
 }
