@@ -2,7 +2,6 @@
 import ./convolution { Workspace }
 import ./decimal { are_digits, spelled }
 import ./estimate { Estimate }
-import ./fixed
 import ./fraction { LowBits }
 import ./integer { Integer, Term }
 import ./question { Question }
@@ -14,8 +13,19 @@ import ./squares { Squares }
 // Where a number's digits are in the text.
 type Span { start: Size, end: Size }
 
-// A riddle's text, before its digits have been read back.
-type Draft { squares: Squares, question: Question, text: List<u8>, spans: [Span; 3] }
+// The numbers that a riddle prints. `side` is y and `great_side` is x. The answer is N·y², or x²
+// with the king.
+type Numbers { answer: Integer, side: Integer, great_side: Integer }
+
+// A riddle's text, and where each of those is in it, before its digits have been read back.
+type Draft {
+  squares: Squares,
+  question: Question,
+  text: List<u8>,
+  answer: Span,
+  side: Span,
+  great_side: Span,
+}
 
 // Only this module can make these two, and it audits each, so no unchecked digits are printed. A
 // Parade fits its verse, and an Answer is also the smallest that does.
@@ -24,33 +34,41 @@ pub type Parade { draft: Draft }
 
 pub type Answer { pub readonly text: List<u8> }
 
-// The answer, y and x, in the order that they're printed. The answer is N·y², or x² with the king.
-type Numbers = [Integer; 3]
-
-spec fn Draft.has_digits_in(self, at: Int) -> Bool {
-  0 <= at < 3
-    and @spans[at].start < @spans[at].end <= @text.size
-    and are_digits(@text[@spans[at].start..@spans[at].end])
+spec fn Draft.has_digits_in(self, span: Span) -> Bool {
+  span.start < span.end <= @text.size and are_digits(@text[span.start..span.end])
 }
 
-// The number that a reader finds at one of the three places.
-spec fn Draft.number(self, at: Int) -> Int {
-  if @has_digits_in(at) { spelled(@text[@spans[at].start..@spans[at].end]) } else { -1 }
+spec fn Draft.has_all_digits(self) -> Bool {
+  @has_digits_in(@answer) and @has_digits_in(@side) and @has_digits_in(@great_side)
+}
+
+// The number that a reader finds there.
+spec fn Draft.number(self, span: Span) -> Int {
+  if @has_digits_in(span) { spelled(@text[span.start..span.end]) } else { -1 }
 }
 
 spec fn Draft.spells(self, numbers: Numbers) -> Bool {
-  every at in 0..3 { @has_digits_in(at) and @number(at) == numbers[at].value() }
+  @has_all_digits()
+    and @number(@answer) == numbers.answer.value()
+    and @number(@side) == numbers.side.value()
+    and @number(@great_side) == numbers.great_side.value()
 }
 
 spec fn Draft.fits_its_verse(self) -> Bool {
-  (every at in 0..3 { @has_digits_in(at) })
-    and remainder.fit(@squares.count, @question, @number(0), @number(1), @number(2))
+  @has_all_digits()
+    and remainder.fit(
+      @squares.count,
+      @question,
+      @number(@answer),
+      @number(@side),
+      @number(@great_side),
+    )
 }
 
 spec fn Draft.ends_as(self, least: LowBits) -> Bool {
   least.squares == @squares
-    and @number(1) % (1 << 64) == least.y
-    and @number(2) % (1 << 64) == least.x
+    and @number(@side) % (1 << 64) == least.y
+    and @number(@great_side) % (1 << 64) == least.x
 }
 
 pub fn Parade.find(estimate: Estimate, question: Question) -> Parade {
@@ -59,16 +77,18 @@ pub fn Parade.find(estimate: Estimate, question: Question) -> Parade {
     squares == estimate.squares and asked == question and result.draft.spells(numbers)
   }
 
-  numbers = audited_numbers(estimate, question)
+  numbers = solved_numbers(estimate, question)
   Draft.write(estimate.squares, question, numbers).audit(numbers, estimate)
 }
 
-// A failed audit can only be a bug, so it panics.
+// Checks the digits against the numbers, the equation and the estimate. A failed audit can only be
+// a bug, so it panics.
 fn Draft.audit(take self, numbers: Numbers, estimate: Estimate) -> Parade {
   claim result.draft == self and @spells(numbers)
 
   if not @reads_as(numbers) { panic("the digits aren't those of the answer") }
-  if not remainder.digits_fit(@squares.count, @question, @digits(0), @digits(1), @digits(2)) {
+  (answer, side, great_side) = (@digits(@answer), @digits(@side), @digits(@great_side))
+  if not remainder.digits_fit(@squares.count, @question, answer, side, great_side) {
     panic("the digits don't satisfy their equation")
   }
 
@@ -76,7 +96,8 @@ fn Draft.audit(take self, numbers: Numbers, estimate: Estimate) -> Parade {
   Parade { draft: self }
 }
 
-// So does this.
+// Checks that this is the smallest parade, by comparing x and y with the continued fraction's
+// modulo 2^64. Only a bug can make them differ, so then it panics.
 pub fn Parade.confirm(take self, least: LowBits) -> Answer {
   claim result.text == @draft.text and @draft.ends_as(least)
 
@@ -85,17 +106,18 @@ pub fn Parade.confirm(take self, least: LowBits) -> Answer {
 }
 
 // Returns the length of the answer.
-pub fn Parade.digits(self) -> Int { @draft.digits(0).size }
+pub fn Parade.digits(self) -> Int { @draft.digits(@draft.answer).size }
 
 // Says whether more penguins march in this parade than in the other. It goes by the great squares'
 // sides, which don't depend on the question.
 pub fn Parade.outnumbers(self, other: Parade) -> Bool {
-  (mine, theirs) = (@draft.digits(2), other.draft.digits(2))
+  (mine, theirs) = (@draft.digits(@draft.great_side), other.draft.digits(other.draft.great_side))
   (mine.size, mine) > (theirs.size, theirs)
 }
 
-// The workspace is gone before the text is made, so they can use the same memory.
-fn audited_numbers(estimate: Estimate, question: Question) -> Numbers {
+// Solves the equation, and multiplies the solution out. The workspace is gone before the text is
+// made, so they can use the same memory.
+fn solved_numbers(estimate: Estimate, question: Question) -> Numbers {
   var room = Workspace(estimate.digits(question) / 2 / decimal.digits_per_limb + 1)
   solution = solver.solve(estimate, edit room)
   multiply_out(estimate.squares, question, take solution.y, take solution.x, edit room)
@@ -110,11 +132,11 @@ fn multiply_out(
   take great_side: Integer,
   edit room: Workspace,
 ) -> Numbers? {
-  claim if result is some(numbers) { numbers[1] == side and numbers[2] == great_side }
+  claim if result is some(numbers) { numbers.side == side and numbers.great_side == great_side }
   claim if result is some(numbers) {
     any Integer.squared(number, _) returned square {
       number == great_side
-        and square.value() == numbers[0].value() + if question is :marchers { 1 } else { 0 }
+        and square.value() == numbers.answer.value() + if question is :marchers { 1 } else { 0 }
     }
   }
 
@@ -125,7 +147,8 @@ fn multiply_out(
         and (any Integer.squared(number, _) returned square {
           number == side and square == side_squared
         })
-        and numbers[0].value() == marchers.value() + if question is :great_square { 1 } else { 0 }
+        and numbers.answer.value()
+          == marchers.value() + if question is :great_square { 1 } else { 0 }
     }
   }
 
@@ -133,8 +156,8 @@ fn multiply_out(
   great_square = great_side.squared(edit room)
   if not great_square.is_above(marchers, 1) { return none }
   match question {
-    :marchers => [marchers, side, great_side]
-    :great_square => [great_square, side, great_side]
+    :marchers => Numbers { answer: marchers, side, great_side }
+    :great_square => Numbers { answer: great_square, side, great_side }
   }
 }
 
@@ -146,44 +169,53 @@ fn Draft.write(squares: Squares, question: Question, numbers: Numbers) -> Draft 
   claim before report.frame(count, asked, _) { count == squares.count and asked == question }
   claim result.squares == squares and result.question == question
 
-  sizes = fixed.map(numbers, number => decimal.digit_count(number))
-  frame = report.frame(squares.count, question, sizes[0])
-  var text = List<u8>(), spans = [Span { start: 0, end: 0 }; 3]
-  text.reserve_exact(sizes.sum() + frame.sum(piece => piece.size))
-  for at, number in numbers {
-    text.extend(frame[at])
-    spans[at] = Span { start: text.size, end: text.size + sizes[at] }
-    text.grow_by(sizes[at], 0)
-    decimal.write(number, edit text[spans[at].start..])
-  }
-
-  text.extend(frame[3])
-  Draft { squares, question, text, spans }
+  answer_size = decimal.digit_count(numbers.answer)
+  side_size = decimal.digit_count(numbers.side)
+  great_side_size = decimal.digit_count(numbers.great_side)
+  frame = report.frame(squares.count, question, answer_size)
+  var text = List<u8>()
+  text.reserve_exact(frame.size() + answer_size + side_size + great_side_size)
+  answer = add_number(edit text, frame.before_answer, numbers.answer, answer_size)
+  side = add_number(edit text, frame.before_side, numbers.side, side_size)
+  great_side = add_number(edit text, frame.before_great_side, numbers.great_side, great_side_size)
+  text.extend(frame.ending)
+  Draft { squares, question, text, answer, side, great_side }
 }
 
-fn Draft.digits(self, at: Int) -> [u8] { @text[@spans[at].start..@spans[at].end] }
+// Adds the words and then the number's `size` digits, and returns where those are.
+fn add_number(edit text: List<u8>, words: Str, number: Integer, size: Int) -> Span {
+  text.extend(words)
+  start = text.size
+  text.grow_by(size, 0)
+  decimal.write(number, edit text[start..])
+  Span { start, end: text.size }
+}
+
+fn Draft.digits(self, span: Span) -> [u8] { @text[span.start..span.end] }
 
 // Reads the digits back, and says whether they're the very numbers that were multiplied out.
 fn Draft.reads_as(self, numbers: Numbers) -> Bool {
   claim if result { @spells(numbers) }
 
-  decimal.reads_as(@digits(0), numbers[0])
-    and decimal.reads_as(@digits(1), numbers[1])
-    and decimal.reads_as(@digits(2), numbers[2])
+  decimal.reads_as(@digits(@answer), numbers.answer)
+    and decimal.reads_as(@digits(@side), numbers.side)
+    and decimal.reads_as(@digits(@great_side), numbers.great_side)
 }
 
 // Returns the base-10 logarithm of the number marching. If the answer is longer than its leading
 // digits, taking the king from those changes it by far less than any estimate's error.
 fn Draft.magnitude(self) -> F64 {
-  leading = @digits(0).first_items(17)
+  leading = @digits(@answer).first_items(17)
   marchers = (leading.to_float() else panic("not a number")) - F64(@question.kings)
-  F64(@digits(0).size - leading.size) + marchers.log10()
+  F64(@digits(@answer).size - leading.size) + marchers.log10()
 }
 
 fn Draft.agrees_with(self, least: LowBits) -> Bool {
-  claim if @has_digits_in(1) and @has_digits_in(2) { result == @ends_as(least) }
+  claim if @has_digits_in(@side) and @has_digits_in(@great_side) { result == @ends_as(least) }
 
-  least.squares == @squares and least.y == low_bits(@digits(1)) and least.x == low_bits(@digits(2))
+  least.squares == @squares
+    and least.y == low_bits(@digits(@side))
+    and least.x == low_bits(@digits(@great_side))
 }
 
 // Returns a decimal number modulo 2^64, which divides 10^64.

@@ -6,7 +6,7 @@ fn parade_for(count: Int, question: Question = :marchers) -> Draft {
 }
 
 fn numbers_for(count: Int, question: Question = :marchers) -> Numbers {
-  audited_numbers(estimate_of(count), question)
+  solved_numbers(estimate_of(count), question)
 }
 
 fn checked(
@@ -19,19 +19,30 @@ fn checked(
   multiply_out(squares_of(count), question, side, great_side, edit room)
 }
 
+type Which = answer | side | great_side
+
+fn Numbers.at(self, which: Which) -> edit Integer {
+  match which {
+    :answer => @answer
+    :side => @side
+    :great_side => @great_side
+  }
+}
+
 fn is_smallest(parade: Draft) -> Bool { parade.agrees_with(fraction.low_bits([parade.squares])[0]) }
 
 test "two squares of four, and the king, make a square of nine" {
   parade = parade_for(2)
-  expect parade.digits(0) == "8".bytes and parade.digits(1) == "2".bytes
-  expect parade.digits(2) == "3".bytes
-  expect parade_for(2, :great_square).digits(0) == "9".bytes
+  expect parade.digits(parade.answer) == "8".bytes and parade.digits(parade.side) == "2".bytes
+  expect parade.digits(parade.great_side) == "3".bytes
+  with_king = parade_for(2, :great_square)
+  expect with_king.digits(with_king.answer) == "9".bytes
 }
 
 test "the audit notices any wrong digit" {
   (count, question) = (each(991, 9949), each(Question.all))
   var parade = parade_for(count, question)
-  span = parade.spans[each(0..3)]
+  span = each(parade.answer, parade.side, parade.great_side)
   edit digit = parade.text[each(span.start..span.end)]
   digit = '0' + (digit - '0' + 1) % 10
   expect not parade.reads_as(numbers_for(count, question))
@@ -39,11 +50,11 @@ test "the audit notices any wrong digit" {
 
 test "the audit notices a side that's wrong in any limb" {
   var numbers = numbers_for(9949)
-  edit wrong = numbers[each(1, 2)]
+  edit wrong = numbers.at(each(Which.side, Which.great_side))
   var error = Integer(1)
   for _ in 0..each(0..wrong.limbs.size) { error = times(error, 1_000_000) }
   wrong = integer.sum([Term { factor: 1, number: wrong }, Term { factor: 1, number: error }])
-  expect checked(9949, numbers[1], numbers[2], each(Question.all)) is none
+  expect checked(9949, numbers.side, numbers.great_side, each(Question.all)) is none
 }
 
 test "the audit notices a parade that fits but isn't the smallest" {
@@ -54,10 +65,18 @@ test "the audit notices a parade that fits but isn't the smallest" {
 }
 
 test "and one that fits but is empty" {
-  spans = [Span { start: 0, end: 1 }, Span { start: 1, end: 2 }, Span { start: 2, end: 3 }]
   (question, text) = each((Question.marchers, "001"), (Question.great_square, "101"))
   expect checked(2, Integer(0), Integer(1), question) is not none
-  expect not is_smallest(Draft { squares: squares_of(2), question, text: copy text.bytes, spans })
+  empty = Draft {
+    squares: squares_of(2),
+    question,
+    text: copy text.bytes,
+    answer: Span { start: 0, end: 1 },
+    side: Span { start: 1, end: 2 },
+    great_side: Span { start: 2, end: 3 },
+  }
+
+  expect not is_smallest(empty)
 }
 
 // The rest of these make a fault, and expect the program's own steps to stop at it.
@@ -98,7 +117,7 @@ test "nor from digits that aren't those of the numbers, even if they fit" {
 test "nor from numbers that a faulty multiplication has let by" {
   question = each(Question.all)
   var numbers = numbers_for(9949, question)
-  edit wrong = numbers[each(0..3)]
+  edit wrong = numbers.at(each(Which.all))
   wrong = times(wrong, 3)
   expect audit_panics_with(Draft.write(squares_of(9949), question, numbers), numbers)
     == "the digits don't satisfy their equation"

@@ -5,10 +5,16 @@ import ./question { Question }
 import ./squares { Count }
 import ./verse
 
-// A verse and its solution, followed by a blank line, in the four pieces that go around the answer,
-// y and x. Each long number has a line to itself, with no commas or breaks, so that it can be
-// pasted into another program.
-pub fn frame(count: Count, question: Question, answer_digits: Int) -> [Text; 4] {
+// A verse and its solution, followed by a blank line, in the pieces that go around the answer, y
+// and x. Each long number has a line to itself, with no commas or breaks, so that it can be pasted
+// into another program.
+pub data Frame { before_answer: Text, before_side: Text, before_great_side: Text, ending: Text }
+
+pub fn Frame.size(self) -> Int {
+  @before_answer.size + @before_side.size + @before_great_side.size + @ending.size
+}
+
+pub fn frame(count: Count, question: Question, answer_digits: Int) -> Frame {
   opening = """
     ~ The Parade of {count.with_commas()} Squares ~
 
@@ -16,12 +22,12 @@ pub fn frame(count: Count, question: Question, answer_digits: Int) -> [Text; 4] 
 
     Solution of {count} * y^2 + 1 = x^2. The answer has {digits(answer_digits)}.
     """
-  [
-    "{opening}\n{label(question)}: ",
-    "\nSide of each square (y): ",
-    "\nSide of the great square (x): ",
-    "\n\n",
-  ]
+  Frame {
+    before_answer: "{opening}\n{label(question)}: ",
+    before_side: "\nSide of each square (y): ",
+    before_great_side: "\nSide of the great square (x): ",
+    ending: "\n\n",
+  }
 }
 
 table label(question: Question) -> Str {
