@@ -24,7 +24,7 @@ pub fn Deal.new(
   parts_per_core: Int = 1,
 ) -> Deal {
   for at in 0..size {
-    if candidate_at(at).count < lanes.count_limit {
+    if not lanes.turns_alone(candidate_at(at).count) {
       parts = min(cores * parts_per_core, size.ceil_div(full_hand))
       return Deal { parts, size, hand: full_hand }
     }

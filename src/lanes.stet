@@ -6,11 +6,14 @@
 import ./chakravala { Wheel }
 import ./estimate { Entry, Estimate, Progress }
 import ./sizes { Cutoff }
+import ./squares { Count }
 
 const lane_count = 32
 
 // Floats hold N and m² exactly below this. A larger number is estimated by the ordinary wheel.
-pub const count_limit = 1 << 52
+const count_limit = 1 << 52
+
+pub fn turns_alone(count: Count) -> Bool { count >= count_limit }
 
 // A turn multiplies α by less than 3√N, so this many multiply it by less than 10^200.
 const turns_per_round = 24
@@ -37,7 +40,7 @@ pub fn estimate_each(next: fn() -> Entry?, found: fn(Estimate), cutoff: Cutoff =
   loop {
     for lane in 0..lane_count {
       while lanes.entries[lane] is none and next() is some(entry) {
-        if entry.squares.count < count_limit {
+        if not turns_alone(entry.squares.count) {
           lanes.load(lane, entry)
         } else if entry.start().finish(cutoff) is some(finished) {
           found(finished)

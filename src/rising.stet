@@ -1,7 +1,7 @@
 // Goes up through a range a slab at a time, so that a search can stop as soon as it has enough.
 import ./ceiling { Candidate }
 import ./estimate { Estimate }
-import ./lanes
+import ./lanes { turns_alone }
 import ./limits { Limits }
 import ./lone { Ruling }
 import ./ordering { beats }
@@ -86,15 +86,16 @@ type Climb {
 fn Climb.is_over(self) -> Bool { @has_stopped or @done >= @last }
 
 // Goes on by about `size` numbers, and shows `judge` the estimates of those within the limits, in
-// rising order. A batch's wheels all turn alone, or else all fit in the lanes.
+// rising order.
+//
+// A batch with even one wheel for the lanes goes to them whole. Cutting it in two would be slower,
+// since stints cost more than they save where a cutoff soon stops the wheels.
 fn Climb.advance(edit self, size: Count, judge: fn(Estimate) -> Ruling) {
-  room_in_lanes = lanes.count_limit - 1 - @done
-  if room_in_lanes > 0 {
-    candidates = @next_batch(min(size, room_in_lanes))
-    @judge_in_lanes(candidates, judge)
-  } else {
-    candidates = @next_batch(max(size, least_lone_slab))
+  candidates = @next_batch(if turns_alone(@done + 1) { max(size, least_lone_slab) } else { size })
+  if candidates.all(candidate => turns_alone(candidate.count)) {
     @judge_alone(candidates, judge)
+  } else {
+    @judge_in_lanes(candidates, judge)
   }
 }
 

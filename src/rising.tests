@@ -62,7 +62,7 @@ test "wheels that turn alone give the same lists, wherever the slabs end" {
 
 // These are the numbers within 2 of a square, so their cycles are short.
 test "no number is lost or repeated where the lanes give way to wheels that turn alone" {
-  (first, last) = (lanes.count_limit - each(2, 1, 0), lanes.count_limit + each(0, 1, 2))
+  (first, last) = ((1 << 52) - each(2, 1, 0), (1 << 52) + each(0, 1, 2))
   (screen, slab) = (Screen { cores: 3 }, each(1, 2, 1000))
   expect counts(smallest(first, last, 9, screen, slab)) == model.ranking(first, last).sorted()
   expect counts(record_holders(first, last, 9, screen, slab)) == model.record_holders(first, last)
