@@ -70,9 +70,9 @@ fn split_bits(prime: Int, first: Int) -> u64 {
 pub const lane_count = 16
 
 // For each number, a bit for each prime where χ isn't 1, and one for each that divides it.
-data Marks { unsplit: [u32; lane_count], dividing: [u32; lane_count] }
+data PrimeBits { unsplit: [u32; lane_count], dividing: [u32; lane_count] }
 
-simd fn marks_of(counts: [Int; lane_count]) -> Marks {
+simd fn prime_bits(counts: [Int; lane_count]) -> PrimeBits {
   var highs = [0.0; lane_count], lows = [0.0; lane_count]
   var unsplit = [u64(0); lane_count], dividing = [u64(0); lane_count]
   for lane in 0..lane_count {
@@ -92,7 +92,7 @@ simd fn marks_of(counts: [Int; lane_count]) -> Marks {
     }
   }
 
-  Marks {
+  PrimeBits {
     unsplit: fixed.map(unsplit, bits => u32(bits)),
     dividing: fixed.map(dividing, bits => u32(bits)),
   }
@@ -184,13 +184,13 @@ inline fn larger(a: F32, b: F32) -> F32 {
   if a > b { a } else { b }
 }
 
-const digits = 4.0 / F64(10).ln()
+// 2 ln u is 4√N · L / h, and dividing by ln 10 turns that into a magnitude.
+const base_share = 4.0 / F64(10).ln()
 
-// The ceiling is √N times the bound on L times N's share. The share is this, for 2 ln u in decimal
-// digits and the genera that the prime 2 accounts for, times `share_of_prime` for each odd prime in
-// N.
+// The ceiling is √N times the bound on L times N's share. The share is this, which allows for the
+// genera that the prime 2 accounts for, times `share_of_prime` for each odd prime in N.
 pub fn share_of_two(count: Int) -> F64 {
-  if count % 4 == 1 { 2.0 * digits } else if count % 8 == 0 { 0.5 * digits } else { digits }
+  base_share * if count % 4 == 1 { 2.0 } else if count % 8 == 0 { 0.5 } else { 1.0 }
 }
 
 // Each odd prime in N doubles the genera, which divide h. If its square divides N, it may raise L.
@@ -202,50 +202,51 @@ pub data Candidate { count: Count, ceiling: Magnitude = F64.infinity() }
 
 // A ceiling that waits for Fermat's test of `rest`, which is N without its small primes. The test
 // can often be skipped, since the ceiling is one of these two.
-pub data Draft { count: Count, rest: Count, if_two_primes: Magnitude, otherwise: Magnitude }
+pub data Pending { count: Count, rest: Count, if_two_primes: Magnitude, otherwise: Magnitude }
 
-pub spec fn Draft.allows(self, candidate: Candidate) -> Bool {
+pub spec fn Pending.allows(self, candidate: Candidate) -> Bool {
   candidate.count == @count
     and (identical(candidate.ceiling, @if_two_primes) or identical(candidate.ceiling, @otherwise))
 }
 
-pub fn settle(drafts: [Draft]) -> List<Candidate> {
+pub fn settle(waiting: [Pending]) -> List<Candidate> {
   // No number is lost, and each gets one of its own two ceilings.
-  claim result.size == drafts.size and every at in 0..drafts.size { drafts[at].allows(result[at]) }
+  claim result.size == waiting.size
+    and every at in 0..waiting.size { waiting[at].allows(result[at]) }
 
   var candidates = List<Candidate>()
-  while candidates.size < drafts.size {
+  while candidates.size < waiting.size {
     start = candidates.size
-    batch = drafts[start..].first_items(fermat.batch_size)
+    batch = waiting[start..].first_items(fermat.batch_size)
     var rests = [u64(1); fermat.batch_size]
-    for at, draft in batch { rests[at] = u64(draft.rest) }
+    for at, pending in batch { rests[at] = u64(pending.rest) }
     has_two = fermat.shows_two_primes(rests)
-    for at, draft in batch {
-      ceiling = if has_two[at] { draft.if_two_primes } else { draft.otherwise }
-      candidates.push(Candidate { count: draft.count, ceiling })
+    for at, pending in batch {
+      ceiling = if has_two[at] { pending.if_two_primes } else { pending.otherwise }
+      candidates.push(Candidate { count: pending.count, ceiling })
     }
   }
 
   candidates
 }
 
-pub fn Ceilings.drafts(self, counts: [Count]) -> List<Draft> {
-  var drafts = List<Draft>()
-  drafts.reserve_exact(counts.size)
+pub fn Ceilings.pending_for(self, counts: [Count]) -> List<Pending> {
+  var waiting = List<Pending>()
+  waiting.reserve_exact(counts.size)
   for batch in counts.chunks(lane_count) {
     var row = [1; lane_count]
     for lane, count in batch { row[lane] = count }
-    marks = marks_of(row)
-    bounds = @bounds(fixed.map(row, count => shift_of_two(count)), marks.unsplit, prime_count)
+    bits = prime_bits(row)
+    bounds = @bounds(fixed.map(row, count => shift_of_two(count)), bits.unsplit, prime_count)
     for lane, count in batch {
-      drafts.push(draft(count, F64(bounds[lane]), marks.dividing[lane]))
+      waiting.push(pending_of(count, F64(bounds[lane]), bits.dividing[lane]))
     }
   }
 
-  drafts
+  waiting
 }
 
-inline fn draft(count: Count, bound: F64, small_primes: u32) -> Draft {
+inline fn pending_of(count: Count, bound: F64, small_primes: u32) -> Pending {
   var share = share_of_two(count), rest = count >> count.trailing_zeros(), dividing = small_primes
   while dividing != 0 {
     prime = primes[dividing.trailing_zeros()]
@@ -258,5 +259,5 @@ inline fn draft(count: Count, bound: F64, small_primes: u32) -> Draft {
   large = share_of_prime(next_prime)
   one_prime = if rest == 1 { 1.0 } else if rest == count { 0.5 } else { large }
   so_far = F64(count).sqrt() * bound * share
-  Draft { count, rest, if_two_primes: so_far * large * large, otherwise: so_far * one_prime }
+  Pending { count, rest, if_two_primes: so_far * large * large, otherwise: so_far * one_prime }
 }

@@ -2,11 +2,11 @@ import ./estimate { Estimate }
 import ./paper
 import ./squares { Squares }
 
-fn Ceilings.of(self, count: Count) -> F64 { settle(@drafts([count]))[0].ceiling }
+fn Ceilings.of(self, count: Count) -> F64 { settle(@pending_for([count]))[0].ceiling }
 
 test "the vector code finds each prime's remainder" (count: Count) {
-  marks = marks_of([count; lane_count])
-  (unsplit, dividing) = (marks.unsplit[9], marks.dividing[9])
+  bits = prime_bits([count; lane_count])
+  (unsplit, dividing) = (bits.unsplit[9], bits.dividing[9])
   for index, prime in primes {
     expect ((unsplit >> index) & 1 == 0) == is_split(count % prime, prime)
     expect ((dividing >> index) & 1 == 1) == (count % prime == 0)

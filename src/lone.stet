@@ -16,7 +16,8 @@ const stint = 1 << 17
 const batch_size = 4096
 const first_stint = 256
 
-type Job { progress: Progress, has_stopped: Bool = false }
+// A wheel between two of its stints.
+type Turning { progress: Progress, has_stopped: Bool = false }
 
 // What a search wants next, once it has judged a number. After the bar is raised, it has no use for
 // a number whose ceiling is below that.
@@ -33,11 +34,11 @@ pub fn estimate_in_order(
   var bar = 0.0
   for batch in candidates.chunks(batch_size) {
     entries = batch.filter_map(candidate => Entry.of(candidate))
-    var jobs = parallel.map(entries, entry => turned(entry.start(), first_stint, cutoff))
-    for at in 0..jobs.size {
-      if jobs[at].progress.ceiling < bar { continue }
-      while not jobs[at].has_stopped { turn_first_few(edit jobs[at..], bar, cutoff, cores) }
-      match judge(jobs[at].progress.finish(cutoff)) {
+    var wheels = parallel.map(entries, entry => turned(entry.start(), first_stint, cutoff))
+    for at in 0..wheels.size {
+      if wheels[at].progress.ceiling < bar { continue }
+      while not wheels[at].has_stopped { turn_first_few(edit wheels[at..], bar, cutoff, cores) }
+      match judge(wheels[at].progress.finish(cutoff)) {
         :go_on => {}
         :raise_bar(higher) => bar = higher
         :stop => return
@@ -46,20 +47,20 @@ pub fn estimate_in_order(
   }
 }
 
-// Gives each core one of the first jobs that still matter, for a stint.
-fn turn_first_few(edit jobs: [Job], bar: Magnitude, cutoff: Cutoff, cores: Count) {
+// Gives each core one of the first wheels that still matter, for a stint.
+fn turn_first_few(edit wheels: [Turning], bar: Magnitude, cutoff: Cutoff, cores: Count) {
   var places = List<Int>()
-  for at, job in jobs {
-    if not job.has_stopped and job.progress.ceiling >= bar { places.push(at) }
+  for at, wheel in wheels {
+    if not wheel.has_stopped and wheel.progress.ceiling >= bar { places.push(at) }
     if places.size == cores { break }
   }
 
-  later = parallel.map(places, at => turned(jobs[at].progress, stint, cutoff))
-  for index, at in places { jobs[at] = later[index] }
+  later = parallel.map(places, at => turned(wheels[at].progress, stint, cutoff))
+  for index, at in places { wheels[at] = later[index] }
 }
 
-fn turned(start: Progress, turns: Int, cutoff: Cutoff) -> Job {
+fn turned(start: Progress, turns: Int, cutoff: Cutoff) -> Turning {
   var progress = start
   has_stopped = progress.turn(turns, cutoff) is not :out_of_turns
-  Job { progress, has_stopped }
+  Turning { progress, has_stopped }
 }

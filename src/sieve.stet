@@ -3,7 +3,7 @@
 // A looser ceiling, from the first twelve primes, is looked up in a table. Those up to 7 rule out
 // most remainders modulo 840 whole, so the numbers that have them are never visited.
 import parallel
-import ./ceiling { Candidate, Ceilings, Draft, lane_count, primes }
+import ./ceiling { Candidate, Ceilings, Pending, lane_count, primes }
 import ./fixed
 import ./sizes { Magnitude }
 import ./squares { Count }
@@ -172,13 +172,13 @@ pub fn Sieve.find(
   apart = exceptions(first, last)
   var found = parallel
     .map(starts, start => {
-      var drafts = @drafts_in_stride(start, last, low, high)
-      drafts.retain(draft => draft.rest > 1 or not apart.has(draft.count))
-      settled_between(drafts, low, high)
+      var waiting = @pending_in_stride(start, last, low, high)
+      waiting.retain(pending => pending.rest > 1 or not apart.has(pending.count))
+      settled_between(waiting, low, high)
     })
     .flatten()
 
-  found.append(settled_between(@ceilings.drafts(apart), low, high))
+  found.append(settled_between(@ceilings.pending_for(apart), low, high))
   found
 }
 
@@ -210,10 +210,10 @@ fn Sieve.starts(self, first: Count, last: Count, low: Magnitude) -> List<Count> 
   starts
 }
 
-fn settled_between(drafts: [Draft], low: Magnitude, high: Magnitude) -> List<Candidate> {
+fn settled_between(waiting: [Pending], low: Magnitude, high: Magnitude) -> List<Candidate> {
   claim every candidate in result { low <= candidate.ceiling < high }
 
-  var candidates = ceiling.settle(drafts)
+  var candidates = ceiling.settle(waiting)
   candidates.retain(candidate => low <= candidate.ceiling < high)
   candidates.shrink_to_fit()
   candidates
@@ -255,17 +255,17 @@ pub proof fn skipped_is_below(
   claim root * F64(bound) * share_of_two * share < low
 }
 
-simd fn Sieve.drafts_in_stride(
+simd fn Sieve.pending_in_stride(
   self,
   start: Count,
   last: Count,
   low: Magnitude,
   high: Magnitude,
-) -> List<Draft> {
+) -> List<Pending> {
   table = @table_for(start)[..table_size]
   first_marks = marks_to_7[start % marks_to_7.size]
   steps = (last - start) / stride + 1
-  var drafts = List<Draft>(), passed = [u16(0); run_size]
+  var waiting = List<Pending>(), passed = [u16(0); run_size]
   for first_step in 0..steps by run_size {
     (first, size) = (start + first_step * stride, min(run_size, steps - first_step))
     least = least_bounds(low, start, first + (size - 1) * stride)
@@ -281,10 +281,13 @@ simd fn Sieve.drafts_in_stride(
       passed_count += Int(table[marks % table_size] >= least[marks / table_size])
     }
 
-    for draft in @ceilings.drafts(passed[..passed_count].map(step => first + Int(step) * stride)) {
-      if low <= draft.otherwise < high or low <= draft.if_two_primes < high { drafts.push(draft) }
+    counts: List<Count> = passed[..passed_count].map(step => first + Int(step) * stride)
+    for pending in @ceilings.pending_for(counts) {
+      if low <= pending.otherwise < high or low <= pending.if_two_primes < high {
+        waiting.push(pending)
+      }
     }
   }
 
-  drafts
+  waiting
 }

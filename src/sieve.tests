@@ -46,12 +46,12 @@ test "a long stride loses no number, in any of its runs" (offset: Start, size: C
   sieve = Sieve.up_to(last)
   counts: List<Count> = List.filled_by(steps, step => start + step * stride)
   apart = exceptions(start, last)
-  plain = ceiling.settle(sieve.ceilings.drafts(counts.filter(count => not apart.has(count))))
+  plain = ceiling.settle(sieve.ceilings.pending_for(counts.filter(count => not apart.has(count))))
   heights = plain.map(candidate => candidate.ceiling).sorted_by(height => -height)
   for low in [heights[0], heights[20], heights[steps / 2], heights[plain.size - 1]] {
     expect sieve.may_reach(low, start, last)
-    drafts = sieve.drafts_in_stride(start, last, low, F64.infinity())
-    found = settled_between(drafts, low, F64.infinity())
+    waiting = sieve.pending_in_stride(start, last, low, F64.infinity())
+    found = settled_between(waiting, low, F64.infinity())
     expect found.filter(candidate => not apart.has(candidate.count))
       == plain.filter(candidate => candidate.ceiling >= low)
   }
@@ -78,7 +78,7 @@ test "a number with few primes, all of them small, is found at its own ceiling" 
   var lost = List<Count>()
   for index, p in primes[..table_primes + 1] {
     for q in primes[index..table_primes + 1] {
-      for own in ceiling.settle(sieve.ceilings.drafts(made_of(p, q, last))) {
+      for own in ceiling.settle(sieve.ceilings.pending_for(made_of(p, q, last))) {
         if sieve.find(own.count, own.count, own.ceiling, F64.infinity()) != [own] {
           lost.push(own.count)
         }
@@ -92,7 +92,7 @@ test "a number with few primes, all of them small, is found at its own ceiling" 
 test "a number that the table can't speak for is found at its own ceiling" {
   count = each(1, 3 * 3 * 3, 5, 37 * 37 * 37) << each(10, 25, 45)
   sieve = Sieve.up_to(count + 1000)
-  [own] = ceiling.settle(sieve.ceilings.drafts([count])) else panic("it should have one")
+  [own] = ceiling.settle(sieve.ceilings.pending_for([count])) else panic("it should have one")
   expect sieve.find(count - 1000, count + 1000, own.ceiling, F64.infinity())
       .count(found => found == own)
     == 1
