@@ -70,10 +70,15 @@ fn run() {
   }
 
   match command {
-    :hunt(from, to, choice) =>
-      print_riddles(screen(from, to, choice, search.chosen), question_for(choice.count_king))
-    :rank(from, to, choice) =>
-      io.write_stdout(report.ranking(screen(from, to, choice, search.ranking), choice.limits()))
+    :hunt(from, to, choice) => {
+      query = checked_query(from, to, choice)
+      print_riddles(found_or_refused(query, search.find_numbers), query.screen.limits.question)
+    }
+    :rank(from, to, choice) => {
+      query = checked_query(from, to, choice)
+      found = found_or_refused(query, search.find_numbers_and_lengths)
+      io.write_stdout(report.ranking(found, query.screen.limits))
+    }
     :solve(counts, asking) => {
       chosen = counts.map(count => Squares.of(count) else fail Refusal.perfect_square(count))
       print_riddles(
@@ -84,27 +89,20 @@ fn run() {
   }
 }
 
-fn screen(
-  from: Count,
-  to: Count,
-  choice: Choice,
-  find: fn(Query) -> List<Estimate>,
-) -> List<Estimate> {
+// Refuses a command line that makes no sense, or whose range is only a perfect square.
+fn checked_query(from: Count, to: Count, choice: Choice) -> Query {
   if from > to { fail Refusal.backward_range }
-  limits = choice.limits()
+  screen = Screen { cores: cores.count(), limits: choice.limits() }
   if from == to and Squares.of(from) is none { fail Refusal.perfect_square(from) }
 
   listing = Listing { is_records_only: choice.records, is_rising: choice.fewest_squares }
-  leaders = find(Query {
-    first: from,
-    last: to,
-    wanted: choice.top,
-    screen: Screen { cores: cores.count(), limits },
-    listing,
-  })
+  Query { first: from, last: to, wanted: choice.top, screen, listing }
+}
 
-  if leaders.is_empty() { fail Refusal.no_riddle(from, to) }
-  leaders
+fn found_or_refused(query: Query, find: fn(Query) -> List<Estimate>) -> List<Estimate> {
+  found = find(query)
+  if found.is_empty() { fail Refusal.no_riddle(query.first, query.last) }
+  found
 }
 
 fn Choice.limits(self) -> Limits {

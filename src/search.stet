@@ -30,7 +30,7 @@ const sample_ratio = 16
 // Which numbers a search lists, of those within the limits, and in what order.
 pub data Listing { is_records_only: Bool = false, is_rising: Bool = false }
 
-// A setter's question: the range, with both its ends, and which of its numbers to list.
+// What a setter asks for: a range, with both its ends, and which of its numbers to list.
 pub data Query {
   first: Count,
   last: Count,
@@ -39,8 +39,9 @@ pub data Query {
   listing: Listing = Listing {},
 }
 
-// Returns the numbers to list, in order. Their estimates may be rough.
-pub fn chosen(query: Query) -> List<Estimate> {
+// Returns the numbers to list, in order. Their estimates are good enough to solve by, but a rough
+// one can be off by several digits.
+pub fn find_numbers(query: Query) -> List<Estimate> {
   Query { first, wanted, screen, listing, .. } = query
 
   // A search that can never have enough would otherwise go on to the end of a huge range.
@@ -61,9 +62,9 @@ pub fn chosen(query: Query) -> List<Estimate> {
   }
 }
 
-// The same, with estimates that are good enough to count digits by.
-pub fn ranking(query: Query) -> List<Estimate> {
-  var found = chosen(query)
+// Returns the same numbers, after refining each estimate that leaves its answer's length in doubt.
+pub fn find_numbers_and_lengths(query: Query) -> List<Estimate> {
+  var found = find_numbers(query)
   question = query.screen.limits.question
   ordering.refine(
     edit found,

@@ -51,7 +51,7 @@ test "near ties are in their exact order, wherever the list is cut" {
   (wanted, screen) = (each(1..=12), Screen { cores: 4 })
   for leaders in [
     cruelest(first, last, wanted, screen),
-    ranking(Query { first, last, wanted, screen }),
+    find_numbers_and_lengths(Query { first, last, wanted, screen }),
   ] {
     expect leaders.map(leader => leader.squares.count) == expected[..wanted]
   }
@@ -59,7 +59,7 @@ test "near ties are in their exact order, wherever the list is cut" {
 
 test "a ranking's digit counts are sure, where a rough estimate's error is over a digit" {
   (first, last) = (100_000_015_001, 100_000_015_048)
-  leaders = ranking(Query { first, last, wanted: 1, screen: Screen { cores: 4 } })
+  leaders = find_numbers_and_lengths(Query { first, last, wanted: 1, screen: Screen { cores: 4 } })
   [leader] = leaders else panic("one was wanted")
   expect leader.digits(:marchers) == Estimate.of(leader.squares).digits(:marchers)
   expect leader.magnitude > 1e6 and leader.least().floor() == leader.most().floor()
@@ -123,7 +123,8 @@ fn expect_as_if_all_were_solved(first: Count, last: Count, wanted: Count, limits
       var expected = within.filter(n => holders.has(n) or not is_records_only)
       if is_rising { expected.sort() }
       listing = Listing { is_records_only, is_rising }
-      found = chosen(Query { first, last, wanted, screen: Screen { cores: 3, limits }, listing })
+      found =
+        find_numbers(Query { first, last, wanted, screen: Screen { cores: 3, limits }, listing })
       expect found.map(estimate => estimate.squares.count) == expected.first_items(wanted)
     }
   }
@@ -172,13 +173,13 @@ test "a search of the widest range ends, if its limits leave too few" {
   listing = Listing { is_records_only: each(false, true), is_rising: each(false, true) }
   short = Screen { cores: 3, limits: Limits { max_digits: each(1, 2, 3) } }
   widest = Query { first: 1, last: Int.max_value(), wanted: 1000, screen: short, listing }
-  found = chosen(widest).map(estimate => estimate.squares.count)
+  found = find_numbers(widest).map(estimate => estimate.squares.count)
   all = if listing.is_records_only { model.record_holders(1, 1100) } else { model.ranking(1, 1100) }
   expect found.sorted() == all.filter(n => model.digits(n) <= short.limits.max_digits).sorted()
-  expect chosen(Query { ..widest, first: 1000 }).is_empty()
+  expect find_numbers(Query { ..widest, first: 1000 }).is_empty()
 
   long = Screen { ..short, limits: Limits { min_digits: each(1 << 40, Int.max_value()) } }
-  expect chosen(Query { ..widest, screen: long }).is_empty()
+  expect find_numbers(Query { ..widest, screen: long }).is_empty()
 }
 
 test "a lower limit lets a search skip numbers, however many are wanted" {
