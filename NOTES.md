@@ -24,9 +24,8 @@
 - No answer is refused for its size unless I set a limit. One that's too large for memory is tried.
 - If any number given to `solve` is a perfect square, nothing is printed for the others.
 - Of numbers with the very same answer, such as 2 and 8, the smaller comes first.
-- Where estimates are too close to call, answers are solved, even by `rank`, with the time and memory
-  that takes. That happens to two different answers whose logarithms agree in about twelve digits,
-  and to one that's as near to a digit limit, even if it's then left out.
+- Where estimates are too close to call, answers are solved, even by `rank`, with the time and
+  memory that takes. That happens to two different answers whose logarithms agree in about twelve
+  digits, and to one that's as near to a digit limit, even if it's then left out.
 - The same number always gets the same verse. The third stanza that `--count-king` puts in is the
   same for every number.
-- A closed output pipe ends the program quietly, with 141.
